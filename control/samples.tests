@@ -1,0 +1,17 @@
+// Values that the tests share.
+
+import ./settings { Settings }
+import ./units { Millivolts, Reading, SignedMilliamps }
+
+pub const usual = Settings { max_current: 10_000, tail_current: 1_500 }
+
+// A reading on a bright day at 25 °C.
+pub fn sunny(battery_voltage: Millivolts, battery_current: SignedMilliamps) -> Reading {
+  Reading {
+    panel_voltage: 40_000,
+    panel_current: 2_000,
+    battery_voltage,
+    battery_current,
+    battery_temperature: 25,
+  }
+}
