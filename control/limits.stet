@@ -1,0 +1,61 @@
+// The battery's limits, which decide how much the tracker may do in each step.
+//
+// Each limit has two levels. Above the first, which is the one aimed for, the ratio is eased down.
+// That isn't enough by itself, since on the far side of a peak a lower ratio gives more power. So
+// above the second, the converter is switched off.
+
+import ./settings { Settings, voltage_margin }
+import ./units { Milliamps, Millivolts, Reading }
+
+// One unit of ratio for this much distance from a limit. Where its curve is steepest, a 200 W panel
+// gives a 12 V battery about 45 mA more for each unit, so one move doesn't use up all the headroom.
+const milliamps_per_unit = 128
+const millivolts_per_unit = 8
+
+// A battery that's this close to its target, in millivolts, is being held there.
+const hold_tolerance = 50
+
+// A change of ratio.
+pub type Stride = Int where 1 <= it <= 100_000
+
+pub type Verdict =
+  | stop          // Switch the converter off.
+  | ease(Stride)  // Lower the ratio by this much.
+  | seek(Stride)  // Look for more power, in moves no larger than this.
+
+pub type Limit = temperature | voltage | current
+
+// `target` is the voltage that the charging stage aims for.
+pub fn judge(settings: Settings, target: Millivolts, reading: Reading) -> Verdict {
+  if is_too_hot_or_cold(settings, reading)
+      or reading.battery_voltage > target + voltage_margin
+      or reading.battery_current > settings.max_current {
+    return :stop
+  }
+
+  voltage_room = target - reading.battery_voltage
+  current_room = target_current(settings) - reading.battery_current
+  room = min(voltage_room / millivolts_per_unit, current_room / milliamps_per_unit)
+  if voltage_room < 0 or current_room < 0 { :ease(1 - room) } else { :seek(1 + room) }
+}
+
+// The limit that the battery is at or over, or none if it could take more power.
+pub fn reached(settings: Settings, target: Millivolts, reading: Reading) -> Limit? {
+  if is_too_hot_or_cold(settings, reading) { return :temperature }
+  if is_at_voltage(target, reading) { return :voltage }
+  if reading.battery_current >= settings.max_current - settings.max_current / 16 { return :current }
+  none
+}
+
+pub fn is_at_voltage(target: Millivolts, reading: Reading) -> Bool {
+  reading.battery_voltage >= target - hold_tolerance
+}
+
+// About 3% under the limit, so that ripple doesn't switch the converter off.
+fn target_current(settings: Settings) -> Milliamps {
+  settings.max_current - settings.max_current / 32
+}
+
+fn is_too_hot_or_cold(settings: Settings, reading: Reading) -> Bool {
+  not (settings.min_temperature <= reading.battery_temperature <= settings.max_temperature)
+}

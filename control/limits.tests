@@ -1,0 +1,38 @@
+import ./samples { sunny, usual }
+import ./units { SignedMilliamps }
+
+fn verdict_at(voltage: Millivolts, current: SignedMilliamps) -> Verdict {
+  judge(usual, 14_400, sunny(voltage, current))
+}
+
+test verdict_at {
+  12_400, 0      => :seek(76)
+  14_320, 0      => :seek(11)
+  14_400, 0      => :seek(1)
+  14_401, 0      => :ease(1)
+  14_600, 0      => :ease(26)
+  14_601, 0      => :stop
+  12_400, 9_688  => :seek(1)
+  12_400, 9_689  => :ease(1)
+  12_400, 10_000 => :ease(3)
+  12_400, 10_001 => :stop
+  14_480, 10_000 => :ease(11)
+}
+
+fn limit_at(voltage: Millivolts, current: SignedMilliamps) -> Limit? {
+  reached(usual, 14_400, sunny(voltage, current))
+}
+
+test limit_at {
+  14_349, 9_374 => none
+  14_350, 9_374 => :voltage
+  14_349, 9_375 => :current
+}
+
+test "a battery is charged only within its range of temperatures" {
+  battery_temperature = each(-21, -20, 50, 51)
+  reading = Reading { ..sunny(12_400, 0), battery_temperature }
+  is_outside = battery_temperature is -21 | 51
+  expect (judge(usual, 14_400, reading) == :stop) == is_outside
+  expect (reached(usual, 14_400, reading) == :temperature) == is_outside
+}
