@@ -1,0 +1,67 @@
+// Takes the battery through fast, topping and maintenance charging.
+//
+// A low current can mean a full battery, or only a cloud. The voltage tells them apart: under a
+// cloud it sags, so time counts towards a finished charge only while the panel holds it up.
+
+import ./limits
+import ./settings { Settings }
+import ./units { Celsius, Millivolts, Reading, steps_per_minute }
+
+// Longer than a battery's voltage can coast once a cloud has taken its current away.
+const tail_delay = 5 * steps_per_minute
+const recharge_delay = steps_per_minute
+
+pub type Stage = fast | topping | maintenance
+
+pub type Charge {
+  pub readonly stage: Stage = :fast,
+  held_steps: Size = 0,     // All the time at the topping voltage, in this charge.
+  tail_steps: Size = 0,     // The latest unbroken part of that with no more than the tail current.
+  sagging_steps: Size = 0,  // Unbroken time below the recharge voltage.
+}
+  where held_steps < 65_535 * steps_per_minute
+    and tail_steps < tail_delay
+    and sagging_steps < recharge_delay
+
+pub fn Charge.new() -> Charge { Charge {} }
+
+pub fn Charge.target_voltage(self, settings: Settings, temperature: Celsius) -> Millivolts {
+  voltage = match @stage {
+    :fast | :topping => settings.topping_voltage
+    :maintenance => settings.maintenance_voltage
+  }
+
+  settings.corrected(voltage, temperature)
+}
+
+pub fn Charge.step(edit self, settings: Settings, reading: Reading) {
+  if reading.battery_voltage >= settings.recharge_voltage {
+    @sagging_steps = 0
+  } else if @sagging_steps + 1 < recharge_delay {
+    @sagging_steps += 1
+  } else {
+    self = Charge.new()
+  }
+
+  target = @target_voltage(settings, reading.battery_temperature)
+  is_held = reading.has_panel_current() and limits.is_at_voltage(target, reading)
+  match @stage {
+    :fast => if is_held { @stage = :topping }
+    :topping => if is_held { @count_held_step(settings, reading) } else { @interrupt() }
+    :maintenance => {}
+  }
+}
+
+// For a step in which the battery isn't known to be held at its voltage.
+pub fn Charge.interrupt(edit self) { @tail_steps = 0 }
+
+fn Charge.count_held_step(edit self, settings: Settings, reading: Reading) {
+  held_steps = @held_steps + 1
+  tail_steps = if reading.battery_current <= settings.tail_current { @tail_steps + 1 } else { 0 }
+  max_held_steps = Int(settings.max_topping_minutes) * steps_per_minute
+  self = if tail_steps >= tail_delay or held_steps >= max_held_steps {
+    Charge { stage: :maintenance }
+  } else {
+    Charge { ..self, held_steps, tail_steps }
+  }
+}
