@@ -1,0 +1,121 @@
+// Hunts for the switching ratio that gives the most power, as far as the battery's limits allow.
+//
+// Nudging climbs the nearest peak, which under shade may be a false one. So at each start, and
+// every five minutes, the tracker sweeps the whole range. It sweeps upwards from the ratio that
+// draws no power, so that it meets a limit from below and can stop there.
+
+import ./limits { Stride, Verdict }
+import ./units { Microwatts, Ratio, Reading, max_ratio, ratio_scale, steps_per_minute }
+
+const sweep_interval = 5 * steps_per_minute
+
+// A move is this fraction of the ratio, and so of the panel's voltage.
+const nudge_divisor = 256
+const sweep_divisor = 32
+
+data Point { ratio: Ratio, power: Microwatts }
+
+// `home` is where the tracker was before the sweep, if the converter was running.
+data Sweep { home: Ratio?, best: Point }
+
+data Climb { is_rising: Bool = true, last_power: Microwatts = 0, steps_left: Size = sweep_interval }
+
+// The light can change during a sweep. So afterwards, home and the best ratio are tried again in
+// consecutive steps, and the tracker keeps the better.
+type Phase =
+  | off(Ratio?)  // The next sweep's home.
+  | sweeping(Sweep)
+  | trying_home(Ratio)  // The sweep's best ratio.
+  | trying_best(Point)  // Home.
+  | nudging(Climb)
+
+pub type Tracker { pub readonly ratio: Ratio = 0, phase: Phase = :off(none) }
+
+pub fn Tracker.new() -> Tracker { Tracker {} }
+
+// Chooses the next ratio. Returns whether this step found that it had been on a false peak.
+pub fn Tracker.step(edit self, verdict: Verdict, reading: Reading) -> Bool {
+  match verdict {
+    :seek(max_stride) => return @seek(max_stride, reading)
+    // There's power to spare, so this ends any sweep and puts off the next.
+    :ease(stride) if stride < @ratio and reading.has_panel_current() => {
+      @ratio -= stride
+      @phase = :nudging(Climb {})
+    }
+    :ease(_) | :stop => @stop()
+  }
+
+  false
+}
+
+pub fn Tracker.stop(edit self) { self = Tracker.new() }
+
+fn Tracker.seek(edit self, max_stride: Stride, reading: Reading) -> Bool {
+  here = Point { ratio: @ratio, power: reading.panel_power() }
+  match @phase {
+    :off(home) => {
+      @ratio = open_circuit_ratio(reading)
+      @phase = :sweeping(Sweep { home, best: Point { ratio: @ratio, power: 0 } })
+    }
+    :sweeping(sweep) => @continue_sweep(sweep, here, max_stride)
+    :trying_home(best) => {
+      @ratio = best
+      @phase = :trying_best(here)
+    }
+    :trying_best(home) => {
+      if home.power > here.power { @ratio = home.ratio }
+      @phase = :nudging(Climb {})
+      return is_false_peak(home, here)
+    }
+    :nudging(climb) => @nudge(climb, reading, max_stride)
+  }
+
+  false
+}
+
+fn Tracker.continue_sweep(edit self, sweep: Sweep, here: Point, max_stride: Stride) {
+  best = if here.power > sweep.best.power { here } else { sweep.best }
+  if @ratio < max_ratio {
+    @ratio = min(@ratio + min(1 + @ratio / sweep_divisor, max_stride), max_ratio)
+    @phase = :sweeping(Sweep { ..sweep, best })
+  } else if sweep.home is some(home) {
+    @ratio = home
+    @phase = :trying_home(best.ratio)
+  } else {
+    @ratio = best.ratio
+    @phase = :nudging(Climb {})
+  }
+}
+
+fn Tracker.nudge(edit self, climb: Climb, reading: Reading, max_stride: Stride) {
+  if climb.steps_left == 0 {
+    // One step with the converter off measures the voltage that the sweep starts from.
+    self = Tracker { phase: :off(@ratio) }
+    return
+  }
+
+  power = reading.panel_power()
+  is_rising = if @ratio == max_ratio {
+    false
+  } else if not reading.has_panel_current() {
+    true
+  } else {
+    climb.is_rising == (power >= climb.last_power)
+  }
+
+  // The end of the range can be the best point and yet on a steep slope, so leave it gently.
+  stride = if @ratio == max_ratio { 1 } else { min(1 + @ratio / nudge_divisor, max_stride) }
+  @ratio = if is_rising { min(@ratio + stride, max_ratio) } else { max(@ratio - stride, 1) }
+  @phase = :nudging(Climb { is_rising, last_power: power, steps_left: climb.steps_left - 1 })
+}
+
+// The ratio at which current begins to flow, from a reading taken with the converter off.
+fn open_circuit_ratio(reading: Reading) -> Ratio {
+  if reading.panel_voltage <= reading.battery_voltage { return max_ratio }
+  (reading.battery_voltage * ratio_scale / reading.panel_voltage).clamp(1, max_ratio)
+}
+
+// Whether `best` is on another peak and clearly higher, and not just a little further up this one.
+fn is_false_peak(home: Point, best: Point) -> Bool {
+  (best.ratio - home.ratio).abs() > home.ratio / 8 and best.power > home.power + home.power / 16
+}

@@ -1,0 +1,87 @@
+import ../physics/panel { Light }
+import ./samples { sunny }
+
+// What the sensors show at a ratio, with the battery fixed at 13 V.
+fn reading_at(light: Light, ratio: Ratio) -> Reading {
+  volts = min(13.0 * F64(ratio_scale) / F64(ratio), panel.volts_at(light, 0.0))
+  Reading {
+    ..sunny(13_000, 0),
+    panel_voltage: (volts * 1000.0).to_int_clamped(0, 250_000),
+    panel_current: (panel.amps_at(light, volts) * 1000.0).to_int_clamped(0, 250_000),
+  }
+}
+
+// The plain version tries ratios all through the range.
+fn plain_best_power(light: Light) -> Int {
+  var best = 0
+  for ratio in 0..=max_ratio by 10 { best = max(best, reading_at(light, ratio).panel_power()) }
+  best
+}
+
+fn Tracker.is_at_best(self, light: Light) -> Bool {
+  reading_at(light, @ratio).panel_power() * 100 >= plain_best_power(light) * 97
+}
+
+// Returns how many false peaks it left.
+fn Tracker.hunt(edit self, light: Light, steps: Int) -> Int {
+  var false_peaks = 0
+  for _ in 0..steps {
+    if @step(:seek(76), reading_at(light, @ratio)) { false_peaks += 1 }
+  }
+
+  false_peaks
+}
+
+const clear: Light = [1.0, 1.0, 1.0]
+const shaded: Light = [1.0, 1.0, 0.2]
+
+type Percent = Int where 2 <= it <= 120
+
+test "the highest peak is found within 15 seconds, in any shade" (
+  a: Percent,
+  b: Percent,
+  c: Percent,
+) {
+  light: Light = [F64(a) / 100.0, F64(b) / 100.0, F64(c) / 100.0]
+  var tracker = Tracker.new()
+  _ = tracker.hunt(light, 150)
+  expect tracker.is_at_best(light)
+}
+
+test "nudging gets stuck on a false peak, and the next sweep leaves it" {
+  var tracker = Tracker.new()
+  expect tracker.hunt(clear, 200) == 0
+  expect tracker.hunt(shaded, 2_800) == 0 and not tracker.is_at_best(shaded)
+  expect tracker.hunt(shaded, 250) == 1 and tracker.is_at_best(shaded)
+  expect tracker.hunt(shaded, 7_000) == 0
+}
+
+test "nudging climbs a peak from either side" {
+  var tracker = Tracker { ratio: each(2_000, 3_000, 5_000, max_ratio), phase: :nudging(Climb {}) }
+  _ = tracker.hunt(clear, 400)
+  expect tracker.is_at_best(clear)
+}
+
+test "a cloud that lifts during a sweep doesn't lure the tracker off the real peak" {
+  var tracker = Tracker.new()
+  _ = tracker.hunt(clear, 200)
+  while tracker.ratio > 0 { _ = tracker.hunt(clear, 1) }
+  while tracker.ratio < 6_000 { _ = tracker.hunt([0.2; 3], 1) }
+  while tracker.phase is not :nudging(_) { expect tracker.hunt(clear, 1) == 0 }
+  expect tracker.is_at_best(clear)
+}
+
+test "a limit ends a sweep" {
+  var tracker = Tracker.new()
+  _ = tracker.hunt(clear, 5)
+  ratio = tracker.ratio
+  _ = tracker.step(:ease(3), reading_at(clear, ratio))
+  expect tracker.ratio == ratio - 3 and tracker.phase is :nudging(_)
+}
+
+test "the tracker stays at the end of its range if the peak is beyond it" {
+  light: Light = [0.02, 0.02, 1.1]
+  var tracker = Tracker.new()
+  _ = tracker.hunt(light, each(150..156))
+  expect tracker.is_at_best(light)
+}
