@@ -13,23 +13,26 @@ const sweep_interval = 5 * steps_per_minute
 const nudge_divisor = 256
 const sweep_divisor = 32
 
-data Point { ratio: Ratio, power: Microwatts }
+type RunningRatio = Int where 1 <= it <= max_ratio
+
+data Point { ratio: RunningRatio, power: Microwatts }
 
 // `home` is where the tracker was before the sweep, if the converter was running.
-data Sweep { home: Ratio?, best: Point }
+data Sweep { home: RunningRatio?, best: Point }
 
 data Climb { is_rising: Bool = true, last_power: Microwatts = 0, steps_left: Size = sweep_interval }
 
 // The light can change during a sweep. So afterwards, home and the best ratio are tried again in
 // consecutive steps, and the tracker keeps the better.
 type Phase =
-  | off(Ratio?)  // The next sweep's home.
+  | off(RunningRatio?)  // The next sweep's home.
   | sweeping(Sweep)
-  | trying_home(Ratio)  // The sweep's best ratio.
-  | trying_best(Point)  // Home.
+  | trying_home(RunningRatio)  // The sweep's best ratio.
+  | trying_best(Point)         // Home.
   | nudging(Climb)
 
 pub type Tracker { pub readonly ratio: Ratio = 0, phase: Phase = :off(none) }
+  claim (@ratio == 0) == (@phase is :off(_))
 
 pub fn Tracker.new() -> Tracker { Tracker {} }
 
@@ -51,26 +54,32 @@ pub fn Tracker.step(edit self, verdict: Verdict, reading: Reading) -> Bool {
 pub fn Tracker.stop(edit self) { self = Tracker.new() }
 
 fn Tracker.seek(edit self, max_stride: Stride, reading: Reading) -> Bool {
-  here = Point { ratio: @ratio, power: reading.panel_power() }
   match @phase {
     :off(home) => {
       @ratio = open_circuit_ratio(reading)
       @phase = :sweeping(Sweep { home, best: Point { ratio: @ratio, power: 0 } })
     }
-    :sweeping(sweep) => @continue_sweep(sweep, here, max_stride)
+    :sweeping(sweep) => @continue_sweep(sweep, @point(reading), max_stride)
     :trying_home(best) => {
+      @phase = :trying_best(@point(reading))
       @ratio = best
-      @phase = :trying_best(here)
     }
     :trying_best(home) => {
-      if home.power > here.power { @ratio = home.ratio }
+      best = @point(reading)
+      if home.power > best.power { @ratio = home.ratio }
       @phase = :nudging(Climb {})
-      return is_false_peak(home, here)
+      return is_false_peak(home, best)
     }
     :nudging(climb) => @nudge(climb, reading, max_stride)
   }
 
   false
+}
+
+fn Tracker.point(self, reading: Reading) -> Point {
+  require @ratio > 0
+
+  Point { ratio: @ratio, power: reading.panel_power() }
 }
 
 fn Tracker.continue_sweep(edit self, sweep: Sweep, here: Point, max_stride: Stride) {
@@ -88,6 +97,8 @@ fn Tracker.continue_sweep(edit self, sweep: Sweep, here: Point, max_stride: Stri
 }
 
 fn Tracker.nudge(edit self, climb: Climb, reading: Reading, max_stride: Stride) {
+  require @ratio > 0
+
   if climb.steps_left == 0 {
     // One step with the converter off measures the voltage that the sweep starts from.
     self = Tracker { phase: :off(@ratio) }
@@ -110,7 +121,7 @@ fn Tracker.nudge(edit self, climb: Climb, reading: Reading, max_stride: Stride) 
 }
 
 // The ratio at which current begins to flow, from a reading taken with the converter off.
-fn open_circuit_ratio(reading: Reading) -> Ratio {
+fn open_circuit_ratio(reading: Reading) -> RunningRatio {
   if reading.panel_voltage <= reading.battery_voltage { return max_ratio }
   (reading.battery_voltage * ratio_scale / reading.panel_voltage).clamp(1, max_ratio)
 }

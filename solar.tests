@@ -1,0 +1,51 @@
+import ./control/samples { sunny, usual }
+
+const charging = sunny(12_900, 5_000)
+
+fn Controller.repeat(edit self, sensed: Reading?, steps: Int) -> Drive {
+  for _ in 0..steps { _ = @step(sensed) }
+  @drive()
+}
+
+expect Controller(Settings { ..usual, pump_off_voltage: 13_000 }) fails :pump_off_voltage
+
+test "danger or darkness stops the converter in one step, and it starts again afterwards" {
+  var controller = Controller(usual)
+  expect controller.repeat(charging, each(1, 20, 500)).ratio > 0
+  danger: Reading? = each(
+    none,
+    some(sunny(14_601, 5_000)),
+    some(sunny(12_900, 10_001)),
+    some(Reading { ..sunny(14_400, 5_000), battery_temperature: 40 }),
+    some(Reading { ..charging, battery_temperature: 51 }),
+    some(Reading { ..charging, panel_voltage: 3_000, panel_current: 0 }),
+  )
+  expect controller.repeat(danger, each(1, 1_000)).ratio == 0
+  expect controller.repeat(charging, 1).ratio == 3_225  // 12.9 V out of 40 V.
+}
+
+test "a converter that holds the panel's voltage up in the dark is stopped in ten seconds" {
+  var controller = Controller(usual)
+  expect controller.repeat(charging, 500).ratio > 0
+  expect controller.repeat(Reading { ..sunny(12_900, -50), panel_current: 0 }, 100).ratio == 0
+}
+
+test "the pump is disconnected by day, by night, and when the sensors fail" {
+  low = sunny(11_700, -4_000)
+  sensed: Reading? =
+    each(none, some(low), some(Reading { ..low, panel_voltage: 0, panel_current: 0 }))
+  var controller = Controller(usual)
+  expect controller.repeat(sensed, 49).is_pump_connected
+  expect not controller.repeat(sensed, 1).is_pump_connected
+}
+
+test "a gap in the readings restarts the wait for a finished charge" {
+  full = sunny(14_400, 1_000)
+  var controller = Controller(usual)
+  _ = controller.repeat(full, 2_000)
+  _ = controller.repeat(none, 1)
+  _ = controller.repeat(full, 2_999)
+  expect controller.stage() == :topping
+  _ = controller.repeat(full, 1)
+  expect controller.stage() == :maintenance
+}
