@@ -14,6 +14,7 @@ import ./control/settings
 import ./control/stages { Charge }
 import ./control/tracker { Tracker }
 import ./control/units
+import ./harvest/meter { Entry, Meter }
 
 pub const steps_per_second = units.steps_per_second
 pub const ratio_scale = units.ratio_scale
@@ -28,6 +29,11 @@ pub type Reading = units.Reading
 pub type Settings = settings.Settings
 pub type BadSettings = settings.BadSettings
 pub type Stage = stages.Stage
+pub type MilliwattHours = meter.MilliwattHours
+pub type MinuteOfDay = meter.MinuteOfDay
+pub type Time = meter.Time
+pub type Activity = meter.Activity
+pub type Day = meter.Day
 
 // What the hardware should do until the next step.
 pub data Drive { ratio: Ratio, is_pump_connected: Bool }
@@ -38,6 +44,7 @@ pub type Controller {
   daylight: Daylight = Daylight.new(),
   tracker: Tracker = Tracker.new(),
   pump: PumpSwitch = PumpSwitch.new(),
+  meter: Meter = Meter.new(),
 }
   claim @settings.max_voltage >= settings.voltage_margin
 
@@ -53,8 +60,14 @@ pub fn Controller.drive(self) -> Drive {
   Drive { ratio: @tracker.ratio, is_pump_connected: @pump.is_connected }
 }
 
+// The record of the day so far.
+pub fn Controller.today(self) -> read Day { @meter.today }
+
+// Returns the latest day to have ended, once. A day that isn't taken is replaced by the next.
+pub fn Controller.take_finished_day(edit self) -> Day? { @meter.take_finished() }
+
 // Takes one control step. `sensed` is none if the sensors couldn't be read.
-pub fn Controller.step(edit self, sensed: Reading?) -> Drive {
+pub fn Controller.step(edit self, time: Time, sensed: Reading?) -> Drive {
   claim never allocates
   claim terminates
   claim result == @drive() and @settings == old @settings
@@ -80,26 +93,48 @@ pub fn Controller.step(edit self, sensed: Reading?) -> Drive {
     result.ratio > 0
   }
 
+  // All that the running converter draws from the panel is recorded, in the hour that the clock
+  // shows.
+  claim meter.is_recorded(old @meter, @meter, time, drawn_power((old self).drive(), sensed))
+
   @pump.step(@settings, sensed?.battery_voltage)
+  var entry = Entry { power: 0, activity: :no_reading, is_pump_connected: @pump.is_connected }
   if sensed is some(reading) {
-    @charge.step(@settings, reading)
-    @steer(reading)
+    @charge_battery(reading, edit entry)
   } else {
     @charge.interrupt()
     @tracker.stop()
   }
 
+  @meter.record(time, entry)
   @drive()
 }
 
-fn Controller.steer(edit self, reading: Reading) {
-  if not @daylight.step(reading, @tracker.ratio > 0) {
+// Chooses the stage and the ratio, and notes what happened in `entry`.
+fn Controller.charge_battery(edit self, reading: Reading, edit entry: Entry) {
+  was_running = @tracker.ratio > 0
+  if was_running { entry.power = reading.panel_power() }
+
+  earlier_stage = @charge.stage
+  @charge.step(@settings, reading)
+  if @charge.stage != earlier_stage { entry.new_stage = @charge.stage }
+
+  if not @daylight.step(reading, was_running) {
     @tracker.stop()
+    entry.activity = :dark
     return
   }
 
   target = @charge.target_voltage(@settings, reading.battery_temperature)
-  _ = @tracker.step(limits.judge(@settings, target, reading), reading)
+  entry.left_false_peak = @tracker.step(limits.judge(@settings, target, reading), reading)
+  entry.activity = activity_at(limits.reached(@settings, target, reading))
+}
+
+table activity_at(limit: limits.Limit?) -> Activity {
+  none               => :tracking
+  some(:current)     => :current_limit
+  some(:voltage)     => :voltage_limit
+  some(:temperature) => :temperature_limit
 }
 
 // The claims' terms. They repeat the code's numbers, so that one slip can't change both.
@@ -132,4 +167,12 @@ spec fn Controller.is_ready_to_start(self, reading: Reading) -> Bool {
   @tracker.ratio == 0
     and not @daylight.is_resting()
     and reading.panel_voltage > reading.battery_voltage + 2_000
+}
+
+spec fn drawn_power(drive: Drive, sensed: Reading?) -> Int {
+  if drive.ratio > 0 and sensed is some(reading) {
+    reading.panel_voltage * reading.panel_current
+  } else {
+    0
+  }
 }

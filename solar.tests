@@ -1,9 +1,10 @@
 import ./control/samples { sunny, usual }
 
+const noon = Time { day: 1, minute: 720 }
 const charging = sunny(12_900, 5_000)
 
 fn Controller.repeat(edit self, sensed: Reading?, steps: Int) -> Drive {
-  for _ in 0..steps { _ = @step(sensed) }
+  for _ in 0..steps { _ = @step(noon, sensed) }
   @drive()
 }
 
@@ -48,4 +49,17 @@ test "a gap in the readings restarts the wait for a finished charge" {
   expect controller.stage() == :topping
   _ = controller.repeat(full, 1)
   expect controller.stage() == :maintenance
+}
+
+test "the day's record has the energy, and what the controller was doing" {
+  var controller = Controller(usual)
+  _ = controller.repeat(charging, 10)  // The converter is off for the first, and then gives 80 W.
+  expect controller.today().hourly_energy[12] == 20
+  _ = controller.repeat(sunny(12_900, 9_700), 2)
+  _ = controller.repeat(sunny(14_400, 5_000), 3)
+  _ = controller.repeat(Reading { ..charging, battery_temperature: 60 }, 4)
+  _ = controller.repeat(none, 5)
+  _ = controller.repeat(Reading { ..charging, panel_voltage: 0 }, 6)
+  expect controller.today().hourly_steps[12] == [6, 10, 2, 3, 4, 5]
+  expect controller.today().topping_began == 720
 }
