@@ -1,6 +1,7 @@
 // A solar charge controller for one panel, one battery and a pump.
 //
-// Call `Controller.step` ten times a second with what the sensors show, and apply what it returns.
+// Provide a `Board`, and call `Controller.tick` ten times a second. To do the input and output
+// yourself, call `Controller.step` instead.
 
 pub module
 
@@ -35,6 +36,14 @@ pub type Time = meter.Time
 pub type Activity = meter.Activity
 pub type Day = meter.Day
 
+// The hardware that the controller drives.
+pub port Board {
+  time() -> Time
+  sense() -> Reading?  // None if a sensor failed, or gave a number that's out of range.
+  set_ratio(ratio: Ratio)
+  set_pump(is_connected: Bool)
+}
+
 // What the hardware should do until the next step.
 pub data Drive { ratio: Ratio, is_pump_connected: Bool }
 
@@ -65,6 +74,19 @@ pub fn Controller.today(self) -> read Day { @meter.today }
 
 // Returns the latest day to have ended, once. A day that isn't taken is replaced by the next.
 pub fn Controller.take_finished_day(edit self) -> Day? { @meter.take_finished() }
+
+// Reads the board, takes one control step, and sets the board's outputs.
+pub fn Controller.tick(edit self) uses Board {
+  claim Board.sense.calls.size == 1
+  claim Board.set_ratio.calls.map(call => call.args.ratio) == [@drive().ratio]
+  claim Board.set_pump.calls.map(call => call.args.is_connected) == [@drive().is_pump_connected]
+  claim @drive().ratio == 0
+    or (last Board.sense returned some(reading) and may_run(@settings, @stage(), reading))
+
+  drive = @step(Board.time(), Board.sense())
+  Board.set_ratio(drive.ratio)
+  Board.set_pump(drive.is_pump_connected)
+}
 
 // Takes one control step. `sensed` is none if the sensors couldn't be read.
 pub fn Controller.step(edit self, time: Time, sensed: Reading?) -> Drive {

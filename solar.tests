@@ -63,3 +63,15 @@ test "the day's record has the energy, and what the controller was doing" {
   expect controller.today().hourly_steps[12] == [6, 10, 2, 3, 4, 5]
   expect controller.today().topping_began == 720
 }
+
+test "a tick reads the board and sets its outputs" {
+  var controller = Controller(usual)
+  for sensed in [some(charging), none] {
+    Board.time.answer_next(noon)
+    Board.sense.answer_next(sensed)
+    controller.tick()
+  }
+
+  expect Board.set_ratio.calls.map(call => call.args.ratio) == [3_225, 0]
+  expect Board.set_pump.calls.map(call => call.args.is_connected) == [true, true]
+}
