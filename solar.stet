@@ -177,7 +177,8 @@ spec fn may_run(battery: Settings, stage: Stage, reading: Reading) -> Bool {
 
 spec fn is_over_target(battery: Settings, stage: Stage, reading: Reading) -> Bool {
   reading.battery_voltage > target_voltage(battery, stage, reading)
-    or reading.battery_current > (battery.max_current * 31).ceil_div(32)
+    or reading.battery_current
+      > min((battery.max_current * 31).ceil_div(32), battery.max_current - 128)
 }
 
 spec fn is_topping_up(battery: Settings, reading: Reading) -> Bool {

@@ -8,7 +8,7 @@ import ./settings { Settings, voltage_margin }
 import ./units { Milliamps, Millivolts, Reading }
 
 // One unit of ratio for this much distance from a limit. Where its curve is steepest, a 200 W panel
-// gives a 12 V battery about 45 mA more for each unit, so one move doesn't use up all the headroom.
+// gives a 12 V battery about 60 mA more for each unit, so one move doesn't use up all the headroom.
 const milliamps_per_unit = 128
 const millivolts_per_unit = 8
 
@@ -34,7 +34,7 @@ pub fn judge(settings: Settings, target: Millivolts, reading: Reading) -> Verdic
   }
 
   voltage_room = target - reading.battery_voltage
-  current_room = target_current(settings) - reading.battery_current
+  current_room = settings.max_current - current_margin(settings) - reading.battery_current
   room = min(voltage_room / millivolts_per_unit, current_room / milliamps_per_unit)
   if voltage_room < 0 or current_room < 0 { :ease(1 - room) } else { :seek(1 + room) }
 }
@@ -43,7 +43,10 @@ pub fn judge(settings: Settings, target: Millivolts, reading: Reading) -> Verdic
 pub fn reached(settings: Settings, target: Millivolts, reading: Reading) -> Limit? {
   if is_too_hot_or_cold(settings, reading) { return :temperature }
   if is_at_voltage(target, reading) { return :voltage }
-  if reading.battery_current >= settings.max_current - settings.max_current / 16 { return :current }
+  if reading.battery_current >= settings.max_current - 2 * current_margin(settings) {
+    return :current
+  }
+
   none
 }
 
@@ -51,9 +54,10 @@ pub fn is_at_voltage(target: Millivolts, reading: Reading) -> Bool {
   reading.battery_voltage >= target - hold_tolerance
 }
 
-// About 3% under the limit, so that ripple doesn't switch the converter off.
-fn target_current(settings: Settings) -> Milliamps {
-  settings.max_current - settings.max_current / 32
+// How far under the limit to aim, so that neither ripple nor the smallest nudge switches the
+// converter off.
+fn current_margin(settings: Settings) -> Milliamps {
+  max(settings.max_current / 32, milliamps_per_unit)
 }
 
 fn is_too_hot_or_cold(settings: Settings, reading: Reading) -> Bool {

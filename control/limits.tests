@@ -24,9 +24,9 @@ fn limit_at(voltage: Millivolts, current: SignedMilliamps) -> Limit? {
 }
 
 test limit_at {
-  14_349, 9_374 => none
-  14_350, 9_374 => :voltage
-  14_349, 9_375 => :current
+  14_349, 9_375 => none
+  14_350, 9_375 => :voltage
+  14_349, 9_376 => :current
 }
 
 test "a battery is charged only within its range of temperatures" {
@@ -35,4 +35,10 @@ test "a battery is charged only within its range of temperatures" {
   is_outside = battery_temperature is -21 | 51
   expect (judge(usual, 14_400, reading) == :stop) == is_outside
   expect (reached(usual, 14_400, reading) == :temperature) == is_outside
+}
+
+test "a small current limit keeps a margin that one nudge can't cross" {
+  small = Settings { max_current: 1_000, tail_current: 100 }
+  expect judge(small, 14_400, sunny(12_400, 872)) == :seek(1)
+  expect judge(small, 14_400, sunny(12_400, 873)) == :ease(1)
 }

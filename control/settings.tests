@@ -12,6 +12,7 @@ test topping_at {
 
 test "settings that contradict each other are refused" {
   expect usual.validate() succeeds
+  expect Settings { max_current: 499, tail_current: 100 }.validate() fails :max_current
   expect Settings { ..usual, tail_current: each(0, 5_001) }.validate() fails :tail_current
   expect Settings { ..usual, min_temperature: 50 }.validate() fails :temperatures
   expect Settings { ..usual, topping_voltage: 14_800 }.validate() succeeds
