@@ -1,0 +1,92 @@
+// A simulated shed to run the controller in: a 200 W panel, a step-down converter, an 80 Ah battery
+// and a pump.
+
+pub module
+
+import random { Rng }
+import ./physics/battery { Battery }
+import ./physics/panel
+import ./solar {
+  Board, Celsius, Controller, Milliamps, Millivolts, Ratio, Reading, SignedMilliamps, Time,
+}
+
+const converter_efficiency = 0.96
+const pump_amps = 4.0
+
+pub type Brightness = panel.Brightness
+pub type Light = panel.Light
+pub type Percent = Int where 0 <= it <= 100
+
+// Set the public fields between steps, to make the weather and do the watering.
+pub type Shed {
+  pub light: Light = [0.0; 3],
+  pub battery_temperature: Celsius = 25,
+  pub is_watering: Bool = false,
+  pub sensor_noise: u8 = 0,  // Each reading is out by up to this many millivolts or milliamps.
+  battery: Battery,
+  ratio: Ratio = 0,
+  is_pump_connected: Bool = true,
+  panel_volts: F64 = 0.0,
+  panel_amps: F64 = 0.0,
+  steps: Size = 0,
+  noise: Rng = random.new(1),
+}
+
+// A shed at midnight, at the start of day 1.
+pub fn Shed.new(battery_percent: Percent) -> Shed {
+  Shed { battery: Battery(F64(battery_percent) / 100.0) }
+}
+
+// These are the true values, without the sensors' noise.
+pub fn Shed.battery_percent(self) -> F64 { @battery.charge * 100.0 }
+pub fn Shed.battery_volts(self) -> F64 { @battery.volts() }
+pub fn Shed.battery_amps(self) -> F64 { @battery.amps }
+
+// Lets a tenth of a second pass, and then gives the controller a tick.
+pub fn Shed.step(edit self, edit controller: Controller) {
+  @advance()
+  with Board = edit self { controller.tick() }
+}
+
+fn Shed.advance(edit self) {
+  @steps += 1
+  @panel_volts = panel.volts_at(@light, 0.0)
+  @panel_amps = 0.0
+  if @ratio > 0 {
+    // A diode stops current flowing back into a panel that can't reach this voltage.
+    volts = @battery.volts() * F64(solar.ratio_scale) / F64(@ratio)
+    if volts < @panel_volts {
+      (@panel_volts, @panel_amps) = (volts, panel.amps_at(@light, volts))
+    }
+  }
+
+  supplied = @panel_volts * @panel_amps * converter_efficiency / @battery.volts()
+  used = if @is_watering and @is_pump_connected { pump_amps } else { 0.0 }
+  @battery.pass(supplied - used, 1.0 / F64(solar.steps_per_second), F64(@battery_temperature))
+}
+
+pub Shed is Board {
+  fn time(self) -> Time {
+    minutes = @steps / (60 * solar.steps_per_second)
+    Time { day: 1 + minutes / 1_440, minute: minutes % 1_440 }
+  }
+
+  fn sense(edit self) -> Reading? {
+    Reading {
+      panel_voltage: try Millivolts.of(max(try @measure(@panel_volts), 0)),
+      panel_current: try Milliamps.of(max(try @measure(@panel_amps), 0)),
+      battery_voltage: try Millivolts.of(try @measure(@battery.volts())),
+      battery_current: try SignedMilliamps.of(try @measure(@battery.amps)),
+      battery_temperature: @battery_temperature,
+    }
+  }
+
+  fn set_ratio(edit self, ratio: Ratio) { @ratio = ratio }
+  fn set_pump(edit self, is_connected: Bool) { @is_pump_connected = is_connected }
+}
+
+// A value in thousandths, with noise.
+fn Shed.measure(edit self, value: F64) -> Int? {
+  error = (2.0 * @noise.float() - 1.0) * F64(@sensor_noise)
+  (value * 1000.0 + error).round().to_int()
+}

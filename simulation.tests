@@ -1,0 +1,124 @@
+// The controller and the shed together.
+
+import ./control/samples { usual }
+import ./solar { Settings }
+
+type Rig { shed: Shed, controller: Controller, was_over_limit: Bool = false }
+
+fn Rig.new(battery_percent: Percent, light: Light, settings: Settings = usual) -> Rig {
+  var shed = Shed(battery_percent)
+  shed.light = light
+  shed.sensor_noise = each(u8(0), 8)
+  Rig { shed, controller: Controller(settings) }
+}
+
+// Every step also checks what the battery really gets. A burst of sun can take it over a limit for
+// the one step before the controller sees that, but never for two.
+fn Rig.run(edit self, length: Duration) {
+  for _ in 0..length / 100ms {
+    @shed.step(edit @controller)
+    max_volts = min(14.6 + 0.024 * F64(25 - @shed.battery_temperature), 15.0)
+    max_amps = F64(@controller.settings.max_current) / 1000.0
+    noise = (F64(@shed.sensor_noise) + 0.5) / 1000.0
+    is_over_limit =
+      @shed.battery_volts() > max_volts + noise or @shed.battery_amps() > max_amps + noise
+    expect not (is_over_limit and @was_over_limit)
+    @was_over_limit = is_over_limit
+  }
+}
+
+fn Rig.mean_watts(edit self, length: Duration) -> F64 {
+  before = @controller.today().energy
+  @run(length)
+  F64(@controller.today().energy - before) * 3.6 / length.float_seconds()
+}
+
+// The panel's highest peak above 15 V, by trying every tenth of a volt.
+fn best_watts(light: Light) -> F64 {
+  var best = 0.0
+  for tenths in 150..500 {
+    volts = F64(tenths) / 10.0
+    best = max(best, volts * panel.amps_at(light, volts))
+  }
+
+  best
+}
+
+const shades: List<Light> = [[0.6, 0.6, 0.6], [0.1, 0.1, 0.1], [0.8, 0.8, 0.1], [1.0, 0.6, 0.2]]
+
+test "the harvest is at least 97% of the panel's best, counting the sweeps" {
+  light = each(shades)
+  var rig = Rig(40, light)
+  expect rig.mean_watts(30m) >= 0.97 * best_watts(light)
+}
+
+test "shade that arrives is found by the next sweep" {
+  var rig = Rig(40, [0.6; 3])
+  rig.run(1m)
+  rig.shed.light = [0.6, 0.6, 0.1]
+  expect rig.mean_watts(3m) < best_watts(rig.shed.light) / 2.0
+  rig.run(2m)
+  expect rig.mean_watts(3m) > best_watts(rig.shed.light) * 0.99
+  expect rig.controller.today().false_peaks == 1
+}
+
+test "with power to spare, the current stays just under its limit" {
+  (max_current, least_current) = each((500, 200), (1_000, 700), (3_000, 2_700), (10_000, 9_400))
+  var rig = Rig(30, [1.0; 3], Settings { max_current, tail_current: 100 })
+  for step in 0..6_000 {
+    rig.run(100ms)
+    milliamps = rig.shed.battery_amps() * 1000.0
+    expect milliamps <= F64(max_current) and (milliamps > F64(least_current) or step < 100)
+  }
+}
+
+test "a battery is filled, and then kept at its corrected maintenance voltage" {
+  (celsius, volts) = each((-10, 14.44), (25, 13.6), (45, 13.12))
+  var rig = Rig(80, [1.0; 3])
+  rig.shed.battery_temperature = celsius
+  rig.run(4h)
+  expect rig.controller.stage() == :maintenance and rig.shed.battery_percent() > 95.0
+  expect (rig.shed.battery_volts() - volts).abs() < 0.02
+}
+
+test "a cloud that brings the current under the tail current doesn't finish the charge" {
+  var rig = Rig(88, [1.0; 3])
+  rig.run(5m)
+  rig.shed.light = [each(0.0, 0.01, 0.1); 3]
+  rig.run(30m)
+  expect rig.shed.battery_amps() < 1.5 and rig.controller.stage() == :topping
+}
+
+test "the converter stops at nightfall, and stays off" {
+  var rig = Rig(50, [0.5; 3])
+  rig.run(each(5s, 1m))
+  rig.shed.light = [0.0; 3]
+  for _ in 0..9_000 {
+    rig.run(100ms)
+    expect rig.shed.ratio == 0
+  }
+}
+
+test "a pump that's left on doesn't flatten the battery, and comes back with the sun" {
+  var rig = Rig(36, [0.0; 3])
+  rig.shed.is_watering = true
+  rig.run(2h)
+  expect not rig.shed.is_pump_connected and rig.shed.battery_percent() > 33.0
+  rig.shed.light = [1.0; 3]
+  rig.run(10m)
+  expect rig.shed.is_pump_connected
+}
+
+data Spell { light: [Percent; 3], is_watering: Bool, seconds: u8 }
+
+test "sudden sun, shade and watering never keep the battery over a limit" (
+  battery_percent: Percent,
+  spells: List<Spell>,
+) {
+  var rig = Rig(battery_percent, [0.0; 3])
+  for spell in spells {
+    for section, percent in spell.light { rig.shed.light[section] = F64(percent) / 80.0 }
+    rig.shed.is_watering = spell.is_watering
+    rig.run(Int(spell.seconds) * 1s)
+  }
+}
