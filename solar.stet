@@ -16,6 +16,7 @@ import ./control/stages { Charge }
 import ./control/tracker { Tracker }
 import ./control/units
 import ./harvest/meter { Entry, Meter }
+import ./harvest/report
 
 pub const steps_per_second = units.steps_per_second
 pub const ratio_scale = units.ratio_scale
@@ -75,6 +76,9 @@ pub fn Controller.today(self) -> read Day { @meter.today }
 // Returns the latest day to have ended, once. A day that isn't taken is replaced by the next.
 pub fn Controller.take_finished_day(edit self) -> Day? { @meter.take_finished() }
 
+// A page of text that explains a day's harvest, or the day so far.
+pub fn daily_report(day: Day) -> Text { report.of(day) }
+
 // Reads the board, takes one control step, and sets the board's outputs.
 pub fn Controller.tick(edit self) uses Board {
   claim Board.sense.calls.size == 1
@@ -128,6 +132,7 @@ pub fn Controller.step(edit self, time: Time, sensed: Reading?) -> Drive {
     @tracker.stop()
   }
 
+  entry.stage = @charge.stage
   @meter.record(time, entry)
   @drive()
 }
@@ -137,10 +142,7 @@ fn Controller.charge_battery(edit self, reading: Reading, edit entry: Entry) {
   was_running = @tracker.ratio > 0
   if was_running { entry.power = reading.panel_power() }
 
-  earlier_stage = @charge.stage
   @charge.step(@settings, reading)
-  if @charge.stage != earlier_stage { entry.new_stage = @charge.stage }
-
   if not @daylight.step(reading, was_running) {
     @tracker.stop()
     entry.activity = :dark

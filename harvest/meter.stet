@@ -27,7 +27,7 @@ const activity_count = Activity.all.size
 pub data Entry {
   power: Microwatts,
   activity: Activity,
-  new_stage: Stage? = none,
+  stage: Stage = :fast,
   is_pump_connected: Bool = true,
   left_false_peak: Bool = false,
 }
@@ -39,6 +39,7 @@ pub type Day {
   pub readonly steps: Size = 0,
   // For each hour, the steps spent on each Activity, in the order of `Activity.all`.
   pub readonly hourly_steps: [[Size; activity_count]; 24] = [[0; activity_count]; 24],
+  pub readonly stage: Stage = :fast,  // After the latest step.
   pub readonly false_peaks: Size = 0,
   pub readonly pump_off_steps: Size = 0,
   // When each of these first happened.
@@ -81,7 +82,7 @@ pub fn Meter.record(edit self, time: Time, entry: Entry) {
 
   if time.day != @today.number or @today.steps == max_day_steps {
     if @today.steps > 0 { @finished = @today }
-    @today = Day { number: time.day }
+    @today = Day { number: time.day, stage: @today.stage }
   }
 
   unrecorded = @fraction + entry.power
@@ -100,8 +101,12 @@ fn Day.add(edit self, minute: MinuteOfDay, energy: MilliwattHours, entry: Entry)
   @steps += 1
   @hourly_steps[hour][Int(entry.activity)] += 1
   if entry.left_false_peak { @false_peaks += 1 }
-  if entry.new_stage == :topping { @topping_began = @topping_began else minute }
-  if entry.new_stage == :maintenance { @charge_finished = @charge_finished else minute }
+  if entry.stage != @stage {
+    @stage = entry.stage
+    if @stage == :topping { @topping_began = @topping_began else minute }
+    if @stage == :maintenance { @charge_finished = @charge_finished else minute }
+  }
+
   if not entry.is_pump_connected {
     @pump_off_steps += 1
     @pump_off_from = @pump_off_from else minute

@@ -1,0 +1,84 @@
+import ../control/stages { Stage }
+import ../control/units { Microwatts }
+import ./meter { Entry, Meter, Time }
+
+test time_span {
+  1      => "1 s"
+  600    => "1 min"
+  35_700 => "1 h 00 min"
+  75_000 => "2 h 05 min"
+}
+
+test "a report explains the day" {
+  var meter = Meter.new()
+  spells = [
+    (300, 1_200, Entry { power: 0, activity: :dark, is_pump_connected: false }),
+    (540, 18_000, Entry { power: 60_010_000, activity: :tracking }),
+    (590, 1, Entry { power: 0, activity: :tracking, left_false_peak: true }),
+    (595, 30, Entry { power: 0, activity: :no_reading }),
+    (600, 36_000, Entry { power: 120_000_000, activity: :current_limit }),
+  ]
+  for (minute, steps, entry) in spells {
+    for _ in 0..steps { meter.record(Time { day: 3, minute }, entry) }
+  }
+
+  text = of(meter.today)
+  expect text.lines().filter(line => not line.ends_with("controller not running")).join("\n") == """
+    Day 3: 150.005 Wh from the panel
+
+    Hour         Wh                        Mostly
+    05:00     0.000                        too dark
+    09:00    30.005  ######                taking all the panel gave
+    10:00   120.000  ####################  held at the current limit
+
+    Where the time went:
+            2 min  too dark
+           30 min  taking all the panel gave
+       1 h 00 min  held at the current limit
+              3 s  sensors not answering
+
+    The battery still needs a fast charge.
+    1 sweep moved the panel off a false peak made by shade.
+    To protect the battery, the pump was off for 2 min, first at 05:00.
+    """
+}
+
+// The first stage is the one that yesterday ended in, and each of the others lasts an hour.
+fn summary_after(stages: [Stage]) -> Text {
+  var meter = Meter.new()
+  for hour, stage in stages {
+    meter.record(
+      Time { day: min(hour, 1), minute: hour * 60 },
+      Entry { power: 0, activity: :dark, stage },
+    )
+  }
+
+  charge_summary(meter.today)
+}
+
+test summary_after {
+  [:fast, :topping, :maintenance]    => "Topping began at 01:00, and the charge finished at 02:00."
+  [:fast, :topping, :fast]           => "Topping began at 01:00, but the charge didn't finish."
+  [:topping, :topping, :maintenance] => "The charge finished at 02:00."
+  [:topping, :topping]               => "The battery is still being topped up."
+  [:maintenance, :maintenance]       => "The battery was already charged, and stayed on maintenance."
+}
+
+expect summary_after([:topping, :maintenance, :fast, :topping])
+  == "A charge finished at 01:00, and topping began again at 03:00."
+
+fn printed_energy(line: Str, column: Int) -> Int {
+  line.words().get(column)?.replace(".", "").to_int() else panic("no energy in {line}")
+}
+
+test "the printed hours add up to the printed day" (steps: List<(MinuteOfDay, Microwatts)>) {
+  var meter = Meter.new()
+  for (minute, power) in steps {
+    meter.record(Time { day: 1, minute }, Entry { power, activity: :tracking })
+  }
+
+  text = of(meter.today)
+  lines = text.lines()
+  expect printed_energy(lines[0], 2) == meter.today.energy
+  expect lines[3..27].sum(line => printed_energy(line, 1)) == meter.today.energy
+}
