@@ -114,8 +114,11 @@ fn Tracker.nudge(edit self, climb: Climb, reading: Reading, max_stride: Stride) 
     climb.is_rising == (power >= climb.last_power)
   }
 
+  // In dim light, a nudge has to be larger to change the current by enough to measure.
+  divisor = reading.panel_current.clamp(sweep_divisor, nudge_divisor)
+
   // The end of the range can be the best point and yet on a steep slope, so leave it gently.
-  stride = if @ratio == max_ratio { 1 } else { min(1 + @ratio / nudge_divisor, max_stride) }
+  stride = if @ratio == max_ratio { 1 } else { min(1 + @ratio / divisor, max_stride) }
   @ratio = if is_rising { min(@ratio + stride, max_ratio) } else { max(@ratio - stride, 1) }
   @phase = :nudging(Climb { is_rising, last_power: power, steps_left: climb.steps_left - 1 })
 }
@@ -128,5 +131,5 @@ fn open_circuit_ratio(reading: Reading) -> RunningRatio {
 
 // Whether `best` is on another peak and clearly higher, and not just a little further up this one.
 fn is_false_peak(home: Point, best: Point) -> Bool {
-  (best.ratio - home.ratio).abs() > home.ratio / 8 and best.power > home.power + home.power / 16
+  (best.ratio - home.ratio).abs() > home.ratio / 5 and best.power > home.power + home.power / 16
 }

@@ -85,3 +85,18 @@ test "the tracker stays at the end of its range if the peak is beyond it" {
   _ = tracker.hunt(light, each(150..156))
   expect tracker.is_at_best(light)
 }
+
+test "nudging follows the peak as the light fades at dusk" {
+  var tracker = Tracker.new(), false_peaks = 0
+  for step in 0..8_900 {
+    false_peaks += tracker.hunt([0.012 - F64(step) / 1_000_000.0; 3], 1)
+  }
+
+  var power = 0
+  for _ in 0..20 {
+    false_peaks += tracker.hunt([0.0031; 3], 1)
+    power += reading_at([0.0031; 3], tracker.ratio).panel_power() / 20
+  }
+
+  expect false_peaks == 0 and power * 100 >= plain_best_power([0.0031; 3]) * 90
+}
