@@ -36,7 +36,7 @@ fn hour_row(day: Day, hour: Size) -> Text {
 
   energy = day.hourly_energy[hour]
   most_energy = day.hourly_energy.max() else 0
-  bar = if most_energy == 0 { "" } else { "#".repeat((energy * bar_width).ceil_div(most_energy)) }
+  bar = if most_energy == 0 { "" } else { "#".repeat(energy * bar_width / most_energy) }
   reason = main_activity(day, hour).map(describe) else "controller not running"
   "{clock_time(hour * 60)} {watt_hours(energy).pad_start(9)}  {bar.pad_end(bar_width)}  {reason}"
 }

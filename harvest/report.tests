@@ -28,7 +28,7 @@ test "a report explains the day" {
 
     Hour         Wh                        Mostly
     05:00     0.000                        too dark
-    09:00    30.005  ######                taking all the panel gave
+    09:00    30.005  #####                 taking all the panel gave
     10:00   120.000  ####################  held at the current limit
 
     Where the time went:
