@@ -1,0 +1,28 @@
+// Runs the controller for three simulated days, and prints each day's report.
+
+import ../simulation { Shed }
+import ../solar { Controller, Day, Settings }
+import ./weather { Weather }
+
+const battery = Settings { max_current: 10_000, tail_current: 1_500 }
+const steps_per_hour = 3_600 * solar.steps_per_second
+
+fn run_day(edit shed: Shed, edit controller: Controller, today: Weather) -> Day {
+  for step in 0..24 * steps_per_hour {
+    hour = F64(step) / F64(steps_per_hour)
+    shed.light = today.light(hour)
+    shed.battery_temperature = today.temperature(hour)
+    shed.is_watering = 5.0 <= hour < 6.5 or 20.0 <= hour < 21.5
+    shed.step(edit controller)
+  }
+
+  controller.take_finished_day() else panic("the shed's clock didn't pass midnight")
+}
+
+fn main() {
+  var shed = Shed(battery_percent: 40), controller = Controller(battery)
+  for today in Weather.all {
+    day = run_day(edit shed, edit controller, today)
+    Console.print("=== {today.description} ===\n{solar.daily_report(day)}\n")
+  }
+}

@@ -1,0 +1,18 @@
+test "a dull day loses the pump, and two brighter ones fill the battery" {
+  set_time_limit(120s)
+  var shed = Shed(battery_percent: 40), controller = Controller(battery)
+
+  dull = run_day(edit shed, edit controller, :overcast)
+  expect dull.pump_off_from is some(300..=390) and dull.topping_began is none
+  expect dull.false_peaks == 0
+
+  showery = run_day(edit shed, edit controller, :showery)
+  expect showery.false_peaks > 0 and showery.charge_finished is not none
+
+  clear = run_day(edit shed, edit controller, :clear)
+  expect clear.pump_off_steps == 0 and clear.charge_finished is not none
+
+  for day in [dull, showery, clear] {
+    expect day.energy > 100_000 and day.hourly_energy[4..22].sum() == day.energy
+  }
+}
