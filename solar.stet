@@ -51,12 +51,13 @@ pub data Drive { ratio: Ratio, is_pump_connected: Bool }
 pub type Controller {
   pub readonly settings: Settings,
   charge: Charge = Charge.new(),
-  daylight: Daylight = Daylight.new(),
+  internal readonly daylight: Daylight = Daylight.new(),
   tracker: Tracker = Tracker.new(),
-  pump: PumpSwitch = PumpSwitch.new(),
+  internal readonly pump: PumpSwitch = PumpSwitch.new(),
   meter: Meter = Meter.new(),
 }
   claim @settings.max_voltage >= settings.voltage_margin
+  claim @settings.pump_off_voltage < @settings.pump_on_voltage
 
 pub fn Controller.new(battery: Settings) -> Controller fails BadSettings {
   battery.validate()

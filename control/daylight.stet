@@ -18,6 +18,8 @@ pub fn Daylight.new() -> Daylight { Daylight {} }
 
 pub spec fn Daylight.is_resting(self) -> Bool { @rest_left > 0 }
 
+pub spec fn Daylight.is_fruitless_for(self, steps: Int) -> Bool { @fruitless_steps >= steps }
+
 // Returns whether the converter may run. `is_running` is whether it was on for this reading.
 pub fn Daylight.step(edit self, reading: Reading, is_running: Bool) -> Bool {
   if not is_running or reading.has_panel_current() {

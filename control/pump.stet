@@ -15,6 +15,14 @@ pub type PumpSwitch {
 
 pub fn PumpSwitch.new() -> PumpSwitch { PumpSwitch {} }
 
+pub spec fn PumpSwitch.is_off_or_low_for(self, steps: Int) -> Bool {
+  not @is_connected or @low_steps >= steps
+}
+
+pub spec fn PumpSwitch.is_on_or_recovered_for(self, steps: Int) -> Bool {
+  @is_connected or @recovered_steps >= steps
+}
+
 // A battery whose voltage couldn't be read counts as low.
 pub fn PumpSwitch.step(edit self, settings: Settings, battery_voltage: Millivolts?) {
   if @is_connected {

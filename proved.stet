@@ -1,0 +1,58 @@
+// Rules that span many steps. This file is only here for its proofs.
+
+import ./solar { Controller, Reading, Time }
+
+pub data Input { time: Time, sensed: Reading? }
+
+// Whatever came before, five seconds of a low or unreadable battery leave the pump disconnected.
+pub fn run_on_low_battery(edit controller: Controller, inputs: [Input]) {
+  proved require every input in inputs {
+    if input.sensed is some(reading) {
+      reading.battery_voltage < controller.settings.pump_off_voltage
+    }
+  }
+
+  claim if inputs.size >= 50 { not controller.drive().is_pump_connected }
+
+  for done, input in inputs {
+    invariant controller.settings == old controller.settings
+    invariant controller.pump.is_off_or_low_for(done)
+
+    _ = controller.step(input.time, input.sensed)
+  }
+}
+
+// Whatever came before, a minute of a well-charged battery leaves the pump connected.
+pub fn run_on_good_battery(edit controller: Controller, inputs: [Input]) {
+  proved require every input in inputs {
+    input.sensed is some(reading) and reading.battery_voltage >= controller.settings.pump_on_voltage
+  }
+
+  claim if inputs.size >= 600 { controller.drive().is_pump_connected }
+
+  for done, input in inputs {
+    invariant controller.settings == old controller.settings
+    invariant controller.pump.is_on_or_recovered_for(done)
+
+    _ = controller.step(input.time, input.sensed)
+  }
+}
+
+// Whatever voltage the panel shows, a running converter stops after ten seconds without current.
+// Returns whether it stopped.
+pub fn run_without_current(edit controller: Controller, inputs: [Input]) -> Bool {
+  proved require controller.drive().ratio > 0
+  proved require every input in inputs {
+    if input.sensed is some(reading) { reading.panel_current < 10 }
+  }
+
+  claim if inputs.size >= 100 { result }
+
+  for done, input in inputs {
+    invariant controller.drive().ratio > 0 and controller.daylight.is_fruitless_for(done)
+
+    if controller.step(input.time, input.sensed).ratio == 0 { return true }
+  }
+
+  false
+}
