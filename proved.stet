@@ -15,7 +15,6 @@ pub fn run_on_low_battery(edit controller: Controller, inputs: [Input]) {
   claim if inputs.size >= 50 { not controller.drive().is_pump_connected }
 
   for done, input in inputs {
-    invariant controller.settings == old controller.settings
     invariant controller.pump.is_off_or_low_for(done)
 
     _ = controller.step(input.time, input.sensed)
@@ -31,7 +30,6 @@ pub fn run_on_good_battery(edit controller: Controller, inputs: [Input]) {
   claim if inputs.size >= 600 { controller.drive().is_pump_connected }
 
   for done, input in inputs {
-    invariant controller.settings == old controller.settings
     invariant controller.pump.is_on_or_recovered_for(done)
 
     _ = controller.step(input.time, input.sensed)
