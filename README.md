@@ -55,7 +55,7 @@ To drive your own hardware, provide the `Board` port, as [simulation.stet](simul
 
 ## What's proved
 These hold for all readings, and all settings that are accepted. They're about what the sensors show, so a burst of sun can take the battery over a limit until the next step sees it.
-- **The battery comes first.** The converter is switched off in any step that finds the battery unreadable, outside its temperatures, over `max_current` or `max_voltage`, or more than 200 mV over its stage's corrected voltage. It's already turned down once the battery is over that voltage, or within 3% of `max_current`.
+- **The battery comes first.** The converter is switched off in any step that finds the battery unreadable, outside its temperatures, over `max_current` or `max_voltage`, or more than 200 mV over its stage's corrected voltage. Its ratio is already being lowered once the battery is over that voltage, or within 3% of `max_current`.
 - **A cloud doesn't finish a charge.** A charge finishes only from topping, in a step where the panel gives current and the battery is no more than 50 mV under its topping voltage.
 - **The converter stays off in the dark.** It's off whenever the panel's voltage isn't above the battery's, and stops after ten seconds without current, whatever the voltage. Unless it's resting after that, it does start when the panel is over 2 V above a battery that has room.
 - **The hours add up exactly to the day.** Each step's energy goes to the hour that the clock shows, and a fraction of a milliwatt-hour is carried on and not lost.

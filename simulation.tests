@@ -122,3 +122,10 @@ test "sudden sun, shade and watering never keep the battery over a limit" (
     rig.run(Int(spell.seconds) * 1s)
   }
 }
+
+test "the README's example reports an hour on a shaded panel" {
+  var controller = Controller(usual), shed = Shed(battery_percent: 50)
+  shed.light = [1.0, 1.0, 0.2]
+  for _ in 0..3_600 * solar.steps_per_second { shed.step(edit controller) }
+  expect solar.daily_report(controller.today()).starts_with("Day 1: 124.")
+}

@@ -95,6 +95,7 @@ pub fn Controller.tick(edit self) uses Board {
 
 // Takes one control step. `sensed` is none if the sensors couldn't be read.
 pub fn Controller.step(edit self, time: Time, sensed: Reading?) -> Drive {
+  claim never panics
   claim never allocates
   claim terminates
   claim result == @drive() and @settings == old @settings

@@ -26,7 +26,7 @@ pub data Settings {
 }
 
 pub table BadSettings | advice: Str {
-  max_current         | "max_current must be at least 500 mA, since the ratio is too coarse for less"
+  max_current         | "max_current must be at least 500 mA"
   tail_current        | "tail_current must be above 0, and at most half of max_current"
   temperatures        | "min_temperature must be below max_temperature"
   topping_voltage     | "topping_voltage must be at least 200 mV below max_voltage"
@@ -44,7 +44,7 @@ pub BadSettings is Shown {
 // Fails if the settings contradict each other.
 pub fn Settings.validate(self) fails BadSettings {
   lowest_target = @corrected(@maintenance_voltage, @max_temperature)
-  if @max_current < 500 { fail :max_current }
+  if @max_current < 500 { fail :max_current }  // The ratio is too coarse to hold less.
   if not (0 < @tail_current <= @max_current / 2) { fail :tail_current }
   if @min_temperature >= @max_temperature { fail :temperatures }
   if @topping_voltage + voltage_margin > @max_voltage { fail :topping_voltage }
