@@ -1,14 +1,24 @@
 // The controller and the shed together.
 
+import math { pi }
 import ./control/samples { usual }
 import ./solar { Settings }
 
 type Rig { shed: Shed, controller: Controller, was_over_limit: Bool = false }
 
 fn Rig.new(battery_percent: Percent, light: Light, settings: Settings = usual) -> Rig {
+  Rig.with_noise(each(u8(0), 8), battery_percent, light, settings)
+}
+
+fn Rig.with_noise(
+  noise: u8,
+  battery_percent: Percent,
+  light: Light,
+  settings: Settings = usual,
+) -> Rig {
   var shed = Shed(battery_percent)
   shed.light = light
-  shed.sensor_noise = each(u8(0), 8)
+  shed.sensor_noise = noise
   Rig { shed, controller: Controller(settings) }
 }
 
@@ -31,6 +41,10 @@ fn Rig.mean_watts(edit self, length: Duration) -> F64 {
   before = @controller.today().energy
   @run(length)
   F64(@controller.today().energy - before) * 3.6 / length.float_seconds()
+}
+
+fn Rig.reports(self, line: Str) -> Bool {
+  solar.daily_report(@controller.today()).lines().has(line)
 }
 
 // The panel's highest peak above 15 V, by trying every tenth of a volt.
@@ -60,6 +74,42 @@ test "shade that arrives is found by the next sweep" {
   rig.run(2m)
   expect rig.mean_watts(3m) > best_watts(rig.shed.light) * 0.99
   expect rig.controller.today().false_peaks == 1
+}
+
+const no_shade = "No sweep found the panel on a false peak."
+
+// Runs from midnight to midnight with no shade. `noon` is the light when the sun is highest.
+fn Rig.run_june_day(edit self, noon: Brightness) {
+  for second in 0..24 * 3_600 {
+    hour = F64(second) / 3_600.0
+    height = if 4.75 < hour < 21.25 { (pi * (hour - 4.75) / 16.5).sin() } else { 0.0 }
+    @shed.light = [noon * height * height; 3]
+    @run(1s)
+  }
+}
+
+test "noise in an hour of dim, even light isn't reported as shade" {
+  (noise, brightness) = each((u8(8), 0.002), (u8(4), 0.01))
+  var rig = Rig.with_noise(noise, 50, [brightness; 3])
+  rig.run(1h)
+  expect rig.controller.today().false_peaks == 0 and rig.reports(no_shade)
+}
+
+test "noise on a dull June day isn't reported as shade" {
+  set_time_limit(120s)
+  var rig = Rig.with_noise(8, 50, [0.0; 3])
+  rig.run_june_day(0.1)
+  expect rig.controller.take_finished_day()?.false_peaks == 0
+}
+
+test "real shade is left and reported through the noise, on a dull day too" {
+  (open, shaded, least_watts) = each((0.6, 0.1, 75.0), (0.1, 0.015, 11.4))
+  var rig = Rig.with_noise(8, 40, [open; 3])
+  rig.run(1m)
+  rig.shed.light = [open, open, shaded]
+  rig.run(5m)
+  expect rig.mean_watts(3m) >= least_watts
+  expect rig.reports("1 sweep moved the panel off a false peak made by shade.")
 }
 
 test "with power to spare, the current stays just under its limit" {
