@@ -54,3 +54,30 @@ pub fn run_without_current(edit controller: Controller, inputs: [Input]) -> Bool
 
   false
 }
+
+// Takes two steps, and returns whether the second added a false peak to the day's count.
+pub fn run_to_false_peak(edit controller: Controller, first: Input, second: Input) -> Bool {
+  // It does so only if the panel's power really rose, whichever way the sensors were out.
+  claim if result {
+    first.sensed is some(before)
+      and second.sensed is some(after)
+      and every low: Truth, high: Truth {
+        if could_show(low, before) and could_show(high, after) {
+          high.millivolts * high.milliamps > low.millivolts * low.milliamps
+        }
+      }
+  }
+
+  _ = controller.step(first.time, first.sensed)
+  count = controller.today().false_peaks
+  _ = controller.step(second.time, second.sensed)
+  controller.today().false_peaks > count
+}
+
+// What the panel is really giving.
+data Truth { millivolts: Size, milliamps: Size }
+
+spec fn could_show(truth: Truth, reading: Reading) -> Bool {
+  (reading.panel_voltage - truth.millivolts).abs() <= 8
+    and (reading.panel_current - truth.milliamps).abs() <= 8
+}
