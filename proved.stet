@@ -71,6 +71,15 @@ pub fn run_to_false_peak(edit controller: Controller, first: Input, second: Inpu
   _ = controller.step(first.time, first.sensed)
   count = controller.today().false_peaks
   _ = controller.step(second.time, second.sensed)
+
+  // The worst case is a first reading that's too low, and a second that's too high.
+  prove if controller.today().false_peaks > count {
+    first.sensed is some(before)
+      and second.sensed is some(after)
+      and max(after.panel_voltage - 8, 0) * max(after.panel_current - 8, 0)
+        > (before.panel_voltage + 8) * (before.panel_current + 8)
+  }
+
   controller.today().false_peaks > count
 }
 

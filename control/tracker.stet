@@ -4,6 +4,7 @@
 // every five minutes, the tracker sweeps the whole range. It sweeps upwards from the ratio that
 // draws no power, so that it meets a limit from below and can stop there.
 
+import ./curve { Sample }
 import ./limits { Stride, Verdict }
 import ./units { Microwatts, Ratio, Reading, max_ratio, ratio_scale, steps_per_minute }
 
@@ -15,7 +16,7 @@ const sweep_divisor = 32
 
 type RunningRatio = Int where 1 <= it <= max_ratio
 
-data Point { ratio: RunningRatio, power: Microwatts }
+data Point { ratio: RunningRatio, sample: Sample }
 
 // `home` is where the tracker was before the sweep, if the converter was running.
 data Sweep { home: RunningRatio?, best: Point }
@@ -57,7 +58,8 @@ fn Tracker.seek(edit self, max_stride: Stride, reading: Reading) -> Bool {
   match @phase {
     :off(home) => {
       @ratio = open_circuit_ratio(reading)
-      @phase = :sweeping(Sweep { home, best: Point { ratio: @ratio, power: 0 } })
+      idle = Sample { voltage: reading.panel_voltage, current: 0 }
+      @phase = :sweeping(Sweep { home, best: Point { ratio: @ratio, sample: idle } })
     }
     :sweeping(sweep) => @continue_sweep(sweep, @point(reading), max_stride)
     :trying_home(best) => {
@@ -66,7 +68,7 @@ fn Tracker.seek(edit self, max_stride: Stride, reading: Reading) -> Bool {
     }
     :trying_best(home) => {
       best = @point(reading)
-      if home.power > best.power { @ratio = home.ratio }
+      if home.sample.power() > best.sample.power() { @ratio = home.ratio }
       @phase = :nudging(Climb {})
       return is_false_peak(home, best)
     }
@@ -79,11 +81,12 @@ fn Tracker.seek(edit self, max_stride: Stride, reading: Reading) -> Bool {
 fn Tracker.point(self, reading: Reading) -> Point {
   require @ratio > 0
 
-  Point { ratio: @ratio, power: reading.panel_power() }
+  sample = Sample { voltage: reading.panel_voltage, current: reading.panel_current }
+  Point { ratio: @ratio, sample }
 }
 
 fn Tracker.continue_sweep(edit self, sweep: Sweep, here: Point, max_stride: Stride) {
-  best = if here.power > sweep.best.power { here } else { sweep.best }
+  best = if here.sample.power() > sweep.best.sample.power() { here } else { sweep.best }
   if @ratio < max_ratio {
     @ratio = min(@ratio + min(1 + @ratio / sweep_divisor, max_stride), max_ratio)
     @phase = :sweeping(Sweep { ..sweep, best })
@@ -131,5 +134,7 @@ fn open_circuit_ratio(reading: Reading) -> RunningRatio {
 
 // Whether `best` is on another peak and clearly higher, and not just a little further up this one.
 fn is_false_peak(home: Point, best: Point) -> Bool {
-  (best.ratio - home.ratio).abs() > home.ratio / 5 and best.power > home.power + home.power / 16
+  (best.ratio - home.ratio).abs() > home.ratio / 5
+    and best.sample.power() > home.sample.power() + home.sample.power() / 16
+    and best.sample.surely_beats(home.sample)
 }
