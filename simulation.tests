@@ -102,6 +102,13 @@ test "noise on a dull June day isn't reported as shade" {
   expect rig.controller.take_finished_day()?.false_peaks == 0
 }
 
+test "a tracker that noise has led off the only peak doesn't blame shade" {
+  (brightness, length) = each((0.0025, 1h), (0.009, 4h))
+  var rig = Rig.with_noise(8, 50, [brightness; 3])
+  rig.run(length)
+  expect rig.controller.today().false_peaks == 0
+}
+
 test "real shade is left and reported through the noise, on a dull day too" {
   (open, shaded, least_watts) = each((0.6, 0.1, 75.0), (0.1, 0.015, 11.4))
   var rig = Rig.with_noise(8, 40, [open; 3])
