@@ -1,3 +1,4 @@
+import random
 import ../physics/panel { Light }
 import ./samples { sunny }
 
@@ -99,4 +100,50 @@ test "nudging follows the peak as the light fades at dusk" {
   }
 
   expect false_peaks == 0 and power * 100 >= plain_best_power([0.0031; 3]) * 90
+}
+
+// Runs one sweep from `home`, with sensors that are out by up to 8, and most often by just that.
+// `light` is given the minutes since it began. Returns whether it left a false peak.
+fn noisy_sweep(home: RunningRatio, max_stride: Stride, seed: u32, light: fn(F64) -> Light) -> Bool {
+  var tracker = Tracker { phase: :off(home) }, rng = random.new(seed), steps = 0
+  loop {
+    var reading = reading_at(light(F64(steps) / F64(steps_per_minute)), tracker.ratio)
+    reading.panel_voltage = max(reading.panel_voltage + rng.between(-20, 20).clamp(-8, 8), 0)
+    reading.panel_current = max(reading.panel_current + rng.between(-20, 20).clamp(-8, 8), 0)
+    if tracker.step(:seek(max_stride), reading) { return true }
+    if tracker.phase is :nudging(_) { return false }
+    steps += 1
+  }
+}
+
+// Thousandths of full sun in a minute. A clear June morning brightens by up to 3.
+type SlowChange = Int where -3 <= it <= 3
+
+test "even light is never a false peak, wherever the tracker was and however slowly it sweeps" (
+  seed: u32,
+  change: SlowChange,
+) {
+  var rng = random.new(seed)
+  start = 1.2 * (-7.0 * rng.float()).exp()  // From dusk to more than full sun.
+  home = rng.between(2_500, max_ratio)
+  expect not noisy_sweep(home, each(1, 4, 20, 76, 1_000), seed, minutes => {
+    [max(start + minutes * F64(change) / 1_000.0, 0.0005); 3]
+  })
+}
+
+test "a real false peak is counted through the noise, however slowly the tracker sweeps" (
+  seed: u32,
+) {
+  var rng = random.new(seed)
+  open = 0.08 * (2.7 * rng.float()).exp()  // From a dull day to more than full sun.
+  shade = open * (0.03 + 0.4 * rng.float())
+
+  // Shade arrives and leaves the tracker at too high a voltage, or thins and leaves it too low.
+  (earlier, light): (Light, Light) =
+    each(([open; 3], [open, open, shade]), ([open, open, shade], [open, open, 0.8 * open]))
+  var tracker = Tracker.new()
+  _ = tracker.hunt(earlier, 150)
+  _ = tracker.hunt(light, 150)
+  expect not tracker.is_at_best(light)
+  expect noisy_sweep(tracker.ratio, each(1, 4, 20, 76, 1_000), seed, _ => light)
 }
