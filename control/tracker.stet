@@ -4,7 +4,7 @@
 // every five minutes, the tracker sweeps the whole range. It sweeps upwards from the ratio that
 // draws no power, so that it meets a limit from below and can stop there.
 
-import ./curve { Sample }
+import ./curve { Curve, Sample }
 import ./limits { Stride, Verdict }
 import ./units { Microwatts, Ratio, Reading, max_ratio, ratio_scale, steps_per_minute }
 
@@ -19,7 +19,7 @@ type RunningRatio = Int where 1 <= it <= max_ratio
 data Point { ratio: RunningRatio, sample: Sample }
 
 // `home` is where the tracker was before the sweep, if the converter was running.
-data Sweep { home: RunningRatio?, best: Point }
+data Sweep { home: RunningRatio?, best: Point, curve: Curve }
 
 data Climb { is_rising: Bool = true, last_power: Microwatts = 0, steps_left: Size = sweep_interval }
 
@@ -28,12 +28,13 @@ data Climb { is_rising: Bool = true, last_power: Microwatts = 0, steps_left: Siz
 type Phase =
   | off(RunningRatio?)  // The next sweep's home.
   | sweeping(Sweep)
-  | trying_home(RunningRatio)  // The sweep's best ratio.
-  | trying_best(Point)         // Home.
+  | trying_home(RunningRatio, Bool)  // The sweep's best ratio, and whether it saw shade.
+  | trying_best(Point, Bool)         // Home, and whether the sweep saw shade.
   | nudging(Climb)
 
 pub type Tracker { pub readonly ratio: Ratio = 0, phase: Phase = :off(none) }
   claim (@ratio == 0) == (@phase is :off(_))
+  claim if @phase is :sweeping(sweep) { sweep.curve.steps < @ratio }  // Each step raises the ratio.
 
 pub fn Tracker.new() -> Tracker { Tracker {} }
 
@@ -59,18 +60,21 @@ fn Tracker.seek(edit self, max_stride: Stride, reading: Reading) -> Bool {
     :off(home) => {
       @ratio = open_circuit_ratio(reading)
       idle = Sample { voltage: reading.panel_voltage, current: 0 }
-      @phase = :sweeping(Sweep { home, best: Point { ratio: @ratio, sample: idle } })
+      best = Point { ratio: @ratio, sample: idle }
+      @phase = :sweeping(Sweep { home, best, curve: Curve(idle) })
     }
     :sweeping(sweep) => @continue_sweep(sweep, @point(reading), max_stride)
-    :trying_home(best) => {
-      @phase = :trying_best(@point(reading))
+    :trying_home(best, saw_shade) => {
+      @phase = :trying_best(@point(reading), saw_shade)
       @ratio = best
     }
-    :trying_best(home) => {
+    :trying_best(home, saw_shade) => {
       best = @point(reading)
       if home.sample.power() > best.sample.power() { @ratio = home.ratio }
       @phase = :nudging(Climb {})
-      return is_false_peak(home, best)
+
+      // A gain alone isn't enough, since noise can lead the nudges far down the only peak's side.
+      return saw_shade and is_clear_gain(home, best)
     }
     :nudging(climb) => @nudge(climb, reading, max_stride)
   }
@@ -86,13 +90,17 @@ fn Tracker.point(self, reading: Reading) -> Point {
 }
 
 fn Tracker.continue_sweep(edit self, sweep: Sweep, here: Point, max_stride: Stride) {
+  proved require sweep.curve.steps < @ratio
+
   best = if here.sample.power() > sweep.best.sample.power() { here } else { sweep.best }
+  var curve = sweep.curve
+  curve.add(here.sample)
   if @ratio < max_ratio {
     @ratio = min(@ratio + min(1 + @ratio / sweep_divisor, max_stride), max_ratio)
-    @phase = :sweeping(Sweep { ..sweep, best })
+    @phase = :sweeping(Sweep { ..sweep, best, curve })
   } else if sweep.home is some(home) {
     @ratio = home
-    @phase = :trying_home(best.ratio)
+    @phase = :trying_home(best.ratio, curve.has_ledge)
   } else {
     @ratio = best.ratio
     @phase = :nudging(Climb {})
@@ -132,8 +140,8 @@ fn open_circuit_ratio(reading: Reading) -> RunningRatio {
   (reading.battery_voltage * ratio_scale / reading.panel_voltage).clamp(1, max_ratio)
 }
 
-// Whether `best` is on another peak and clearly higher, and not just a little further up this one.
-fn is_false_peak(home: Point, best: Point) -> Bool {
+// Whether `best` is far from home, and clearly higher.
+fn is_clear_gain(home: Point, best: Point) -> Bool {
   (best.ratio - home.ratio).abs() > home.ratio / 5
     and best.sample.power() > home.sample.power() + home.sample.power() / 16
     and best.sample.surely_beats(home.sample)

@@ -131,19 +131,18 @@ test "even light is never a false peak, wherever the tracker was and however slo
   })
 }
 
-test "a real false peak is counted through the noise, however slowly the tracker sweeps" (
-  seed: u32,
-) {
+test "a real false peak is counted through the noise, in a fast or a slow sweep" (seed: u32) {
   var rng = random.new(seed)
   open = 0.08 * (2.7 * rng.float()).exp()  // From a dull day to more than full sun.
   shade = open * (0.03 + 0.4 * rng.float())
 
   // Shade arrives and leaves the tracker at too high a voltage, or thins and leaves it too low.
-  (earlier, light): (Light, Light) =
-    each(([open; 3], [open, open, shade]), ([open, open, shade], [open, open, 0.8 * open]))
+  // The second's ledge is low, and a sweep at a stride of 1 is slow enough for the sun to make one.
+  (earlier, light, least_stride): (Light, Light, Stride) =
+    each(([open; 3], [open, open, shade], 1), ([open, open, shade], [open, open, 0.8 * open], 3))
   var tracker = Tracker.new()
   _ = tracker.hunt(earlier, 150)
   _ = tracker.hunt(light, 150)
   expect not tracker.is_at_best(light)
-  expect noisy_sweep(tracker.ratio, each(1, 4, 20, 76, 1_000), seed, _ => light)
+  expect noisy_sweep(tracker.ratio, each(least_stride, 4, 20, 76, 1_000), seed, _ => light)
 }
