@@ -1,8 +1,7 @@
 # Notes
 
 ## Open questions
-- The spec names no battery. The stages that it describes are those of lead-acid, so the defaults are for a 12 V lead-acid battery. Do they match the real one's data sheet?
-- The spec names no converter. It's taken to be a step-down (buck) converter, so a higher switching ratio pulls the panel's voltage down.
+- On a dull day, a section with about 5% less light than the next can make a false peak that costs 3 or 4 W, and yet give readings that errors of 8 mA could get from an evenly lit panel. Rules 8 and 9 clash there. Rule 8 wins, so that peak is left but not counted. Is that the right way round?
 
 ## Rules that always hold
 1. The battery's voltage and current limits always come before more power.
@@ -12,8 +11,12 @@
 5. The pump is disconnected when the battery is low.
 6. Shade doesn't leave the panel stuck on a false peak.
 7. A control step is a few integer operations, and never crashes with the converter left running.
+8. With sensors within 8 mV and 8 mA, an evenly lit panel in steady or slowly changing light is never reported as shaded. A sweep counts only when its gain is more than those errors could explain.
+9. Real shade that costs several watts is reported, on dull days too.
 
 ## Other rules
+- Light changes slowly if it moves the panel's current by no more than 20 mA a minute. A sweep allows for that much, so one that a battery limit slows down needs deeper shade to count.
+- A sweep is counted only if it also moves the ratio by over a fifth, and gains over a sixteenth. One that starts the converter, or that a limit ends, is never counted.
 - Topping begins when the panel brings the battery to its topping voltage.
 - A charge finishes after five unbroken minutes at that voltage with no more than the tail current, or after `max_topping_minutes` at that voltage in all. Time when the panel can't hold the voltage counts for neither.
 - A minute below the recharge voltage begins a new fast charge, from any stage. A night alone doesn't.

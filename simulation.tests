@@ -156,6 +156,15 @@ test "the converter stops at nightfall, and stays off" {
   }
 }
 
+test "sensors inside their limit tell dusk from daylight" {
+  var rig = Rig(50, [0.0001; 3]), steps_on = 0
+  for _ in 0..36_000 {
+    rig.run(100ms)
+    steps_on = if rig.shed.ratio > 0 { steps_on + 1 } else { 0 }
+    expect steps_on <= 100
+  }
+}
+
 test "a pump that's left on doesn't flatten the battery, and comes back with the sun" {
   var rig = Rig(36, [0.0; 3])
   rig.shed.is_watering = true
