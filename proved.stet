@@ -69,8 +69,9 @@ pub fn run_to_false_peak(edit controller: Controller, first: Input, second: Inpu
   }
 
   _ = controller.step(first.time, first.sensed)
-  count = controller.today().false_peaks
+  var count = controller.today().false_peaks
   _ = controller.step(second.time, second.sensed)
+  if controller.today().steps == 1 { count = 0 }  // A new day has begun.
 
   // The worst case is a first reading that's too low, and a second that's too high.
   prove if controller.today().false_peaks > count {
