@@ -110,7 +110,10 @@ pub fn Controller.step(edit self, time: Time, sensed: Reading?) -> Drive {
 
   // A charge finishes only from topping, and only while the panel is holding the voltage up.
   claim if @stage() == :maintenance and (old self).stage() != :maintenance {
-    (old self).stage() == :topping and sensed is some(reading) and is_topping_up(@settings, reading)
+    (old self).stage() == :topping
+      and (old self).drive().ratio > 0
+      and sensed is some(reading)
+      and is_topping_up(@settings, reading)
   }
 
   // None of that is met by staying off: with light and room in the battery, the converter starts.
@@ -144,7 +147,7 @@ fn Controller.charge_battery(edit self, reading: Reading, edit entry: Entry) {
   was_running = @tracker.ratio > 0
   if was_running { entry.power = reading.panel_power() }
 
-  @charge.step(@settings, reading)
+  @charge.step(@settings, reading, was_running)
   if not @daylight.step(reading, was_running) {
     @tracker.stop()
     entry.activity = :dark
@@ -188,6 +191,7 @@ spec fn is_over_target(battery: Settings, stage: Stage, reading: Reading) -> Boo
 spec fn is_topping_up(battery: Settings, reading: Reading) -> Bool {
   reading.panel_current >= 10
     and reading.battery_voltage >= target_voltage(battery, :topping, reading) - 50
+    and battery.min_temperature <= reading.battery_temperature <= battery.max_temperature
 }
 
 spec fn Controller.is_ready_to_start(self, reading: Reading) -> Bool {

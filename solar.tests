@@ -45,10 +45,37 @@ test "a gap in the readings restarts the wait for a finished charge" {
   var controller = Controller(usual)
   _ = controller.repeat(full, 2_000)
   _ = controller.repeat(none, 1)
+  _ = controller.repeat(full, 1)  // The converter is still off for this one.
   _ = controller.repeat(full, 2_999)
   expect controller.stage() == :topping
   _ = controller.repeat(full, 1)
   expect controller.stage() == :maintenance
+}
+
+test "a charge neither advances nor finishes while the converter is off" {
+  // The panel's sensor shows 10 mA, though the battery is too hot, over a limit or not yet
+  // charging.
+  idle = Reading { ..sunny(14_400, 0), panel_current: 10 }
+  reading = each(
+    Reading { ..idle, battery_voltage: 12_950, battery_temperature: 85 },
+    Reading { ..idle, battery_voltage: 14_800, battery_temperature: -21 },
+    Reading { ..idle, battery_voltage: 14_601 },
+    Reading { ..idle, panel_voltage: 16_000 },
+  )
+  var controller = Controller(usual)
+  _ = controller.repeat(sunny(14_400, 5_000), each(0, 10))
+  _ = controller.repeat(none, 1)
+  stage = controller.stage()
+  for _ in 0..181 * 600 {
+    expect controller.step(noon, reading).ratio == 0 and controller.stage() == stage
+  }
+}
+
+test "one reading of a battery that's too hot doesn't begin topping" {
+  var controller = Controller(usual)
+  _ = controller.repeat(charging, 10)
+  _ = controller.repeat(Reading { ..charging, battery_voltage: 12_950, battery_temperature: 85 }, 1)
+  expect controller.stage() == :fast
 }
 
 test "the day's record has the energy, and what the controller was doing" {

@@ -42,16 +42,12 @@ pub fn judge(settings: Settings, target: Millivolts, reading: Reading) -> Verdic
 // The limit that the battery is at or over, or none if it could take more power.
 pub fn reached(settings: Settings, target: Millivolts, reading: Reading) -> Limit? {
   if is_too_hot_or_cold(settings, reading) { return :temperature }
-  if is_at_voltage(target, reading) { return :voltage }
+  if reading.battery_voltage >= target - hold_tolerance { return :voltage }
   if reading.battery_current >= settings.max_current - 2 * current_margin(settings) {
     return :current
   }
 
   none
-}
-
-pub fn is_at_voltage(target: Millivolts, reading: Reading) -> Bool {
-  reading.battery_voltage >= target - hold_tolerance
 }
 
 // How far under the limit to aim, so that neither ripple nor the smallest nudge switches the

@@ -34,7 +34,8 @@ pub fn Charge.target_voltage(self, settings: Settings, temperature: Celsius) -> 
   settings.corrected(voltage, temperature)
 }
 
-pub fn Charge.step(edit self, settings: Settings, reading: Reading) {
+// `is_running` is whether the converter was on for this reading.
+pub fn Charge.step(edit self, settings: Settings, reading: Reading, is_running: Bool) {
   if reading.battery_voltage >= settings.recharge_voltage {
     @sagging_steps = 0
   } else if @sagging_steps + 1 < recharge_delay {
@@ -43,8 +44,11 @@ pub fn Charge.step(edit self, settings: Settings, reading: Reading) {
     self = Charge.new()
   }
 
+  // A battery that's too hot to charge has so low a target that it can be there without any help.
   target = @target_voltage(settings, reading.battery_temperature)
-  is_held = reading.has_panel_current() and limits.is_at_voltage(target, reading)
+  is_held = is_running
+    and reading.has_panel_current()
+    and limits.reached(settings, target, reading) == :voltage
   match @stage {
     :fast => if is_held { @stage = :topping }
     :topping => if is_held { @count_held_step(settings, reading) } else { @interrupt() }

@@ -10,7 +10,7 @@ table Weather | reading: Reading {
 }
 
 fn Charge.endure(edit self, weather: Weather, steps: Int) -> Stage {
-  for _ in 0..steps { @step(usual, weather.reading) }
+  for _ in 0..steps { @step(usual, weather.reading, true) }
   @stage
 }
 
@@ -43,9 +43,9 @@ test "a worn battery is topped for three hours, not counting clouds" {
 
 test "a cold battery needs a higher voltage to begin topping" {
   var charge = Charge.new()
-  charge.step(usual, Reading { ..sunny(14_400, 5_000), battery_temperature: 10 })
+  charge.step(usual, Reading { ..sunny(14_400, 5_000), battery_temperature: 10 }, true)
   expect charge.stage == :fast
-  charge.step(usual, Reading { ..sunny(14_760, 5_000), battery_temperature: 10 })
+  charge.step(usual, Reading { ..sunny(14_760, 5_000), battery_temperature: 10 }, true)
   expect charge.stage == :topping
 }
 
@@ -68,7 +68,7 @@ test "the stages agree with the plain version" (spells: List<(Weather, Minutes)>
   var charge = Charge.new(), history = List<Weather>()
   for (weather, minutes) in spells {
     for _ in 0..minutes {
-      for _ in 0..600 { charge.step(settings, weather.reading) }
+      for _ in 0..600 { charge.step(settings, weather.reading, true) }
       history.push(weather)
       expect charge.stage == plain_stage(history)
     }
