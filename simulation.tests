@@ -76,6 +76,36 @@ test "shade that arrives is found by the next sweep" {
   expect rig.controller.today().false_peaks == 1
 }
 
+test "a panel with a sack over part of it is still harvested, under any current limit" {
+  (light, max_current, least_watts): (Light, Milliamps, F64) = each(
+    ([1.0, 1.0, 0.001], 500, 4.0),
+    ([1.0, 1.0, 0.0001], 1_000, 10.0),
+    ([1.0, 0.001, 0.001], 2_000, 22.0),
+    ([1.0, 0.0001, 0.0001], 5_000, 25.0),
+  )
+  var rig = Rig(30, light, Settings { max_current, tail_current: 100 })
+  rig.run(10m)
+  expect rig.mean_watts(15m) >= least_watts
+}
+
+test "a sack that's taken off while the converter rests doesn't overload the battery" {
+  var rig = Rig(30, [1.0, 1.0, 0.0001], Settings { max_current: 500, tail_current: 100 })
+  rig.run(each(11s, 69s, 139s))
+  expect rig.shed.ratio == 0
+
+  // The last has a cloud arrive in the same step, and leave the idle voltage just where it was.
+  // Nothing shows that, so like a burst of sun it's seen after one step of running.
+  (brightness, expected_steps_over) = each((1.0, 0), (0.5, 0), (0.1, 0), (0.03, 0), (0.05, 1))
+  rig.shed.light = [brightness; 3]
+  var steps_over = 0
+  for _ in 0..1_800 {
+    rig.run(100ms)
+    if rig.shed.battery_amps() > 0.5 { steps_over += 1 }
+  }
+
+  expect steps_over == expected_steps_over and rig.shed.battery_amps() > 0.2
+}
+
 const no_shade = "No sweep found the panel on a false peak."
 
 // Runs from midnight to midnight with no shade. `noon` is the light when the sun is highest.

@@ -149,7 +149,7 @@ fn Controller.charge_battery(edit self, reading: Reading, edit entry: Entry) {
 
   @charge.step(@settings, reading, was_running)
   if not @daylight.step(reading, was_running) {
-    @tracker.stop()
+    @tracker.pause(reading)
     entry.activity = :dark
     return
   }

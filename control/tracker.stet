@@ -6,7 +6,7 @@
 
 import ./curve { Curve, Sample }
 import ./limits { Stride, Verdict }
-import ./units { Microwatts, Ratio, Reading, max_ratio, ratio_scale, steps_per_minute }
+import ./units { Microwatts, Millivolts, Ratio, Reading, max_ratio, ratio_scale, steps_per_minute }
 
 const sweep_interval = 5 * steps_per_minute
 
@@ -14,12 +14,18 @@ const sweep_interval = 5 * steps_per_minute
 const nudge_divisor = 256
 const sweep_divisor = 32
 
+// An idle panel whose voltage moves by no more than this, in millivolts, is in much the same light.
+const idle_tolerance = 200
+
 type RunningRatio = Int where 1 <= it <= max_ratio
 
 data Point { ratio: RunningRatio, sample: Sample }
 
 // `home` is where the tracker was before the sweep, if the converter was running.
-data Sweep { home: RunningRatio?, best: Point, curve: Curve }
+data Sweep { home: RunningRatio?, idle_voltage: Millivolts, best: Point, curve: Curve }
+
+// A sweep that began at `idle_voltage` had no current when it got down to `voltage`.
+data Headway { idle_voltage: Millivolts, voltage: Millivolts }
 
 data Climb { is_rising: Bool = true, last_power: Microwatts = 0, steps_left: Size = sweep_interval }
 
@@ -27,13 +33,14 @@ data Climb { is_rising: Bool = true, last_power: Microwatts = 0, steps_left: Siz
 // consecutive steps, and the tracker keeps the better.
 type Phase =
   | off(RunningRatio?)  // The next sweep's home.
+  | paused(Headway)
   | sweeping(Sweep)
   | trying_home(RunningRatio, Bool)  // The sweep's best ratio, and whether it saw shade.
   | trying_best(Point, Bool)         // Home, and whether the sweep saw shade.
   | nudging(Climb)
 
 pub type Tracker { pub readonly ratio: Ratio = 0, phase: Phase = :off(none) }
-  claim (@ratio == 0) == (@phase is :off(_))
+  claim (@ratio == 0) == (@phase is :off(_) | :paused(_))
   claim if @phase is :sweeping(sweep) { sweep.curve.steps < @ratio }  // Each step raises the ratio.
 
 pub fn Tracker.new() -> Tracker { Tracker {} }
@@ -55,14 +62,32 @@ pub fn Tracker.step(edit self, verdict: Verdict, reading: Reading) -> Bool {
 
 pub fn Tracker.stop(edit self) { self = Tracker.new() }
 
+// Stops for want of light. A section that's covered over can give no current for more of a slow
+// sweep than the converter may run without any. So while the light stays the same, the tracker
+// remembers how far the sweep got, or it would never reach what the other sections can give.
+pub fn Tracker.pause(edit self, reading: Reading) {
+  match @phase {
+    :sweeping(sweep) if reading.panel_voltage > reading.battery_voltage => {
+      // This goes by the ratio, since failing light can pull the panel lower than the sweep had.
+      voltage = min(reading.battery_voltage * ratio_scale / @ratio, sweep.idle_voltage)
+      self = Tracker { phase: :paused(Headway { idle_voltage: sweep.idle_voltage, voltage }) }
+    }
+    :paused(headway) if headway.still_holds(reading) => {}
+    else => @stop()
+  }
+}
+
+fn Headway.still_holds(self, idle: Reading) -> Bool {
+  (idle.panel_voltage - @idle_voltage).abs() <= idle_tolerance
+}
+
 fn Tracker.seek(edit self, max_stride: Stride, reading: Reading) -> Bool {
   match @phase {
-    :off(home) => {
-      @ratio = open_circuit_ratio(reading)
-      idle = Sample { voltage: reading.panel_voltage, current: 0 }
-      best = Point { ratio: @ratio, sample: idle }
-      @phase = :sweeping(Sweep { home, best, curve: Curve(idle) })
-    }
+    :off(home) => @begin_sweep(home, reading, reading.panel_voltage)
+    // The light may have grown by the tolerance, so this goes back by as much.
+    :paused(headway) if headway.still_holds(reading) =>
+      @begin_sweep(none, reading, min(headway.voltage + idle_tolerance, reading.panel_voltage))
+    :paused(_) => @begin_sweep(none, reading, reading.panel_voltage)
     :sweeping(sweep) => @continue_sweep(sweep, @point(reading), max_stride)
     :trying_home(best, saw_shade) => {
       @phase = :trying_best(@point(reading), saw_shade)
@@ -87,6 +112,15 @@ fn Tracker.point(self, reading: Reading) -> Point {
 
   sample = Sample { voltage: reading.panel_voltage, current: reading.panel_current }
   Point { ratio: @ratio, sample }
+}
+
+// `idle` was read with the converter off, and the panel is to give no current at `voltage`.
+fn Tracker.begin_sweep(edit self, home: RunningRatio?, idle: Reading, voltage: Millivolts) {
+  ratio = ratio_for(voltage, idle.battery_voltage)
+  sample = Sample { voltage: idle.panel_voltage, current: 0 }
+  best = Point { ratio, sample }
+  sweep = Sweep { home, idle_voltage: idle.panel_voltage, best, curve: Curve(sample) }
+  self = Tracker { ratio, phase: :sweeping(sweep) }
 }
 
 fn Tracker.continue_sweep(edit self, sweep: Sweep, here: Point, max_stride: Stride) {
@@ -134,10 +168,10 @@ fn Tracker.nudge(edit self, climb: Climb, reading: Reading, max_stride: Stride) 
   @phase = :nudging(Climb { is_rising, last_power: power, steps_left: climb.steps_left - 1 })
 }
 
-// The ratio at which current begins to flow, from a reading taken with the converter off.
-fn open_circuit_ratio(reading: Reading) -> RunningRatio {
-  if reading.panel_voltage <= reading.battery_voltage { return max_ratio }
-  (reading.battery_voltage * ratio_scale / reading.panel_voltage).clamp(1, max_ratio)
+// The ratio that holds the panel at a voltage.
+fn ratio_for(panel_voltage: Millivolts, battery_voltage: Millivolts) -> RunningRatio {
+  if panel_voltage <= battery_voltage { return max_ratio }
+  (battery_voltage * ratio_scale / panel_voltage).clamp(1, max_ratio)
 }
 
 // Whether `best` is far from home, and clearly higher.
