@@ -3,6 +3,8 @@
 
 pub module
 
+must not panic
+
 import random { Rng }
 import ./physics/battery { Battery }
 import ./physics/panel
@@ -12,6 +14,10 @@ import ./solar {
 
 const converter_efficiency = 0.96
 const pump_amps = 4.0
+const steps_per_minute = 60 * solar.steps_per_second
+const steps_per_day = 24 * 60 * steps_per_minute
+
+type StepOfDay = Int where 0 <= it < steps_per_day
 
 pub type Brightness = panel.Brightness
 pub type Light = panel.Light
@@ -28,7 +34,8 @@ pub type Shed {
   is_pump_connected: Bool = true,
   panel_volts: F64 = 0.0,
   panel_amps: F64 = 0.0,
-  steps: Size = 0,
+  day: Int = 1,
+  step_of_day: StepOfDay = 0,
   noise: Rng = random.new(1),
 }
 
@@ -49,7 +56,9 @@ pub fn Shed.step(edit self, edit controller: Controller) {
 }
 
 fn Shed.advance(edit self) {
-  @steps += 1
+  @step_of_day = (@step_of_day + 1) % steps_per_day
+  if @step_of_day == 0 { @day = @day +% 1 }  // A day's number only has to change at midnight.
+
   @panel_volts = panel.volts_at(@light, 0.0)
   @panel_amps = 0.0
   if @ratio > 0 {
@@ -66,10 +75,7 @@ fn Shed.advance(edit self) {
 }
 
 pub Shed is Board {
-  fn time(self) -> Time {
-    minutes = @steps / (60 * solar.steps_per_second)
-    Time { day: 1 + minutes / 1_440, minute: minutes % 1_440 }
-  }
+  fn time(self) -> Time { Time { day: @day, minute: @step_of_day / steps_per_minute } }
 
   fn sense(edit self) -> Reading? {
     Reading {

@@ -225,3 +225,13 @@ test "the README's example reports an hour on a shaded panel" {
   for _ in 0..3_600 * solar.steps_per_second { shed.step(edit controller) }
   expect solar.daily_report(controller.today()).starts_with("Day 1: 124.")
 }
+
+test "the shed's clock passes midnight, whatever the day's number" {
+  var controller = Controller(usual), shed = Shed(battery_percent: 50)
+  (today, tomorrow) = each((1, 2), (Int.max_value(), Int.min_value()))
+  (shed.day, shed.step_of_day) = (today, 863_998)
+  shed.step(edit controller)
+  expect controller.today().number == today and controller.today().hourly_steps[23].sum() == 1
+  shed.step(edit controller)
+  expect controller.today().number == tomorrow and controller.today().hourly_steps[0].sum() == 1
+}
