@@ -6,7 +6,7 @@ pub module
 must not panic
 
 import random { Rng }
-import ./physics/battery { Battery }
+import ./physics/battery { Battery, plate_ohms }
 import ./physics/panel
 import ./solar {
   Board, Celsius, Controller, Milliamps, Millivolts, Ratio, Reading, SignedMilliamps, Time,
@@ -59,18 +59,25 @@ fn Shed.advance(edit self) {
   @step_of_day = (@step_of_day + 1) % steps_per_day
   if @step_of_day == 0 { @day = @day +% 1 }  // A day's number only has to change at midnight.
 
+  used = if @is_watering and @is_pump_connected { pump_amps } else { 0.0 }
+  var supplied = 0.0
   @panel_volts = panel.volts_at(@light, 0.0)
   @panel_amps = 0.0
   if @ratio > 0 {
+    // The drop across the battery's plates follows the current at once, so the two are solved
+    // together. Taking it from the step before would make the current ring in bright sun.
+    gain = F64(solar.ratio_scale) / F64(@ratio)
+    volts = gain * @battery.volts_at(-used)
+    ohms = gain * gain * converter_efficiency * plate_ohms
+
     // A diode stops current flowing back into a panel that can't reach this voltage.
-    volts = @battery.volts() * F64(solar.ratio_scale) / F64(@ratio)
     if volts < @panel_volts {
-      (@panel_volts, @panel_amps) = (volts, panel.amps_at(@light, volts))
+      @panel_amps = panel.amps_at(@light, volts, ohms)
+      @panel_volts = volts + @panel_amps * ohms
+      supplied = @panel_amps * gain * converter_efficiency
     }
   }
 
-  supplied = @panel_volts * @panel_amps * converter_efficiency / @battery.volts()
-  used = if @is_watering and @is_pump_connected { pump_amps } else { 0.0 }
   @battery.pass(supplied - used, 1.0 / F64(solar.steps_per_second), F64(@battery_temperature))
 }
 

@@ -1,5 +1,6 @@
 // The controller and the shed together.
 
+import arrays
 import math { pi }
 import ./control/samples { usual }
 import ./solar { Settings }
@@ -157,6 +158,35 @@ test "with power to spare, the current stays just under its limit" {
     milliamps = rig.shed.battery_amps() * 1000.0
     expect milliamps <= F64(max_current) and (milliamps > F64(least_current) or step < 100)
   }
+}
+
+// Runs for five minutes, in which the battery has to stay under its current limit at every step.
+fn Rig.expect_no_overshoot(edit self) {
+  for _ in 0..3_000 {
+    @run(100ms)
+    expect @shed.battery_amps() * 1000.0 <= F64(@controller.settings.max_current)
+  }
+}
+
+test "steady sun never takes the battery over a small current limit" {
+  (brightness, max_current) = each((1.0, 500), (1.0, 1_000), (1.2, 3_000), (2.0, 10_000))
+  settings = Settings { max_current, tail_current: 100 }
+  for battery_percent in 0..50 {
+    var rig = Rig.with_noise(0, battery_percent, [brightness; 3], settings)
+    rig.expect_no_overshoot()
+  }
+}
+
+type MaxCurrent = Int where 500 <= it <= 20_000
+
+test "no steady light takes the battery over any current limit" (
+  battery_percent: Percent,
+  max_current: MaxCurrent,
+  light: [Percent; 3],
+) {
+  settings = Settings { max_current, tail_current: 100 }
+  var rig = Rig(battery_percent, arrays.map(light, percent => F64(percent) / 50.0), settings)
+  rig.expect_no_overshoot()
 }
 
 test "a battery is filled, and then kept at its corrected maintenance voltage" {

@@ -4,7 +4,7 @@
 // builds and fades slowly. The fuller it is, the less current that surface charge lets through.
 
 const capacity_amp_seconds = 80.0 * 3600.0
-const plate_ohms = 0.03
+pub const plate_ohms = 0.03
 const surface_farads = 200.0
 
 pub type Battery {
@@ -15,7 +15,11 @@ pub type Battery {
 
 pub fn Battery.new(charge: F64) -> Battery { Battery { charge } }
 
-pub fn Battery.volts(self) -> F64 { 11.6 + 1.2 * @charge + @amps * plate_ohms + @surface_volts }
+pub fn Battery.volts(self) -> F64 { @volts_at(@amps) }
+
+pub fn Battery.volts_at(self, amps: F64) -> F64 {
+  11.6 + 1.2 * @charge + amps * plate_ohms + @surface_volts
+}
 
 // Passes a current into the battery, or out of it if it's negative, for a fraction of a second.
 pub fn Battery.pass(edit self, amps: F64, seconds: F64, celsius: F64) {

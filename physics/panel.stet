@@ -22,12 +22,13 @@ pub fn volts_at(light: Light, amps: F64) -> F64 {
   volts
 }
 
-// The inverse of `volts_at`, by bisection. It's 0 at or above the open-circuit voltage.
-pub fn amps_at(light: Light, volts: F64) -> F64 {
+// The inverse of `volts_at`, by bisection, for a load that adds `ohms` volts for each amp. It's 0
+// at or above the open-circuit voltage.
+pub fn amps_at(light: Light, volts: F64, ohms: F64 = 0.0) -> F64 {
   var low = 0.0, high = full_sun_amps * max(light[0], max(light[1], light[2]))
   for _ in 0..14 {
     middle = (low + high) / 2.0
-    if volts_at(light, middle) > volts { low = middle } else { high = middle }
+    if volts_at(light, middle) > volts + middle * ohms { low = middle } else { high = middle }
   }
 
   low
