@@ -67,6 +67,100 @@ test "the harvest is at least 97% of the panel's best, counting the sweeps" {
   expect rig.mean_watts(30m) >= 0.97 * best_watts(light)
 }
 
+// What the battery had, on average, over some time.
+data Mean { amps: F64 = 0.0, volts: F64 = 0.0 }
+
+fn Rig.mean(edit self, length: Duration) -> Mean {
+  steps = length / 100ms
+  var mean = Mean {}
+  for _ in 0..steps {
+    @run(100ms)
+    mean.amps += @shed.battery_amps() / F64(steps)
+    mean.volts += @shed.battery_volts() / F64(steps)
+  }
+
+  mean
+}
+
+// What the battery got, as a share of the most that the panel and `max_amps` allow. A ratio stops
+// at 95%, and the converter loses 4%.
+fn Mean.share(self, light: Light, max_amps: F64) -> F64 {
+  var best = 0.0
+  for tenths in 0..400 {
+    volts = @volts / 0.95 + F64(tenths) / 10.0
+    best = max(best, volts * panel.amps_at(light, volts))
+  }
+
+  @amps / min(best * 0.96 / @volts, max_amps)
+}
+
+// The controller aims 3% or 128 mA under the limit. A small limit costs a larger share of the
+// harvest, since that margin is more of it, and its sweeps are slower.
+table Charger | max_current: Milliamps | aimed_amps: F64 | least_share: F64 {
+  half_amp    | 500                    | 0.372           | 0.58
+  one_amp     | 1_000                  | 0.872           | 0.73
+  three_amps  | 3_000                  | 2.872           | 0.86
+  ten_amps    | 10_000                 | 9.688           | 0.94
+}
+
+fn Charger.rig(self, light: Light) -> Rig {
+  Rig(30, light, Settings { max_current: @max_current, tail_current: 100 })
+}
+
+fn expect_fair_harvest(charger: Charger, light: Light) {
+  var rig = charger.rig(light), whole = Mean {}, best_minute = 0.0
+  for _ in 0..15 {
+    minute = rig.mean(1m)
+    whole.amps += minute.amps / 15.0
+    whole.volts += minute.volts / 15.0
+    best_minute = max(best_minute, minute.share(light, charger.aimed_amps))
+  }
+
+  expect whole.share(light, F64(charger.max_current) / 1000.0) >= charger.least_share
+
+  // At the smallest limit, one sweep can take the whole quarter of an hour.
+  expect best_minute >= 0.95 or charger == :half_amp
+}
+
+type Daylit = Int where 2 <= it <= 120  // A percentage of full sun.
+
+test "a quarter of an hour in any steady shade gives most of what the limit allows" (
+  charger: Charger,
+  light: [Daylit; 3],
+) {
+  set_time_limit(120s)
+  expect_fair_harvest(charger, arrays.map(light, percent => F64(percent) / 100.0))
+}
+
+test "so does the worst shade that a search of 6,000 patterns found for each limit" {
+  (charger, light): (Charger, Light) = each(
+    (:half_amp, [0.6751, 0.0207, 0.0204]),
+    (:one_amp, [0.024, 0.3777, 0.0206]),
+    (:three_amps, [0.1203, 1.0159, 0.0282]),
+    (:ten_amps, [0.3173, 1.1268, 0.0687]),
+  )
+  expect_fair_harvest(charger, light)
+}
+
+test "however deep the shade, the highest peak is reached within the hour" (
+  charger: Charger,
+  seed: u32,
+) {
+  set_time_limit(120s)
+  var rng = random.new(seed)
+  open = 0.4 + 0.8 * rng.float()
+
+  // The other two sections get from a ten-thousandth of full sun up to all of it.
+  light: Light = [open, (-9.2 * rng.float()).exp(), (-9.2 * rng.float()).exp()]
+  var rig = charger.rig(light), share = 0.0
+  for _ in 0..360 {
+    share = rig.mean(10s).share(light, charger.aimed_amps)
+    if share >= 0.9 { break }
+  }
+
+  expect share >= 0.9
+}
+
 test "shade that arrives is found by the next sweep" {
   var rig = Rig(40, [0.6; 3])
   rig.run(1m)
