@@ -300,6 +300,24 @@ test "a cloud that brings the current under the tail current doesn't finish the 
   expect rig.shed.battery_amps() < 1.5 and rig.controller.stage() == :topping
 }
 
+type NearlyFull = Int where 85 <= it <= 100
+
+test "whatever clouds pass, a battery that's called charged is at least 97% full" (
+  battery_percent: NearlyFull,
+  seed: u32,
+) {
+  set_time_limit(120s)
+  var rig = Rig(battery_percent, [0.0; 3]), rng = random.new(seed)
+  for spell in 0..8 {
+    // Most clouds leave enough light for a current near the tail current.
+    rig.shed.light = [if spell % 2 == 0 { 1.0 } else { 0.2 * rng.float() }; 3]
+    for _ in 0..rng.between(1, 600) {
+      rig.run(1s)
+      expect rig.controller.stage() != :maintenance or rig.shed.battery_percent() >= 97.0
+    }
+  }
+}
+
 test "the converter stops at nightfall, and stays off" {
   var rig = Rig(50, [0.5; 3])
   rig.run(each(5s, 1m))
@@ -331,15 +349,33 @@ test "a pump that's left on doesn't flatten the battery, and comes back with the
 
 data Spell { light: [Percent; 3], is_watering: Bool, seconds: u8 }
 
+fn Rig.endure(edit self, spell: Spell) {
+  for section, percent in spell.light { @shed.light[section] = F64(percent) / 80.0 }
+  @shed.is_watering = spell.is_watering
+  @run(Int(spell.seconds) * 1s)
+}
+
 test "sudden sun, shade and watering never keep the battery over a limit" (
   battery_percent: Percent,
   spells: List<Spell>,
 ) {
   var rig = Rig(battery_percent, [0.0; 3])
+  for spell in spells { rig.endure(spell) }
+}
+
+type ShedCelsius = Int where -30 <= it <= 60
+
+test "nor do they with any current limit, at any temperature" (
+  battery_percent: Percent,
+  max_current: MaxCurrent,
+  celsius: ShedCelsius,
+  spells: List<Spell>,
+) {
+  var rig = Rig(battery_percent, [0.0; 3], Settings { max_current, tail_current: 100 })
+  rig.shed.battery_temperature = celsius
   for spell in spells {
-    for section, percent in spell.light { rig.shed.light[section] = F64(percent) / 80.0 }
-    rig.shed.is_watering = spell.is_watering
-    rig.run(Int(spell.seconds) * 1s)
+    rig.endure(spell)
+    if not (-20 <= celsius <= 50) { expect rig.shed.battery_amps() <= 0.0 }
   }
 }
 
