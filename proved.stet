@@ -1,8 +1,78 @@
 // Rules that span many steps. This file is only here for its proofs.
 
-import ./solar { Controller, Reading, Time }
+import ./solar { Controller, Drive, Reading, Settings, Time }
 
 pub data Input { time: Time, sensed: Reading? }
+
+// One step as the hardware saw it: the outputs that were in force, and what the sensors showed.
+pub data Step { drive: Drive, sensed: Reading? }
+
+// How many of the latest steps pass a test, without a break.
+spec fn streak(steps: [Step], passes: fn(Step) -> Bool) -> Int {
+  claim 0 <= result <= steps.size
+
+  last = steps.last() else return 0
+  if passes(last) { streak(steps[..steps.size - 1], passes) + 1 } else { 0 }
+}
+
+// Runs from any moment of a fast charge until the charge finishes, and returns the steps taken.
+pub fn run_to_finished_charge(edit controller: Controller, inputs: [Input]) -> List<Step> {
+  proved require controller.stage() == :fast
+
+  spec battery = old controller.settings
+  spec held_steps = result.count(step => is_held(battery, step))
+  spec full_steps = streak(result, step => is_full(battery, step))
+  spec max_held_steps = 600 * battery.max_topping_minutes
+
+  // It takes five unbroken minutes at the tail current, or the whole time allowed for topping. Only
+  // steps in which the panel holds the voltage up count, so a cloud adds to neither.
+  claim if controller.stage() == :maintenance { full_steps >= 3_000 or held_steps > max_held_steps }
+
+  // Either of those does finish it, unless the battery has been low enough to begin again.
+  claim if controller.stage() != :maintenance {
+    result.size == inputs.size
+      and (result.any(step => is_sagging(battery, step))
+        or (full_steps <= 3_000 and held_steps <= max_held_steps))
+  }
+
+  var steps = List<Step>()
+  for done, input in inputs {
+    spec held = steps.count(step => is_held(battery, step))
+    spec full = streak(steps, step => is_full(battery, step))
+
+    invariant steps.size == done and controller.settings == battery
+    invariant controller.stage() != :maintenance and controller.charge.tail_steps <= full
+    invariant controller.stage() == :fast or controller.charge.held_steps < held
+    invariant controller.charge.held_steps < max_held_steps
+    invariant if not steps.any(step => is_sagging(battery, step)) {
+      if controller.stage() == :fast {
+        held == 0 and full == 0
+      } else {
+        held == controller.charge.held_steps + 1 and full <= controller.charge.tail_steps + 1
+      }
+    }
+
+    steps.push(Step { drive: controller.drive(), sensed: input.sensed })
+    _ = controller.step(input.time, input.sensed)
+    if controller.stage() == :maintenance { break }
+  }
+
+  steps
+}
+
+spec fn is_held(battery: Settings, step: Step) -> Bool {
+  step.drive.ratio > 0 and step.sensed is some(reading) and solar.is_topping_up(battery, reading)
+}
+
+spec fn is_full(battery: Settings, step: Step) -> Bool {
+  is_held(battery, step)
+    and step.sensed is some(reading)
+    and reading.battery_current <= battery.tail_current
+}
+
+spec fn is_sagging(battery: Settings, step: Step) -> Bool {
+  step.sensed is some(reading) and reading.battery_voltage < battery.recharge_voltage
+}
 
 // Whatever came before, five seconds of a low or unreadable battery leave the pump disconnected.
 pub fn run_on_low_battery(edit controller: Controller, inputs: [Input]) {

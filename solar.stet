@@ -50,7 +50,7 @@ pub data Drive { ratio: Ratio, is_pump_connected: Bool }
 
 pub type Controller {
   pub readonly settings: Settings,
-  charge: Charge = Charge.new(),
+  internal readonly charge: Charge = Charge.new(),
   internal readonly daylight: Daylight = Daylight.new(),
   tracker: Tracker = Tracker.new(),
   internal readonly pump: PumpSwitch = PumpSwitch.new(),
@@ -58,6 +58,7 @@ pub type Controller {
 }
   claim @settings.max_voltage >= settings.voltage_margin
   claim @settings.pump_off_voltage < @settings.pump_on_voltage
+  claim @settings.max_topping_minutes > 0
 
 pub fn Controller.new(battery: Settings) -> Controller fails BadSettings {
   battery.validate()
@@ -188,7 +189,7 @@ spec fn is_over_target(battery: Settings, stage: Stage, reading: Reading) -> Boo
       > min((battery.max_current * 31).ceil_div(32), battery.max_current - 128)
 }
 
-spec fn is_topping_up(battery: Settings, reading: Reading) -> Bool {
+internal spec fn is_topping_up(battery: Settings, reading: Reading) -> Bool {
   reading.panel_current >= 10
     and reading.battery_voltage >= target_voltage(battery, :topping, reading) - 50
     and battery.min_temperature <= reading.battery_temperature <= battery.max_temperature

@@ -15,13 +15,16 @@ pub type Stage = fast | topping | maintenance
 
 pub type Charge {
   pub readonly stage: Stage = :fast,
-  held_steps: Size = 0,     // All the time at the topping voltage, in this charge.
-  tail_steps: Size = 0,     // The latest unbroken part of that with no more than the tail current.
+  // All the time at the topping voltage, in this charge.
+  pub readonly held_steps: Size = 0,
+  // The latest unbroken part of that with no more than the tail current.
+  pub readonly tail_steps: Size = 0,
   sagging_steps: Size = 0,  // Unbroken time below the recharge voltage.
 }
   where held_steps < 65_535 * steps_per_minute
     and tail_steps < tail_delay
     and sagging_steps < recharge_delay
+  claim @stage == :topping or (@held_steps == 0 and @tail_steps == 0)
 
 pub fn Charge.new() -> Charge { Charge {} }
 
@@ -60,6 +63,8 @@ pub fn Charge.step(edit self, settings: Settings, reading: Reading, is_running: 
 pub fn Charge.interrupt(edit self) { @tail_steps = 0 }
 
 fn Charge.count_held_step(edit self, settings: Settings, reading: Reading) {
+  proved require @stage == :topping
+
   held_steps = @held_steps + 1
   tail_steps = if reading.battery_current <= settings.tail_current { @tail_steps + 1 } else { 0 }
   max_held_steps = Int(settings.max_topping_minutes) * steps_per_minute
