@@ -106,6 +106,72 @@ pub fn run_on_good_battery(edit controller: Controller, inputs: [Input]) {
   }
 }
 
+// Runs from any moment when the pump is connected, as it is at first, and returns the steps taken.
+pub fn run_pump(edit controller: Controller, inputs: [Input]) -> List<Step> {
+  proved require controller.drive().is_pump_connected
+
+  spec battery = old controller.settings
+
+  claim result.size == inputs.size
+
+  // Once it's disconnected, nothing but an unbroken minute of a recovered battery brings it back.
+  claim if result.last() is some(last)
+      and not last.drive.is_pump_connected
+      and is_pump_on(controller) {
+    streak(result, step => has_recovered(battery, step)) >= 600
+  }
+
+  // It's never taken away from a battery that isn't low.
+  claim if result.last() is some(last)
+      and last.drive.is_pump_connected
+      and not is_pump_on(controller) {
+    is_low(battery, last)
+  }
+
+  // Gaps don't hide a low battery. It goes once the low readings are 50 ahead of the others.
+  claim if is_pump_on(controller) and result.all(step => step.drive.is_pump_connected) {
+    result.count(step => is_low(battery, step)) - result.count(step => not is_low(battery, step))
+      < 50
+  }
+
+  var steps = List<Step>()
+  for done, input in inputs {
+    spec recovered = streak(steps, step => has_recovered(battery, step))
+
+    invariant steps.size == done and controller.settings == battery
+    invariant controller.pump.has_recovered_for_at_most(recovered)
+    invariant if steps.last() is some(last)
+        and last.drive.is_pump_connected != is_pump_on(controller) {
+      if is_pump_on(controller) { recovered >= 600 } else { is_low(battery, last) }
+    }
+
+    invariant if steps.all(step => step.drive.is_pump_connected) {
+      controller.pump.is_off_or_low_for(
+        steps.count(step => is_low(battery, step)) - steps.count(step => not is_low(battery, step))
+      )
+    }
+
+    steps.push(Step { drive: controller.drive(), sensed: input.sensed })
+    _ = controller.step(input.time, input.sensed)
+  }
+
+  steps
+}
+
+spec fn is_pump_on(controller: Controller) -> Bool { controller.drive().is_pump_connected }
+
+spec fn has_recovered(battery: Settings, step: Step) -> Bool {
+  step.sensed is some(reading) and reading.battery_voltage >= battery.pump_on_voltage
+}
+
+spec fn is_low(battery: Settings, step: Step) -> Bool {
+  if step.sensed is some(reading) {
+    reading.battery_voltage < battery.pump_off_voltage
+  } else {
+    true
+  }
+}
+
 // Whatever voltage the panel shows, a running converter stops after ten seconds without current.
 // Returns whether it stopped.
 pub fn run_without_current(edit controller: Controller, inputs: [Input]) -> Bool {

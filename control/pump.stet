@@ -23,6 +23,10 @@ pub spec fn PumpSwitch.is_on_or_recovered_for(self, steps: Int) -> Bool {
   @is_connected or @recovered_steps >= steps
 }
 
+pub spec fn PumpSwitch.has_recovered_for_at_most(self, steps: Int) -> Bool {
+  @is_connected or @recovered_steps <= steps
+}
+
 // A battery whose voltage couldn't be read counts as low.
 pub fn PumpSwitch.step(edit self, settings: Settings, battery_voltage: Millivolts?) {
   if @is_connected {
