@@ -1,11 +1,18 @@
 // Rules that span many steps. This file is only here for its proofs.
 
-import ./solar { Controller, Drive, Reading, Settings, Time }
+import ./solar { Controller, Drive, Reading, Settings, Stage, Time }
 
 pub data Input { time: Time, sensed: Reading? }
 
-// One step as the hardware saw it: the outputs that were in force, and what the sensors showed.
-pub data Step { drive: Drive, sensed: Reading? }
+// One step as its caller saw it: the outputs that were in force, what the sensors showed, and the
+// stage that this led to.
+pub data Step { drive: Drive, sensed: Reading?, stage: Stage }
+
+fn take_step(edit controller: Controller, input: Input) -> Step {
+  drive = controller.drive()
+  _ = controller.step(input.time, input.sensed)
+  Step { drive, sensed: input.sensed, stage: controller.stage() }
+}
 
 // How many of the latest steps pass a test, without a break.
 spec fn streak(steps: [Step], passes: fn(Step) -> Bool) -> Int {
@@ -52,8 +59,7 @@ pub fn run_to_finished_charge(edit controller: Controller, inputs: [Input]) -> L
       }
     }
 
-    steps.push(Step { drive: controller.drive(), sensed: input.sensed })
-    _ = controller.step(input.time, input.sensed)
+    steps.push(take_step(edit controller, input))
     if controller.stage() == :maintenance { break }
   }
 
@@ -151,8 +157,7 @@ pub fn run_pump(edit controller: Controller, inputs: [Input]) -> List<Step> {
       )
     }
 
-    steps.push(Step { drive: controller.drive(), sensed: input.sensed })
-    _ = controller.step(input.time, input.sensed)
+    steps.push(take_step(edit controller, input))
   }
 
   steps
@@ -189,6 +194,92 @@ pub fn run_without_current(edit controller: Controller, inputs: [Input]) -> Bool
   }
 
   false
+}
+
+// Runs from any moment between sweeps until the converter is switched off, as it is before each
+// one. Returns the steps taken.
+pub fn run_between_sweeps(edit controller: Controller, inputs: [Input]) -> List<Step> {
+  proved require not controller.tracker.is_sweeping()
+
+  spec battery = old controller.settings
+
+  claim result.size == inputs.size or controller.drive().ratio == 0
+
+  // Only a battery at its limit puts that off for more than five minutes, and three steps.
+  claim streak(result, step => not is_at_limit(battery, step)) <= 3_003
+
+  var steps = List<Step>()
+  for done, input in inputs {
+    invariant steps.size == done and controller.settings == battery
+    invariant controller.tracker.is_due_within(
+      3_003 - streak(steps, step => not is_at_limit(battery, step))
+    )
+
+    if controller.drive().ratio == 0 { break }
+    steps.push(take_step(edit controller, input))
+  }
+
+  steps
+}
+
+// Starts the converter with `first`, and runs until the sweep ends. Returns the steps after
+// `first`.
+pub fn run_sweep(edit controller: Controller, first: Input, inputs: [Input]) -> List<Step> {
+  proved require controller.drive().ratio == 0
+
+  spec battery = old controller.settings
+
+  // Every start is a sweep, and it goes on for as long as there's light and room in the battery,
+  // right up to the highest ratio.
+  claim if result.last() is some(last) {
+    if controller.tracker.is_sweeping() {
+      result.size == inputs.size
+    } else {
+      last.drive.ratio == 9_500 or not has_light_and_room(battery, last)
+    }
+  } else {
+    inputs.is_empty() or controller.drive().ratio == 0
+  }
+
+  // It begins with the panel at its idle voltage, unless it's taking up one that was cut short.
+  claim if result.first() is some(start) and not (old controller).tracker.is_paused() {
+    first.sensed is some(idle)
+      and start.drive.ratio <= max(idle.battery_voltage * 10_000 / max(idle.panel_voltage, 1), 1)
+  }
+
+  // It rises in every step, and never by enough to jump over a peak.
+  claim every at in 1..result.size { is_small_rise(result[at - 1].drive, result[at].drive) }
+
+  var steps = List<Step>()
+  start = controller.step(first.time, first.sensed)
+  if start.ratio == 0 { return steps }
+  for done, input in inputs {
+    invariant steps.size == done and controller.settings == battery
+    invariant controller.tracker.is_sweeping()
+    invariant (steps.first()?.drive else controller.drive()) == start
+    invariant if steps.last() is some(last) { is_small_rise(last.drive, controller.drive()) }
+    invariant every at in 1..steps.size { is_small_rise(steps[at - 1].drive, steps[at].drive) }
+
+    steps.push(take_step(edit controller, input))
+    if not controller.tracker.is_sweeping() { break }
+  }
+
+  steps
+}
+
+spec fn is_at_limit(battery: Settings, step: Step) -> Bool {
+  step.sensed is some(reading) and solar.is_over_target(battery, step.stage, reading)
+}
+
+spec fn has_light_and_room(battery: Settings, step: Step) -> Bool {
+  step.sensed is some(reading)
+    and reading.panel_current >= 10
+    and solar.may_run(battery, step.stage, reading)
+    and not is_at_limit(battery, step)
+}
+
+spec fn is_small_rise(before: Drive, after: Drive) -> Bool {
+  before.ratio < after.ratio <= before.ratio + before.ratio / 32 + 1
 }
 
 // Takes two steps, and returns whether the second added a false peak to the day's count.

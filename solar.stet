@@ -52,13 +52,14 @@ pub type Controller {
   pub readonly settings: Settings,
   internal readonly charge: Charge = Charge.new(),
   internal readonly daylight: Daylight = Daylight.new(),
-  tracker: Tracker = Tracker.new(),
+  internal readonly tracker: Tracker = Tracker.new(),
   internal readonly pump: PumpSwitch = PumpSwitch.new(),
   meter: Meter = Meter.new(),
 }
   claim @settings.max_voltage >= settings.voltage_margin
   claim @settings.pump_off_voltage < @settings.pump_on_voltage
   claim @settings.max_topping_minutes > 0
+  claim @tracker.ratio == 0 or not @daylight.is_resting()
 
 pub fn Controller.new(battery: Settings) -> Controller fails BadSettings {
   battery.validate()
@@ -175,7 +176,7 @@ spec fn target_voltage(battery: Settings, stage: Stage, reading: Reading) -> Int
   max(0, min(corrected, battery.max_voltage - 200))
 }
 
-spec fn may_run(battery: Settings, stage: Stage, reading: Reading) -> Bool {
+internal spec fn may_run(battery: Settings, stage: Stage, reading: Reading) -> Bool {
   reading.panel_voltage > reading.battery_voltage
     and reading.battery_voltage <= battery.max_voltage
     and reading.battery_voltage <= target_voltage(battery, stage, reading) + 200
@@ -183,7 +184,7 @@ spec fn may_run(battery: Settings, stage: Stage, reading: Reading) -> Bool {
     and battery.min_temperature <= reading.battery_temperature <= battery.max_temperature
 }
 
-spec fn is_over_target(battery: Settings, stage: Stage, reading: Reading) -> Bool {
+internal spec fn is_over_target(battery: Settings, stage: Stage, reading: Reading) -> Bool {
   reading.battery_voltage > target_voltage(battery, stage, reading)
     or reading.battery_current
       > min((battery.max_current * 31).ceil_div(32), battery.max_current - 128)

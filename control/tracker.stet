@@ -28,6 +28,7 @@ data Sweep { home: RunningRatio?, idle_voltage: Millivolts, best: Point, curve: 
 data Headway { idle_voltage: Millivolts, voltage: Millivolts }
 
 data Climb { is_rising: Bool = true, last_power: Microwatts = 0, steps_left: Size = sweep_interval }
+  where steps_left <= sweep_interval
 
 // The light can change during a sweep. So afterwards, home and the best ratio are tried again in
 // consecutive steps, and the tracker keeps the better.
@@ -44,6 +45,21 @@ pub type Tracker { pub readonly ratio: Ratio = 0, phase: Phase = :off(none) }
   claim if @phase is :sweeping(sweep) { sweep.curve.steps < @ratio }  // Each step raises the ratio.
 
 pub fn Tracker.new() -> Tracker { Tracker {} }
+
+pub fn Tracker.is_sweeping(self) -> Bool { @phase is :sweeping(_) }
+
+pub spec fn Tracker.is_paused(self) -> Bool { @phase is :paused(_) }
+
+// Whether it switches off for the next sweep within this many steps, unless a limit puts that off.
+pub spec fn Tracker.is_due_within(self, steps: Int) -> Bool {
+  match @phase {
+    :off(_) | :paused(_) => steps >= 0
+    :sweeping(_) => false
+    :trying_home(_, _) => steps >= sweep_interval + 3
+    :trying_best(_, _) => steps >= sweep_interval + 2
+    :nudging(climb) => steps >= climb.steps_left + 1
+  }
+}
 
 // Chooses the next ratio. Returns whether this step found that it had been on a false peak.
 pub fn Tracker.step(edit self, verdict: Verdict, reading: Reading) -> Bool {
