@@ -1,5 +1,6 @@
 // Rules that span many steps. This file is only here for its proofs.
 
+import ./control/curve { Sample }
 import ./solar { Controller, Drive, Reading, Settings, Stage, Time }
 
 pub data Input { time: Time, sensed: Reading? }
@@ -280,6 +281,45 @@ spec fn has_light_and_room(battery: Settings, step: Step) -> Bool {
 
 spec fn is_small_rise(before: Drive, after: Drive) -> Bool {
   before.ratio < after.ratio <= before.ratio + before.ratio / 32 + 1
+}
+
+// What the panel showed in a sweep, and the false peaks counted between its start and the next's.
+pub data Finding { samples: List<Sample>, false_peaks: Int }
+
+// Runs from any moment when the converter is off, as it is at first, until it's off again. Every
+// step of a controller's life is in one such run.
+pub fn run_to_next_sweep(edit controller: Controller, first: Input, inputs: [Input]) -> Finding {
+  proved require controller.drive().ratio == 0
+
+  // The day's count rises only after a sweep whose own readings show a ledge, and then only by one.
+  claim result.false_peaks == 0 or (result.false_peaks == 1 and curve.shows_ledge(result.samples))
+
+  var samples: List<Sample> = [Sample { voltage: first.sensed?.panel_voltage else 0, current: 0 }]
+  var false_peaks = count_step(edit controller, first)
+  for input in inputs {
+    invariant controller.tracker.goes_by(samples)
+    invariant false_peaks == 0
+      or (false_peaks == 1
+        and curve.shows_ledge(samples)
+        and controller.tracker.is_done_with_sweep())
+
+    if controller.drive().ratio == 0 { break }
+    if controller.tracker.is_sweeping() and input.sensed is some(reading) {
+      samples.push(Sample { voltage: reading.panel_voltage, current: reading.panel_current })
+    }
+
+    false_peaks += count_step(edit controller, input)
+  }
+
+  Finding { samples, false_peaks }
+}
+
+// Takes a step, and returns what it added to the day's count of false peaks.
+fn count_step(edit controller: Controller, input: Input) -> Int {
+  before = controller.today().false_peaks
+  _ = controller.step(input.time, input.sensed)
+  is_new_day = controller.today().steps == 1
+  controller.today().false_peaks - if is_new_day { 0 } else { before }
 }
 
 // Takes two steps, and returns whether the second added a false peak to the day's count.

@@ -43,16 +43,29 @@ pub type Curve {
   // Stretches begin at the most power so far, since that's where the current levels off.
   peak: Mark,
   flattest: Stretch? = none,
+  pub readonly samples: ProofOnly<List<Sample>>,
 }
+  claim @samples.size == @steps + 1 and @peak.is_in(@samples)
+  claim if @flattest is some(flat) {
+    flat.from.is_in(@samples) and flat.to.is_in(@samples) and flat.from.step < flat.to.step
+  }
+  claim if @has_ledge { shows_ledge(@samples) }
 
-pub fn Curve.new(first: Sample) -> Curve { Curve { peak: Mark { sample: first, step: 0 } } }
+pub fn Curve.new(first: Sample) -> Curve {
+  Curve { peak: Mark { sample: first, step: 0 }, samples: proof_only([first]) }
+}
 
 pub fn Curve.add(edit self, sample: Sample) {
   proved require @steps < u16.max_value()
 
   @steps += 1
+  @samples = proof_only(@samples + [sample])
   here = Mark { sample, step: @steps }
-  if @flattest is some(flat) and is_ledge(flat, here) { @has_ledge = true }
+  if @flattest is some(flat) and is_ledge(flat, here) {
+    prove is_ledge_at(@samples, flat.from.step, flat.to.step, here.step)
+    @has_ledge = true
+  }
+
   if stretch(@peak, here) is some(latest) and @is_flattest(latest) { @flattest = latest }
   if sample.power() > @peak.sample.power() { @peak = here }
 }
@@ -94,22 +107,83 @@ fn Slope.is_steeper_than(self, other: Slope) -> Bool {
   Int(@rise) * other.fall > Int(other.rise) * @fall
 }
 
-// The sensors' error can't make a ledge. Whatever the panel really gave, at `a`, `b` and `c`, its
-// current rose faster after `b` than before.
-pub proof fn a_ledge_is_real(flat: Stretch, next: Mark, a: Sample, b: Sample, c: Sample) {
-  require is_ledge(flat, next)
-  require flat.from.could_be(a) and flat.to.could_be(b) and next.could_be(c)
+// The claims' terms. They repeat the code's numbers, so that one slip can't change both.
 
-  claim a.voltage > b.voltage > c.voltage
-  claim (c.current - b.current) * (a.voltage - b.voltage)
-    > (b.current - a.current) * (b.voltage - c.voltage)
+spec fn Mark.is_in(self, samples: [Sample]) -> Bool { samples.get(@step) == @sample }
 
-  before = flat.most_slope()
-  after = Stretch { from: flat.to, to: next }.least_slope()
-  product_grows(after.rise, before.fall, c.current - b.current, a.voltage - b.voltage)
-  product_grows(max(b.current - a.current, 0), b.voltage - c.voltage, before.rise, after.fall)
+// Whether any three of a sweep's samples, which are a step apart, show a ledge.
+pub spec fn shows_ledge(samples: [Sample]) -> Bool {
+  any a: Int, b: Int, c: Int { is_ledge_at(samples, a, b, c) }
 }
 
-spec fn Mark.could_be(self, truth: Sample) -> Bool {
-  (@sample.voltage - truth.voltage).abs() <= 8 and (@sample.current - truth.current).abs() <= 8
+// The current rose faster from `b` to `c` than from `a` to `b`, however they're doubted.
+spec fn is_ledge_at(samples: [Sample], a: Int, b: Int, c: Int) -> Bool {
+  if not (0 <= a < b < c < samples.size) { return false }
+  first_fall = samples[a].voltage - samples[b].voltage
+  second_fall = samples[b].voltage - samples[c].voltage
+  first_rise = samples[b].current - samples[a].current + 18 + (b - a).ceil_div(30)
+  second_rise = samples[c].current - samples[b].current - 18 - (c - b).ceil_div(30)
+  first_fall > 18
+    and second_fall > 18
+    and second_rise * (first_fall - 18) > max(first_rise, 0) * (second_fall + 18)
+}
+
+// What the panel really gave. It's finer than a reading, so that rounding can't bend a smooth
+// curve.
+pub data Truth { microvolts: Int, microamps: Int }
+
+// The sensors' error can't make a ledge. If the panel's current really rose ever more slowly as its
+// voltage fell, as it does in steady and even light, then no readings of it show one.
+pub proof fn a_ledge_is_real(samples: [Sample], truths: [Truth]) {
+  require truths.size == samples.size
+  require every at, sample in samples { could_show(truths[at], sample) }
+  require every a: Int, b: Int, c: Int {
+    if 0 <= a < b < c < truths.size { not steepens(truths[a], truths[b], truths[c]) }
+  }
+
+  claim not shows_ledge(samples)
+
+  prove every a: Int, b: Int, c: Int {
+    if is_ledge_at(samples, a, b, c) { steepens(truths[a], truths[b], truths[c]) }
+  } by {
+    ledge_steepens(samples, truths, a, b, c)
+  }
+}
+
+proof fn ledge_steepens(samples: [Sample], truths: [Truth], a: Int, b: Int, c: Int) {
+  require truths.size == samples.size and is_ledge_at(samples, a, b, c)
+  require every at, sample in samples { could_show(truths[at], sample) }
+
+  claim steepens(truths[a], truths[b], truths[c])
+
+  (x, y, z) = (truths[a], truths[b], truths[c])
+  first_fall = samples[a].voltage - samples[b].voltage - 18
+  second_fall = samples[b].voltage - samples[c].voltage + 18
+  first_rise = max(samples[b].current - samples[a].current + 18 + (b - a).ceil_div(30), 0)
+  second_rise = samples[c].current - samples[b].current - 18 - (c - b).ceil_div(30)
+  product_grows(
+    1_000 * second_rise,
+    1_000 * first_fall,
+    z.microamps - y.microamps,
+    x.microvolts - y.microvolts,
+  )
+  product_grows(
+    max(y.microamps - x.microamps, 0),
+    y.microvolts - z.microvolts,
+    1_000 * first_rise,
+    1_000 * second_fall,
+  )
+}
+
+// A reading is out by up to 8, and is then rounded.
+spec fn could_show(truth: Truth, sample: Sample) -> Bool {
+  (1_000 * sample.voltage - truth.microvolts).abs() <= 8_500
+    and (1_000 * sample.current - truth.microamps).abs() <= 8_500
+}
+
+// Whether the voltage falls from `a` to `b` to `c`, and the current rises faster after `b`.
+spec fn steepens(a: Truth, b: Truth, c: Truth) -> Bool {
+  a.microvolts > b.microvolts > c.microvolts
+    and (c.microamps - b.microamps) * (a.microvolts - b.microvolts)
+      > (b.microamps - a.microamps) * (b.microvolts - c.microvolts)
 }

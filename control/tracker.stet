@@ -61,6 +61,20 @@ pub spec fn Tracker.is_due_within(self, steps: Int) -> Bool {
   }
 }
 
+// Whether all that it believes about shade comes from these samples, taken by the latest sweep.
+pub spec fn Tracker.goes_by(self, samples: [Sample]) -> Bool {
+  match @phase {
+    :sweeping(sweep) => sweep.curve.samples == samples
+    :trying_home(_, saw_shade) | :trying_best(_, saw_shade) =>
+      not saw_shade or curve.shows_ledge(samples)
+    :off(_) | :paused(_) | :nudging(_) => true
+  }
+}
+
+pub spec fn Tracker.is_done_with_sweep(self) -> Bool {
+  @phase is :off(_) | :paused(_) | :nudging(_)
+}
+
 // Chooses the next ratio. Returns whether this step found that it had been on a false peak.
 pub fn Tracker.step(edit self, verdict: Verdict, reading: Reading) -> Bool {
   match verdict {
