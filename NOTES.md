@@ -23,7 +23,7 @@
 - The charging voltages are corrected for temperature. The recharge voltage and the pump's aren't.
 - The current limit is on what goes into the battery, so the panel can supply the pump as well.
 - The converter sweeps each time it starts. Reaching a limit ends a sweep, and puts off the next for five minutes.
-- After ten seconds with under 10 mA from the panel, the converter rests for a minute, which the report counts as too dark. If that cut a sweep short, the next begins where it got to, provided the idle panel has stayed within 200 mV of where that sweep began.
+- After ten seconds with under 10 mA from the panel, the converter rests for a minute of readings, which the report counts as too dark. If that cut a sweep short, the next begins where it got to, provided the idle panel has stayed within 200 mV of where that sweep began.
 - A good battery reading takes back only one low one, so a battery that's mostly low loses the pump too.
 - A new controller begins in fast charging with the pump connected. Nothing is saved across a restart.
 - The harvest is measured at the panel, before the converter's losses, and only while the converter runs.

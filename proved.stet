@@ -197,6 +197,40 @@ pub fn run_without_current(edit controller: Controller, inputs: [Input]) -> Bool
   false
 }
 
+// Runs from any moment when the converter is off until it starts, and returns the steps taken.
+pub fn run_to_start(edit controller: Controller, inputs: [Input]) -> List<Step> {
+  proved require controller.drive().ratio == 0
+  proved require every input in inputs { input.sensed is not none }  // A rest counts only readings.
+
+  spec battery = old controller.settings
+
+  // No rest outlasts a minute. After that, any step with light and room in the battery starts it.
+  claim if controller.drive().ratio == 0 {
+    result.size == inputs.size
+      and every at in 599..result.size { not invites_start(battery, result[at]) }
+  }
+
+  var steps = List<Step>()
+  for done, input in inputs {
+    invariant steps.size == done and controller.settings == battery
+    invariant controller.drive().ratio == 0
+    invariant controller.daylight.is_rested_within(max(599 - done, 0))
+    invariant every at in 599..steps.size { not invites_start(battery, steps[at]) }
+
+    steps.push(take_step(edit controller, input))
+    if controller.drive().ratio > 0 { break }
+  }
+
+  steps
+}
+
+spec fn invites_start(battery: Settings, step: Step) -> Bool {
+  step.sensed is some(reading)
+    and reading.panel_voltage > reading.battery_voltage + 2_000
+    and solar.may_run(battery, step.stage, reading)
+    and not is_at_limit(battery, step)
+}
+
 // Runs from any moment between sweeps until the converter is switched off, as it is before each
 // one. Returns the steps taken.
 pub fn run_between_sweeps(edit controller: Controller, inputs: [Input]) -> List<Step> {

@@ -77,7 +77,14 @@ pub fn Controller.drive(self) -> Drive {
 pub fn Controller.today(self) -> read Day { @meter.today }
 
 // Returns the latest day to have ended, once. A day that isn't taken is replaced by the next.
-pub fn Controller.take_finished_day(edit self) -> Day? { @meter.take_finished() }
+pub fn Controller.take_finished_day(edit self) -> Day? {
+  // It changes nothing else, so the rules about runs of steps hold whenever it's called.
+  claim result == old @meter.finished and @meter.finished is none
+  claim @meter.today == old @meter.today and @meter.fraction == old @meter.fraction
+  claim identical(self, Controller { ..old self, meter: @meter })
+
+  @meter.take_finished()
+}
 
 // A page of text that explains a day's harvest, or the day so far.
 pub fn daily_report(day: Day) -> Text { report.of(day) }
@@ -85,6 +92,14 @@ pub fn daily_report(day: Day) -> Text { report.of(day) }
 // Reads the board, takes one control step, and sets the board's outputs.
 pub fn Controller.tick(edit self) uses Board {
   claim Board.sense.calls.size == 1
+  claim Controller.step.calls.size == 1
+  claim before Controller.step(_, time, sensed) {
+    last Board.time returned shown
+      and shown == time
+      and last Board.sense returned seen
+      and seen == sensed
+  }
+
   claim Board.set_ratio.calls.map(call => call.args.ratio) == [@drive().ratio]
   claim Board.set_pump.calls.map(call => call.args.is_connected) == [@drive().is_pump_connected]
   claim @drive().ratio == 0
@@ -108,6 +123,11 @@ pub fn Controller.step(edit self, time: Time, sensed: Reading?) -> Drive {
   // Short of those limits, it's already backing off.
   claim if sensed is some(reading) and is_over_target(@settings, @stage(), reading) {
     result.ratio == 0 or result.ratio < (old self).drive().ratio
+  }
+
+  // Topping begins only when the panel brings the battery up to its voltage.
+  claim if @stage() == :topping and (old self).stage() != :topping {
+    (old self).drive().ratio > 0 and sensed is some(reading) and is_topping_up(@settings, reading)
   }
 
   // A charge finishes only from topping, and only while the panel is holding the voltage up.

@@ -12,11 +12,13 @@ const give_up_delay = 10 * steps_per_second
 const rest_length = steps_per_minute
 
 pub type Daylight { fruitless_steps: Size = 0, rest_left: Size = 0 }
-  where fruitless_steps < give_up_delay
+  where fruitless_steps < give_up_delay and rest_left < rest_length
 
 pub fn Daylight.new() -> Daylight { Daylight {} }
 
 pub spec fn Daylight.is_resting(self) -> Bool { @rest_left > 0 }
+
+pub spec fn Daylight.is_rested_within(self, steps: Int) -> Bool { @rest_left <= steps }
 
 pub spec fn Daylight.is_fruitless_for(self, steps: Int) -> Bool { @fruitless_steps >= steps }
 
