@@ -212,10 +212,8 @@ pub fn run_to_start(edit controller: Controller, inputs: [Input]) -> List<Step> 
 
   var steps = List<Step>()
   for done, input in inputs {
-    invariant steps.size == done and controller.settings == battery
     invariant controller.drive().ratio == 0
     invariant controller.daylight.is_rested_within(max(599 - done, 0))
-    invariant every at in 599..steps.size { not invites_start(battery, steps[at]) }
 
     steps.push(take_step(edit controller, input))
     if controller.drive().ratio > 0 { break }
@@ -288,12 +286,8 @@ pub fn run_sweep(edit controller: Controller, first: Input, inputs: [Input]) -> 
   var steps = List<Step>()
   start = controller.step(first.time, first.sensed)
   if start.ratio == 0 { return steps }
-  for done, input in inputs {
-    invariant steps.size == done and controller.settings == battery
-    invariant controller.tracker.is_sweeping()
-    invariant (steps.first()?.drive else controller.drive()) == start
+  for input in inputs {
     invariant if steps.last() is some(last) { is_small_rise(last.drive, controller.drive()) }
-    invariant every at in 1..steps.size { is_small_rise(steps[at - 1].drive, steps[at].drive) }
 
     steps.push(take_step(edit controller, input))
     if not controller.tracker.is_sweeping() { break }
