@@ -1,5 +1,8 @@
 // Rules that span many steps. This file is only here for its proofs.
 
+// A run that panicked would meet any claim, and a project that adds the package would be warned.
+must not panic
+
 import ./control/curve { Sample }
 import ./solar { Controller, Drive, Reading, Settings, Stage, Time }
 
