@@ -27,6 +27,14 @@ test "a charge goes through each stage, and begins again when the battery is use
   expect charge.endure(:pumping, 1) == :fast
 }
 
+test "dips of under a minute don't add up to a new fast charge" {
+  stage = each(Stage.topping, :maintenance)
+  var charge = Charge { stage }
+  for _ in 0..3 {
+    expect charge.endure(:pumping, 599) == stage and charge.endure(:resting, 1) == stage
+  }
+}
+
 test "a cloud doesn't finish a charge, however long it lasts, and restarts the wait" {
   var charge = Charge { stage: :topping }
   expect charge.endure(:full, 2_999) == :topping

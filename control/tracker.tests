@@ -120,6 +120,21 @@ test "nudging follows the peak as the light fades at dusk" {
   expect false_peaks == 0 and power * 100 >= plain_best_power([0.0031; 3]) * 90
 }
 
+// Home is at a ratio of 4,000, and gives 64 W.
+fn is_gain_at(ratio: RunningRatio, voltage: Millivolts) -> Bool {
+  home = Point { ratio: 4_000, sample: Sample { voltage: 32_000, current: 2_000 } }
+  is_clear_gain(home, Point { ratio, sample: Sample { voltage, current: 4_000 } })
+}
+
+// A sweep counts only if it moves the ratio by over a fifth, and gains over a sixteenth.
+test is_gain_at {
+  4_801, 17_001 => true
+  3_199, 17_001 => true
+  4_800, 17_001 => false
+  3_200, 17_001 => false
+  4_801, 17_000 => false
+}
+
 // Runs one sweep from `home`, with sensors that are out by up to 8, and most often by just that.
 // `light` is given the minutes since it began. Returns whether it left a false peak.
 fn noisy_sweep(home: RunningRatio, max_stride: Stride, seed: u32, light: fn(F64) -> Light) -> Bool {

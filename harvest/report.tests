@@ -43,6 +43,17 @@ test "a report explains the day" {
     """
 }
 
+test "a report names the limit that held the harvest back, and says if the pump stayed on" {
+  (activity, words) = each(
+    (Activity.voltage_limit, "held at the voltage limit"),
+    (Activity.temperature_limit, "battery too hot or cold"),
+  )
+  var meter = Meter.new()
+  meter.record(Time { day: 1, minute: 0 }, Entry { power: 0, activity })
+  text = of(meter.today)
+  expect text.lines()[3].ends_with(words) and text.ends_with("The pump stayed connected.")
+}
+
 // The first stage is the one that yesterday ended in, and each of the others lasts an hour.
 fn summary_after(stages: [Stage]) -> Text {
   var meter = Meter.new()
