@@ -2,6 +2,7 @@
 
 ## Open questions
 - On a dull day, a section with about 5% less light than the next can make a false peak that costs 3 or 4 W, and yet give readings that errors of 8 mA could get from an evenly lit panel. Rules 8 and 9 clash there. Rule 8 wins, so that peak is left but not counted. Is that the right way round?
+- A section that's covered over looks like dusk until a sweep gets past it, and under a limit of a few amps that takes more than the ten seconds allowed without current. Rules 1, 3 and 6 pull apart there. The strides and the ten seconds stay, and the sweep carries on after each rest, so part of the harvest is lost and the report says too dark, not shade (rule 9). May a sweep run for longer without current instead?
 
 ## Rules that always hold
 1. The battery's voltage and current limits always come before more power.

@@ -283,7 +283,7 @@ pub fn run_sweep(edit controller: Controller, first: Input, inputs: [Input]) -> 
       and start.drive.ratio <= max(idle.battery_voltage * 10_000 / max(idle.panel_voltage, 1), 1)
   }
 
-  // It rises in every step, and never by enough to jump over a peak.
+  // It rises in every step, and never by more than about 3%.
   claim every at in 1..result.size { is_small_rise(result[at - 1].drive, result[at].drive) }
 
   var steps = List<Step>()
