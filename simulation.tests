@@ -1,6 +1,5 @@
 // The controller and the shed together.
 
-import arrays
 import math { pi }
 import ./control/samples { usual }
 import ./solar { Settings }
@@ -126,10 +125,12 @@ type Daylit = Int where 2 <= it <= 120  // A percentage of full sun.
 
 test "a quarter of an hour in any steady shade gives most of what the limit allows" (
   charger: Charger,
-  light: [Daylit; 3],
+  a: Daylit,
+  b: Daylit,
+  c: Daylit,
 ) {
   set_time_limit(120s)
-  expect_fair_harvest(charger, arrays.map(light, percent => F64(percent) / 100.0))
+  expect_fair_harvest(charger, [F64(a) / 100.0, F64(b) / 100.0, F64(c) / 100.0])
 }
 
 test "so does the worst shade that a search of 6,000 patterns found for each limit" {
@@ -279,7 +280,8 @@ test "no steady light takes the battery over any current limit" (
   light: [Percent; 3],
 ) {
   settings = Settings { max_current, tail_current: 100 }
-  var rig = Rig(battery_percent, arrays.map(light, percent => F64(percent) / 50.0), settings)
+  var rig = Rig(battery_percent, [0.0; 3], settings)
+  for section, percent in light { rig.shed.light[section] = F64(percent) / 50.0 }
   rig.expect_no_overshoot()
 }
 
