@@ -285,6 +285,19 @@ test "no steady light takes the battery over any current limit" (
   rig.expect_no_overshoot()
 }
 
+test "a sweep doesn't end by jumping to a peak that has become too much for the battery" {
+  // Late in the sweep, either the watering ends or a cloud lifts.
+  (brightness, is_watering) = each((0.4, true), (0.15, false))
+  var rig = Rig(50, [brightness; 3], Settings { max_current: 3_000, tail_current: 100 })
+  rig.shed.is_watering = is_watering
+  rig.run(each(0s, 2m))
+  while rig.shed.ratio < 9_000 { rig.run(100ms) }
+  rig.shed.is_watering = false
+  rig.shed.light = [0.4; 3]
+  rig.expect_no_overshoot()
+  expect rig.shed.battery_amps() > 2.7
+}
+
 test "a battery is filled, and then kept at its corrected maintenance voltage" {
   (celsius, volts) = each((-10, 14.44), (25, 13.6), (45, 13.12))
   var rig = Rig(80, [1.0; 3])
