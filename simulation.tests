@@ -298,6 +298,25 @@ test "a sweep doesn't end by jumping to a peak that has become too much for the 
   expect rig.shed.battery_amps() > 2.7
 }
 
+test "once the light and the watering have settled, no move overloads the battery" (seed: u32) {
+  set_time_limit(120s)
+  var rng = random.new(seed)
+  max_current = rng.between(500, 10_000)
+  var rig = Rig(50, [0.0; 3], Settings { max_current, tail_current: 100 })
+  for _ in 0..20 {
+    open = rng.float() * F64(max_current) / 7_000.0  // Up to twice what the limit can use.
+    rig.shed.light = [open, open, open * min(2.0 * rng.float(), 1.0)]
+    rig.shed.is_watering = rng.below(2) == 0
+    rig.run(3s)
+    for _ in 0..rng.between(1, 900) {
+      rig.run(100ms)
+
+      // Easing off on the far side of a peak can creep a little past the limit before it trips.
+      expect rig.shed.battery_amps() * 1000.0 <= F64(max_current + 25)
+    }
+  }
+}
+
 test "a battery is filled, and then kept at its corrected maintenance voltage" {
   (celsius, volts) = each((-10, 14.44), (25, 13.6), (45, 13.12))
   var rig = Rig(80, [1.0; 3])
