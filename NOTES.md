@@ -23,6 +23,8 @@
 - A minute below the recharge voltage begins a new fast charge, from any stage. A night alone doesn't.
 - The charging voltages are corrected for temperature. The recharge voltage and the pump's aren't.
 - The current limit is on what goes into the battery, so the panel can supply the pump as well.
+- The converter is switched off 16 mA or 0.4% short of the current limit, whichever is more.
+- After a sweep, the converter goes back towards the peak in moves that the battery has room for. If it meets a limit on the way, it stops and sweeps again.
 - The converter sweeps each time it starts. Reaching a limit ends a sweep, and puts off the next for five minutes.
 - After ten seconds with under 10 mA from the panel, the converter rests for a minute of readings, which the report counts as too dark. If that cut a sweep short, the next begins where it got to, provided the idle panel has stayed within 200 mV of where that sweep began.
 - A good battery reading takes back only one low one, so a battery that's mostly low loses the pump too.

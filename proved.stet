@@ -235,7 +235,7 @@ spec fn invites_start(battery: Settings, step: Step) -> Bool {
 // Runs from any moment between sweeps until the converter is switched off, as it is before each
 // one. Returns the steps taken.
 pub fn run_between_sweeps(edit controller: Controller, inputs: [Input]) -> List<Step> {
-  proved require not controller.tracker.is_sweeping()
+  proved require not controller.tracker.is_sweeping() and not controller.tracker.is_returning()
 
   spec battery = old controller.settings
 

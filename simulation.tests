@@ -295,6 +295,8 @@ test "a sweep doesn't end by jumping to a peak that has become too much for the 
   rig.shed.is_watering = false
   rig.shed.light = [0.4; 3]
   rig.expect_no_overshoot()
+
+  rig.run(1m)  // A sweep in changing light can miss the peak, so this waits for the next.
   expect rig.shed.battery_amps() > 2.7
 }
 
@@ -310,9 +312,7 @@ test "once the light and the watering have settled, no move overloads the batter
     rig.run(3s)
     for _ in 0..rng.between(1, 900) {
       rig.run(100ms)
-
-      // Easing off on the far side of a peak can creep a little past the limit before it trips.
-      expect rig.shed.battery_amps() * 1000.0 <= F64(max_current + 25)
+      expect rig.shed.battery_amps() * 1000.0 <= F64(max_current)
     }
   }
 }

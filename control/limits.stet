@@ -29,7 +29,7 @@ pub type Limit = temperature | voltage | current
 pub fn judge(settings: Settings, target: Millivolts, reading: Reading) -> Verdict {
   if is_too_hot_or_cold(settings, reading)
       or reading.battery_voltage > target + voltage_margin
-      or reading.battery_current > settings.max_current {
+      or reading.battery_current > trip_current(settings) {
     return :stop
   }
 
@@ -38,6 +38,9 @@ pub fn judge(settings: Settings, target: Millivolts, reading: Reading) -> Verdic
   room = min(voltage_room / millivolts_per_unit, current_room / milliamps_per_unit)
   if voltage_room < 0 or current_room < 0 { :ease(1 - room) } else { :seek(1 + room) }
 }
+
+// The milliamps that a move may add, if the verdict allows this stride. It's half the headroom.
+pub fn spare_current(max_stride: Stride) -> Int { max_stride * milliamps_per_unit / 2 }
 
 // The limit that the battery is at or over, or none if it could take more power.
 pub fn reached(settings: Settings, target: Millivolts, reading: Reading) -> Limit? {
@@ -55,6 +58,9 @@ pub fn reached(settings: Settings, target: Millivolts, reading: Reading) -> Limi
 fn current_margin(settings: Settings) -> Milliamps {
   max(settings.max_current / 32, milliamps_per_unit)
 }
+
+// It's just under the limit, so that easing on the far side of a peak can't creep over that.
+fn trip_current(settings: Settings) -> Int { settings.max_current - current_margin(settings) / 8 }
 
 fn is_too_hot_or_cold(settings: Settings, reading: Reading) -> Bool {
   not (settings.min_temperature <= reading.battery_temperature <= settings.max_temperature)

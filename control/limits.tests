@@ -14,9 +14,10 @@ test verdict_at {
   14_601, 0      => :stop
   12_400, 9_688  => :seek(1)
   12_400, 9_689  => :ease(1)
-  12_400, 10_000 => :ease(3)
+  12_400, 9_961  => :ease(3)
+  12_400, 9_962  => :stop
   12_400, 10_001 => :stop
-  14_480, 10_000 => :ease(11)
+  14_480, 9_961  => :ease(11)
 }
 
 fn limit_at(voltage: Millivolts, current: SignedMilliamps) -> Limit? {

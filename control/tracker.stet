@@ -30,12 +30,14 @@ data Headway { idle_voltage: Millivolts, voltage: Millivolts }
 data Climb { is_rising: Bool = true, last_power: Microwatts = 0, steps_left: Size = sweep_interval }
   where steps_left <= sweep_interval
 
-// The light can change during a sweep. So afterwards, home and the best ratio are tried again in
-// consecutive steps, and the tracker keeps the better.
+// The light or the pump can change during a sweep, so what it found may now be too much for the
+// battery, or no longer the best. So the tracker feels its way back past home and the best ratio,
+// tries them again in consecutive steps, and keeps the better.
 type Phase =
   | off(RunningRatio?)  // The next sweep's home.
   | paused(Headway)
   | sweeping(Sweep)
+  | returning(Sweep)
   | trying_home(RunningRatio, Bool)  // The sweep's best ratio, and whether it saw shade.
   | trying_best(Point, Bool)         // Home, and whether the sweep saw shade.
   | nudging(Climb)
@@ -48,13 +50,15 @@ pub fn Tracker.new() -> Tracker { Tracker {} }
 
 pub fn Tracker.is_sweeping(self) -> Bool { @phase is :sweeping(_) }
 
+pub fn Tracker.is_returning(self) -> Bool { @phase is :returning(_) }
+
 pub spec fn Tracker.is_paused(self) -> Bool { @phase is :paused(_) }
 
 // Whether it switches off for the next sweep within this many steps, unless a limit puts that off.
 pub spec fn Tracker.is_due_within(self, steps: Int) -> Bool {
   match @phase {
     :off(_) | :paused(_) => steps >= 0
-    :sweeping(_) => false
+    :sweeping(_) | :returning(_) => false
     :trying_home(_, _) => steps >= sweep_interval + 3
     :trying_best(_, _) => steps >= sweep_interval + 2
     :nudging(climb) => steps >= climb.steps_left + 1
@@ -64,7 +68,7 @@ pub spec fn Tracker.is_due_within(self, steps: Int) -> Bool {
 // Whether all that it believes about shade comes from these samples, taken by the latest sweep.
 pub spec fn Tracker.goes_by(self, samples: [Sample]) -> Bool {
   match @phase {
-    :sweeping(sweep) => sweep.curve.samples == samples
+    :sweeping(sweep) | :returning(sweep) => sweep.curve.samples == samples
     :trying_home(_, saw_shade) | :trying_best(_, saw_shade) =>
       not saw_shade or curve.shows_ledge(samples)
     :off(_) | :paused(_) | :nudging(_) => true
@@ -77,8 +81,12 @@ pub spec fn Tracker.is_done_with_sweep(self) -> Bool {
 
 // Chooses the next ratio. Returns whether this step found that it had been on a false peak.
 pub fn Tracker.step(edit self, verdict: Verdict, reading: Reading) -> Bool {
+  claim if @is_returning() { @ratio < old @ratio }  // So the way back from a sweep ends.
+
   match verdict {
     :seek(max_stride) => return @seek(max_stride, reading)
+    // On the way back, a lower ratio gives more power. A new sweep meets the limit from below.
+    :ease(_) if @is_returning() => @stop()
     // There's power to spare, so this ends any sweep and puts off the next.
     :ease(stride) if stride < @ratio and reading.has_panel_current() => {
       @ratio -= stride
@@ -119,6 +127,7 @@ fn Tracker.seek(edit self, max_stride: Stride, reading: Reading) -> Bool {
       @begin_sweep(none, reading, min(headway.voltage + idle_tolerance, reading.panel_voltage))
     :paused(_) => @begin_sweep(none, reading, reading.panel_voltage)
     :sweeping(sweep) => @continue_sweep(sweep, @point(reading), max_stride)
+    :returning(sweep) => @go_back(sweep, @point(reading), max_stride)
     :trying_home(best, saw_shade) => {
       @phase = :trying_best(@point(reading), saw_shade)
       @ratio = best
@@ -162,13 +171,32 @@ fn Tracker.continue_sweep(edit self, sweep: Sweep, here: Point, max_stride: Stri
   if @ratio < max_ratio {
     @ratio = min(@ratio + min(1 + @ratio / sweep_divisor, max_stride), max_ratio)
     @phase = :sweeping(Sweep { ..sweep, best, curve })
+  } else {
+    @go_back(Sweep { ..sweep, best, curve }, here, max_stride)
+  }
+}
+
+fn Tracker.go_back(edit self, sweep: Sweep, here: Point, max_stride: Stride) {
+  best = sweep.best.ratio
+  lowest = here.lowest_safe_ratio(max_stride)
+  if lowest > min(best, sweep.home else best) {
+    @ratio = lowest
+    @phase = :returning(sweep)
   } else if sweep.home is some(home) {
     @ratio = home
-    @phase = :trying_home(best.ratio, curve.has_ledge)
+    @phase = :trying_home(best, sweep.curve.has_ledge)
   } else {
-    @ratio = best.ratio
+    @ratio = best
     @phase = :nudging(Climb {})
   }
+}
+
+// A lower ratio raises the panel's voltage, which can't raise its current. So whatever the shade,
+// what the converter supplies grows by no more than the ratio shrinks.
+fn Point.lowest_safe_ratio(self, max_stride: Stride) -> Ratio {
+  supplied = @sample.current * ratio_scale / @ratio
+  spare = limits.spare_current(max_stride)
+  @ratio * supplied / (supplied + spare)
 }
 
 fn Tracker.nudge(edit self, climb: Climb, reading: Reading, max_stride: Stride) {

@@ -80,6 +80,13 @@ test "a limit ends a sweep" {
   expect tracker.ratio == ratio - 3 and tracker.phase is :nudging(_)
 }
 
+test "a limit on the way back from a sweep stops the converter, since easing would add power" {
+  var tracker = Tracker.new()
+  while not tracker.is_returning() { _ = tracker.hunt(clear, 1) }
+  _ = tracker.step(:ease(1), reading_at(clear, tracker.ratio))
+  expect tracker.ratio == 0
+}
+
 test "a sweep that found no current is taken up again only if the light has stayed the same" {
   idle = Reading { ..sunny(13_000, 0), panel_current: 0 }
   (resting, waking, ratio) = each(
