@@ -381,6 +381,15 @@ test "a pump that's left on doesn't flatten the battery, and comes back with the
   expect rig.shed.is_pump_connected
 }
 
+test "disconnecting the pump doesn't hand its current to the battery" {
+  (max_current, battery_percent, brightness) = each((3_000, 0, 1.0), (1_000, 22, 0.2))
+  var rig = Rig(battery_percent, [brightness; 3], Settings { max_current, tail_current: 100 })
+  rig.shed.is_watering = true
+  while rig.shed.is_pump_connected { rig.run(100ms) }
+  rig.expect_no_overshoot()
+  expect rig.shed.battery_amps() > 0.7
+}
+
 data Spell { light: [Percent; 3], is_watering: Bool, seconds: u8 }
 
 fn Rig.endure(edit self, spell: Spell) {
