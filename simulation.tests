@@ -304,7 +304,8 @@ test "once the light and the watering have settled, no move overloads the batter
   set_time_limit(120s)
   var rng = random.new(seed)
   max_current = rng.between(500, 10_000)
-  var rig = Rig(50, [0.0; 3], Settings { max_current, tail_current: 100 })
+  battery_percent = each(50, 10)  // The second loses its pump.
+  var rig = Rig(battery_percent, [0.0; 3], Settings { max_current, tail_current: 100 })
   for _ in 0..20 {
     open = rng.float() * F64(max_current) / 7_000.0  // Up to twice what the limit can use.
     rig.shed.light = [open, open, open * min(2.0 * rng.float(), 1.0)]

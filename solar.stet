@@ -125,6 +125,11 @@ pub fn Controller.step(edit self, time: Time, sensed: Reading?) -> Drive {
     result.ratio == 0 or result.ratio < (old self).drive().ratio
   }
 
+  // Disconnecting the pump never leaves the converter sending the pump's share to the battery.
+  claim if (old self).drive().is_pump_connected and not result.is_pump_connected {
+    (old self).drive().ratio == 0 or result.ratio == 0
+  }
+
   // Topping begins only when the panel brings the battery up to its voltage.
   claim if @stage() == :topping and (old self).stage() != :topping {
     (old self).drive().ratio > 0 and sensed is some(reading) and is_topping_up(@settings, reading)
