@@ -27,6 +27,7 @@
 - After a sweep, the converter goes back towards the peak in moves that the battery has room for. If it meets a limit on the way, it stops and sweeps again.
 - The converter sweeps each time it starts. Reaching a limit ends a sweep, and puts off the next for five minutes.
 - After ten seconds with under 10 mA from the panel, the converter rests for a minute of readings, which the report counts as too dark. If that cut a sweep short, the next begins where it got to, provided the idle panel has stayed within 200 mV of where that sweep began.
+- Disconnecting the pump switches a running converter off for that step, so it sweeps again.
 - A good battery reading takes back only one low one, so a battery that's mostly low loses the pump too.
 - A new controller begins in fast charging with the pump connected. Nothing is saved across a restart.
 - The harvest is measured at the panel, before the converter's losses, and only while the converter runs.

@@ -266,12 +266,14 @@ pub fn run_sweep(edit controller: Controller, first: Input, inputs: [Input]) -> 
   spec battery = old controller.settings
 
   // Every start is a sweep, and it goes on for as long as there's light and room in the battery,
-  // right up to the highest ratio.
+  // right up to the highest ratio. Only disconnecting the pump ends it sooner.
   claim if result.last() is some(last) {
     if controller.tracker.is_sweeping() {
       result.size == inputs.size
     } else {
-      last.drive.ratio == 9_500 or not has_light_and_room(battery, last)
+      last.drive.ratio == 9_500
+        or not has_light_and_room(battery, last)
+        or (last.drive.is_pump_connected and not is_pump_on(controller))
     }
   } else {
     inputs.is_empty() or controller.drive().ratio == 0

@@ -155,6 +155,7 @@ pub fn Controller.step(edit self, time: Time, sensed: Reading?) -> Drive {
   // shows.
   claim meter.is_recorded(old @meter, @meter, time, drawn_power((old self).drive(), sensed))
 
+  was_feeding_pump = @tracker.ratio > 0 and @pump.is_connected
   @pump.step(@settings, sensed?.battery_voltage)
   var entry = Entry { power: 0, activity: :no_reading, is_pump_connected: @pump.is_connected }
   if sensed is some(reading) {
@@ -163,6 +164,9 @@ pub fn Controller.step(edit self, time: Time, sensed: Reading?) -> Drive {
     @charge.interrupt()
     @tracker.stop()
   }
+
+  // The pump's share could be too much for the battery, so the converter starts again from nothing.
+  if was_feeding_pump and not @pump.is_connected { @tracker.stop() }
 
   entry.stage = @charge.stage
   @meter.record(time, entry)
