@@ -172,6 +172,31 @@ test "shade that arrives is found by the next sweep" {
   expect rig.controller.today().false_peaks == 1
 }
 
+test "a pump on a timer doesn't leave a shaded panel on its false peak" {
+  // The false peak gives enough to hold the battery at its limit, but not to run the pump.
+  var rig = Rig(50, [1.0, 1.0, 0.18], Settings { max_current: 3_000, tail_current: 100 })
+  for _ in 0..12 {
+    rig.shed.is_watering = false
+    rig.run(1m)
+    rig.shed.is_watering = true
+    rig.run(4m)
+  }
+
+  expect rig.shed.battery_percent() > 51.0
+}
+
+test "shade that lifts every few minutes is still found and reported" {
+  var rig = Rig(20, [1.0; 3])
+  for _ in 0..13 {
+    rig.shed.light = [1.0; 3]
+    rig.run(30s)
+    rig.shed.light = [1.0, 1.0, 0.1]
+    rig.run(4m)
+  }
+
+  expect rig.controller.today().false_peaks > 0 and rig.controller.today().energy > 60_000
+}
+
 test "a panel with a sack over part of it is still harvested, under any current limit" {
   (light, max_current, least_watts): (Light, Milliamps, F64) = each(
     ([1.0, 1.0, 0.001], 500, 4.0),
