@@ -244,6 +244,9 @@ pub fn run_between_sweeps(edit controller: Controller, inputs: [Input]) -> List<
   // Only a battery at its limit puts that off for more than five minutes, and three steps.
   claim streak(result, step => not is_at_limit(battery, step)) <= 3_003
 
+  // However often it meets one, a sweep that's due then waits only for ten seconds clear of it.
+  claim result.size <= 3_003 or streak(result, step => not is_at_limit(battery, step)) <= 101
+
   var steps = List<Step>()
   for done, input in inputs {
     invariant steps.size == done and controller.settings == battery
