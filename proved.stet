@@ -251,7 +251,7 @@ pub fn run_between_sweeps(edit controller: Controller, inputs: [Input]) -> List<
   for done, input in inputs {
     invariant steps.size == done and controller.settings == battery
     invariant controller.tracker.is_due_within(
-      3_003 - streak(steps, step => not is_at_limit(battery, step))
+      max(3_003 - done, 101 - streak(steps, step => not is_at_limit(battery, step)))
     )
 
     if controller.drive().ratio == 0 { break }

@@ -6,9 +6,15 @@
 
 import ./curve { Curve, Sample }
 import ./limits { Stride, Verdict }
-import ./units { Microwatts, Millivolts, Ratio, Reading, max_ratio, ratio_scale, steps_per_minute }
+import ./units {
+  Microwatts, Millivolts, Ratio, Reading, max_ratio, ratio_scale, steps_per_minute,
+  steps_per_second,
+}
 
 const sweep_interval = 5 * steps_per_minute
+
+// The battery counts as held at a limit until this long after it last touched one.
+const hold_length = 10 * steps_per_second
 
 // A move is this fraction of the ratio, and so of the panel's voltage.
 const nudge_divisor = 256
@@ -27,8 +33,8 @@ data Sweep { home: RunningRatio?, idle_voltage: Millivolts, best: Point, curve: 
 // A sweep that began at `idle_voltage` had no current when it got down to `voltage`.
 data Headway { idle_voltage: Millivolts, voltage: Millivolts }
 
-data Climb { is_rising: Bool = true, last_power: Microwatts = 0, steps_left: Size = sweep_interval }
-  where steps_left <= sweep_interval
+data Climb { is_rising: Bool = true, last_power: Microwatts = 0, hold_left: Size = 0 }
+  where hold_left <= hold_length
 
 // The light or the pump can change during a sweep, so what it found may now be too much for the
 // battery, or no longer the best. So the tracker feels its way back past home and the best ratio,
@@ -42,9 +48,20 @@ type Phase =
   | trying_best(Point, Bool)         // Home, and whether the sweep saw shade.
   | nudging(Climb)
 
-pub type Tracker { pub readonly ratio: Ratio = 0, phase: Phase = :off(none) }
+pub type Tracker {
+  pub readonly ratio: Ratio = 0,
+  phase: Phase = :off(none),
+  // Until a sweep is due. It outlasts a stop, since a limit may cut the next start's sweep short.
+  steps_left: Size = sweep_interval,
+} where steps_left <= sweep_interval
   claim (@ratio == 0) == (@phase is :off(_) | :paused(_))
   claim if @phase is :sweeping(sweep) { sweep.curve.steps < @ratio }  // Each step raises the ratio.
+  // The wait begins again only when a sweep is finished, or one that was due sets out.
+  claim every pub method {
+    @steps_left <= old @steps_left
+      or ((old self).is_sweeping() and old @ratio == max_ratio)
+      or @phase is :off(some(_))
+  }
 
 pub fn Tracker.new() -> Tracker { Tracker {} }
 
@@ -61,7 +78,7 @@ pub spec fn Tracker.is_due_within(self, steps: Int) -> Bool {
     :sweeping(_) | :returning(_) => false
     :trying_home(_, _) => steps >= sweep_interval + 3
     :trying_best(_, _) => steps >= sweep_interval + 2
-    :nudging(climb) => steps >= climb.steps_left + 1
+    :nudging(climb) => steps >= max(@steps_left, climb.hold_left) + 1
   }
 }
 
@@ -87,10 +104,11 @@ pub fn Tracker.step(edit self, verdict: Verdict, reading: Reading) -> Bool {
     :seek(max_stride) => return @seek(max_stride, reading)
     // On the way back, a lower ratio gives more power. A new sweep meets the limit from below.
     :ease(_) if @is_returning() => @stop()
-    // There's power to spare, so this ends any sweep and puts off the next.
+    // There's power to spare, so this ends any sweep, and one that's due can wait.
     :ease(stride) if stride < @ratio and reading.has_panel_current() => {
       @ratio -= stride
-      @phase = :nudging(Climb {})
+      @phase = :nudging(Climb { hold_left: hold_length })
+      @steps_left = count_down(@steps_left)
     }
     :ease(_) | :stop => @stop()
   }
@@ -98,7 +116,7 @@ pub fn Tracker.step(edit self, verdict: Verdict, reading: Reading) -> Bool {
   false
 }
 
-pub fn Tracker.stop(edit self) { self = Tracker.new() }
+pub fn Tracker.stop(edit self) { self = Tracker { steps_left: @steps_left } }
 
 // Stops for want of light. A section that's covered over can give no current for more of a slow
 // sweep than the converter may run without any. So while the light stays the same, the tracker
@@ -108,7 +126,8 @@ pub fn Tracker.pause(edit self, reading: Reading) {
     :sweeping(sweep) if reading.panel_voltage > reading.battery_voltage => {
       // This goes by the ratio, since failing light can pull the panel lower than the sweep had.
       voltage = min(reading.battery_voltage * ratio_scale / @ratio, sweep.idle_voltage)
-      self = Tracker { phase: :paused(Headway { idle_voltage: sweep.idle_voltage, voltage }) }
+      @ratio = 0
+      @phase = :paused(Headway { idle_voltage: sweep.idle_voltage, voltage })
     }
     :paused(headway) if headway.still_holds(reading) => {}
     else => @stop()
@@ -159,7 +178,7 @@ fn Tracker.begin_sweep(edit self, home: RunningRatio?, idle: Reading, voltage: M
   sample = Sample { voltage: idle.panel_voltage, current: 0 }
   best = Point { ratio, sample }
   sweep = Sweep { home, idle_voltage: idle.panel_voltage, best, curve: Curve(sample) }
-  self = Tracker { ratio, phase: :sweeping(sweep) }
+  self = Tracker { ..self, ratio, phase: :sweeping(sweep) }
 }
 
 fn Tracker.continue_sweep(edit self, sweep: Sweep, here: Point, max_stride: Stride) {
@@ -172,6 +191,7 @@ fn Tracker.continue_sweep(edit self, sweep: Sweep, here: Point, max_stride: Stri
     @ratio = min(@ratio + min(1 + @ratio / sweep_divisor, max_stride), max_ratio)
     @phase = :sweeping(Sweep { ..sweep, best, curve })
   } else {
+    @steps_left = sweep_interval
     @go_back(Sweep { ..sweep, best, curve }, here, max_stride)
   }
 }
@@ -202,9 +222,9 @@ fn Point.lowest_safe_ratio(self, max_stride: Stride) -> Ratio {
 fn Tracker.nudge(edit self, climb: Climb, reading: Reading, max_stride: Stride) {
   require @ratio > 0
 
-  if climb.steps_left == 0 {
+  if @steps_left == 0 and climb.hold_left == 0 {
     // One step with the converter off measures the voltage that the sweep starts from.
-    self = Tracker { phase: :off(@ratio) }
+    self = Tracker { phase: :off(@ratio), steps_left: sweep_interval }
     return
   }
 
@@ -223,8 +243,11 @@ fn Tracker.nudge(edit self, climb: Climb, reading: Reading, max_stride: Stride) 
   // The end of the range can be the best point and yet on a steep slope, so leave it gently.
   stride = if @ratio == max_ratio { 1 } else { min(1 + @ratio / divisor, max_stride) }
   @ratio = if is_rising { min(@ratio + stride, max_ratio) } else { max(@ratio - stride, 1) }
-  @phase = :nudging(Climb { is_rising, last_power: power, steps_left: climb.steps_left - 1 })
+  @phase = :nudging(Climb { is_rising, last_power: power, hold_left: count_down(climb.hold_left) })
+  @steps_left = count_down(@steps_left)
 }
+
+fn count_down(steps: Size) -> Size { max(steps - 1, 0) }
 
 // The ratio that holds the panel at a voltage.
 fn ratio_for(panel_voltage: Millivolts, battery_voltage: Millivolts) -> RunningRatio {
