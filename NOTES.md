@@ -24,7 +24,7 @@
 - The charging voltages are corrected for temperature. The recharge voltage and the pump's aren't.
 - The current limit is on what goes into the battery, so the panel can supply the pump as well.
 - The converter is switched off 16 mA or 0.4% short of the current limit, whichever is more.
-- After a sweep, the converter goes back towards the peak in moves that the battery has room for. If it meets a limit on the way, it stops and sweeps again.
+- After a sweep, the converter goes back towards the peak in moves that the battery has room for.
 - The converter sweeps each time it starts. Reaching a limit ends a sweep.
 - A sweep is due after five minutes of running between sweeps, and then waits until the battery has been clear of its limits for ten seconds. The five minutes begin again when it sets out, or when any sweep reaches the highest ratio.
 - After ten seconds with under 10 mA from the panel, the converter rests for a minute of readings, which the report counts as too dark. If that cut a sweep short, the next begins where it got to, provided the idle panel has stayed within 200 mV of where that sweep began.

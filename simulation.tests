@@ -139,8 +139,14 @@ test "so does the worst shade that a search of 6,000 patterns found for each lim
     (:one_amp, [0.024, 0.3777, 0.0206]),
     (:three_amps, [0.1203, 1.0159, 0.0282]),
     (:ten_amps, [0.3173, 1.1268, 0.0687]),
+    (:one_amp, [0.4414, 0.0282, 0.0221]),
+    (:ten_amps, [0.0202, 0.3157, 0.0219]),
   )
   expect_fair_harvest(charger, light)
+}
+
+test "so does a peak that only just reaches the limit, which a sweep can stride past" {
+  expect_fair_harvest(:ten_amps, [0.61, 0.73, 0.9])
 }
 
 test "however deep the shade, the highest peak is reached within the hour" (

@@ -67,7 +67,7 @@ pub fn Tracker.new() -> Tracker { Tracker {} }
 
 pub fn Tracker.is_sweeping(self) -> Bool { @phase is :sweeping(_) }
 
-pub fn Tracker.is_returning(self) -> Bool { @phase is :returning(_) }
+pub spec fn Tracker.is_returning(self) -> Bool { @phase is :returning(_) }
 
 pub spec fn Tracker.is_paused(self) -> Bool { @phase is :paused(_) }
 
@@ -102,8 +102,6 @@ pub fn Tracker.step(edit self, verdict: Verdict, reading: Reading) -> Bool {
 
   match verdict {
     :seek(max_stride) => return @seek(max_stride, reading)
-    // On the way back, a lower ratio gives more power. A new sweep meets the limit from below.
-    :ease(_) if @is_returning() => @stop()
     // There's power to spare, so this ends any sweep, and one that's due can wait.
     :ease(stride) if stride < @ratio and reading.has_panel_current() => {
       @ratio -= stride

@@ -80,11 +80,12 @@ test "a limit ends a sweep" {
   expect tracker.ratio == ratio - 3 and tracker.phase is :nudging(_)
 }
 
-test "a limit on the way back from a sweep stops the converter, since easing would add power" {
+test "a limit on the way back from a sweep ends that too" {
   var tracker = Tracker.new()
-  while not tracker.is_returning() { _ = tracker.hunt(clear, 1) }
-  _ = tracker.step(:ease(1), reading_at(clear, tracker.ratio))
-  expect tracker.ratio == 0
+  while tracker.phase is not :returning(_) { _ = tracker.hunt(clear, 1) }
+  ratio = tracker.ratio
+  _ = tracker.step(:ease(1), reading_at(clear, ratio))
+  expect tracker.ratio == ratio - 1 and tracker.phase is :nudging(_)
 }
 
 test "a sweep that found no current is taken up again only if the light has stayed the same" {
