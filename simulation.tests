@@ -286,6 +286,12 @@ test "with power to spare, the current stays just under its limit" {
   }
 }
 
+test "a dull hour that gives half the current limit isn't blamed on the limit" {
+  var rig = Rig(40, [0.021; 3], Settings { max_current: 500, tail_current: 100 })
+  rig.run(1h)
+  expect not solar.daily_report(rig.controller.today()).contains("held at the current limit")
+}
+
 // Runs for five minutes, in which the battery has to stay under its current limit at every step.
 fn Rig.expect_no_overshoot(edit self) {
   for _ in 0..3_000 {
