@@ -2,7 +2,7 @@
 
 import math { pi }
 import ./control/samples { usual }
-import ./solar { Settings }
+import ./solar { Activity, Settings }
 
 type Rig { shed: Shed, controller: Controller, was_over_limit: Bool = false }
 
@@ -290,6 +290,20 @@ test "a dull hour that gives half the current limit isn't blamed on the limit" {
   var rig = Rig(40, [0.021; 3], Settings { max_current: 500, tail_current: 100 })
   rig.run(1h)
   expect not solar.daily_report(rig.controller.today()).contains("held at the current limit")
+}
+
+test "the report blames the current limit just when the panel has more to give" (
+  charger: Charger,
+  percent: Percent,
+) {
+  // This is up to about twice the light that the limit can use.
+  light: Light = [charger.aimed_amps * F64(percent) / 700.0; 3]
+  var rig = charger.rig(light)
+  rig.run(5m)
+  offered_amps = best_watts(light) * 0.96 / rig.shed.battery_volts()
+  held_steps = rig.controller.today().hourly_steps[0][Int(Activity.current_limit)]
+  if offered_amps < 0.95 * charger.aimed_amps { expect held_steps == 0 }
+  if offered_amps > 1.2 * charger.aimed_amps { expect held_steps > 2_400 }
 }
 
 // Runs for five minutes, in which the battery has to stay under its current limit at every step.
