@@ -31,5 +31,6 @@
 - Disconnecting the pump switches a running converter off for that step, so it sweeps again.
 - A good battery reading takes back only one low one, so a battery that's mostly low loses the pump too.
 - A new controller begins in fast charging with the pump connected. Nothing is saved across a restart.
+- The report blames the current limit only if the battery is near it, and the converter has had to back off in the last ten seconds.
 - The harvest is measured at the panel, before the converter's losses, and only while the converter runs.
 - Setting the clock changes only which hour gets the energy. A day ends when the clock's day number changes, or after 48 hours of steps if the clock has stopped.

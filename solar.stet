@@ -186,15 +186,19 @@ fn Controller.charge_battery(edit self, reading: Reading, edit entry: Entry) {
   }
 
   target = @charge.target_voltage(@settings, reading.battery_temperature)
-  entry.left_false_peak = @tracker.step(limits.judge(@settings, target, reading), reading)
-  entry.activity = activity_at(limits.reached(@settings, target, reading))
+  verdict = limits.judge(@settings, target, reading)
+  entry.left_false_peak = @tracker.step(verdict, reading)
+  is_held_back = verdict is not :seek(_) or @tracker.has_eased_lately()
+  entry.activity = activity_at(limits.reached(@settings, target, reading), is_held_back)
 }
 
-table activity_at(limit: limits.Limit?) -> Activity {
-  none               => :tracking
-  some(:current)     => :current_limit
-  some(:voltage)     => :voltage_limit
-  some(:temperature) => :temperature_limit
+// Half of a small current limit counts as near it, and may be all that the panel has.
+table activity_at(limit: limits.Limit?, is_held_back: Bool) -> Activity {
+  none               | _     => :tracking
+  some(:current)     | false => :tracking
+  some(:current)     | true  => :current_limit
+  some(:voltage)     | _     => :voltage_limit
+  some(:temperature) | _     => :temperature_limit
 }
 
 // The claims' terms. They repeat the code's numbers, so that one slip can't change both.

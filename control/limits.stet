@@ -42,7 +42,7 @@ pub fn judge(settings: Settings, target: Millivolts, reading: Reading) -> Verdic
 // The milliamps that a move may add, if the verdict allows this stride. It's half the headroom.
 pub fn spare_current(max_stride: Stride) -> Int { max_stride * milliamps_per_unit / 2 }
 
-// The limit that the battery is at or over, or none if it could take more power.
+// The limit that the battery is near or over, or none if it has room to spare.
 pub fn reached(settings: Settings, target: Millivolts, reading: Reading) -> Limit? {
   if is_too_hot_or_cold(settings, reading) { return :temperature }
   if reading.battery_voltage >= target - hold_tolerance { return :voltage }

@@ -67,6 +67,8 @@ pub fn Tracker.new() -> Tracker { Tracker {} }
 
 pub fn Tracker.is_sweeping(self) -> Bool { @phase is :sweeping(_) }
 
+pub fn Tracker.has_eased_lately(self) -> Bool { @phase is :nudging(climb) and climb.hold_left > 0 }
+
 pub spec fn Tracker.is_returning(self) -> Bool { @phase is :returning(_) }
 
 pub spec fn Tracker.is_paused(self) -> Bool { @phase is :paused(_) }
@@ -231,6 +233,8 @@ fn Tracker.nudge(edit self, climb: Climb, reading: Reading, max_stride: Stride) 
     false
   } else if not reading.has_panel_current() {
     true
+  } else if climb.hold_left > 0 and max_stride == 1 {
+    true  // So small a nudge is lost in the readings, but the limit was only just above here.
   } else {
     climb.is_rising == (power >= climb.last_power)
   }
