@@ -187,3 +187,7 @@ test "a real false peak is counted through the noise, in a fast or a slow sweep"
   expect not tracker.is_at_best(light)
   expect noisy_sweep(tracker.ratio, each(least_stride, 4, 20, 76, 1_000), seed, _ => light)
 }
+
+test "a cloud that comes and goes during a slow sweep isn't counted as shade" {
+  expect not noisy_sweep(9_000, 4, 0, minutes => [if 1.0 < minutes < 2.0 { 0.02 } else { 0.05 }; 3])
+}
