@@ -191,3 +191,16 @@ test "a real false peak is counted through the noise, in a fast or a slow sweep"
 test "a cloud that comes and goes during a slow sweep isn't counted as shade" {
   expect not noisy_sweep(9_000, 4, 0, minutes => [if 1.0 < minutes < 2.0 { 0.02 } else { 0.05 }; 3])
 }
+
+test "nor is any cloud that arrives once the sweep is past an evenly lit panel's peak" (seed: u32) {
+  var rng = random.new(seed)
+  open = 0.1 + 1.1 * rng.float()
+  cloud = open * (0.1 + 0.7 * rng.float())
+  stride = rng.between(1, 20)
+  sweep_minutes = 6_000.0 / F64(stride * steps_per_minute)
+  arrives = sweep_minutes * (0.3 + 0.7 * rng.float())
+  lifts = arrives + sweep_minutes * (0.05 + 0.5 * rng.float())
+  expect not noisy_sweep(rng.between(2_500, max_ratio), stride, seed, minutes => {
+    [if arrives < minutes < lifts { cloud } else { open }; 3]
+  })
+}
