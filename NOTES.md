@@ -17,7 +17,7 @@
 
 ## Other rules
 - Light changes slowly if it moves the panel's current by no more than 20 mA a minute. A sweep allows for that much, so one that a battery limit slows down needs deeper shade to count.
-- A sweep is counted only if it also moves the ratio by over a fifth, and gains over a sixteenth. One that starts the converter, or that a limit ends, is never counted.
+- A sweep is counted only if it also moves the ratio by over a fifth, and gains over a sixteenth. One that starts the converter, that a limit ends, or that sees the light fall, is never counted.
 - Topping begins when the panel brings the battery to its topping voltage.
 - A charge finishes after five unbroken minutes at that voltage with no more than the tail current, or after `max_topping_minutes` at that voltage in all. Time when the panel can't hold the voltage, the converter is off, or the battery is outside its temperatures counts for neither, and doesn't begin topping.
 - A minute below the recharge voltage begins a new fast charge, from any stage. A night alone doesn't.

@@ -40,6 +40,9 @@ data Slope { rise: i32, fall: i32 }
 pub type Curve {
   pub readonly steps: u16 = 0,
   pub readonly has_ledge: Bool = false,
+  // Whether the current has surely fallen, as only a change in the light can make it.
+  has_dimmed: Bool = false,
+  most_current: Mark,
   // Stretches begin at the most power so far, since that's where the current levels off.
   peak: Mark,
   flattest: Stretch? = none,
@@ -52,7 +55,8 @@ pub type Curve {
   claim if @has_ledge { shows_ledge(@samples) }
 
 pub fn Curve.new(first: Sample) -> Curve {
-  Curve { peak: Mark { sample: first, step: 0 }, samples: proof_only([first]) }
+  start = Mark { sample: first, step: 0 }
+  Curve { most_current: start, peak: start, samples: proof_only([first]) }
 }
 
 pub fn Curve.add(edit self, sample: Sample) {
@@ -68,7 +72,15 @@ pub fn Curve.add(edit self, sample: Sample) {
 
   if stretch(@peak, here) is some(latest) and @is_flattest(latest) { @flattest = latest }
   if sample.power() > @peak.sample.power() { @peak = here }
+  if stretch(@most_current, here) is some(since) and since.rise() + since.doubt() < 0 {
+    @has_dimmed = true
+  }
+
+  if sample.current >= @most_current.sample.current { @most_current = here }
 }
+
+// A cloud that lifts makes a ledge too.
+pub fn Curve.shows_shade(self) -> Bool { @has_ledge and not @has_dimmed }
 
 fn Curve.is_flattest(self, latest: Stretch) -> Bool {
   flat = @flattest else return true

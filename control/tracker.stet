@@ -204,7 +204,7 @@ fn Tracker.go_back(edit self, sweep: Sweep, here: Point, max_stride: Stride) {
     @phase = :returning(sweep)
   } else if sweep.home is some(home) {
     @ratio = home
-    @phase = :trying_home(best, sweep.curve.has_ledge)
+    @phase = :trying_home(best, sweep.curve.shows_shade())
   } else {
     @ratio = best
     @phase = :nudging(Climb {})
