@@ -78,6 +78,21 @@ test summary_after {
 expect summary_after([:topping, :maintenance, :fast, :topping])
   == "A charge finished at 01:00, and topping began again at 03:00."
 
+// Each stage comes with the minute that the clock showed.
+fn summary_at(stages: [(Stage, MinuteOfDay)]) -> Text {
+  var meter = Meter.new()
+  for (stage, minute) in stages {
+    meter.record(Time { day: 1, minute }, Entry { power: 0, activity: :dark, stage })
+  }
+
+  charge_summary(meter.today)
+}
+
+test "putting the clock back an hour during topping doesn't invent a second charge" {
+  expect summary_at([(:topping, 750), (:maintenance, 695)])
+    == "Topping began at 12:30, and the charge finished at 11:35."
+}
+
 fn printed_energy(line: Str, column: Int) -> Int {
   line.words().get(column)?.replace(".", "").to_int() else panic("no energy in {line}")
 }
