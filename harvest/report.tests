@@ -93,6 +93,17 @@ test "putting the clock back an hour during topping doesn't invent a second char
     == "Topping began at 12:30, and the charge finished at 11:35."
 }
 
+test "a charge is told in the order that it happened, whatever the clock showed" (
+  first: MinuteOfDay,
+  second: MinuteOfDay,
+  third: MinuteOfDay,
+) {
+  expect summary_at([(:topping, first), (:maintenance, second), (:topping, third)])
+    == "Topping began at {clock_time(first)}, and the charge finished at {clock_time(second)}."
+  expect summary_at([(:maintenance, first), (:topping, second), (:maintenance, third)])
+    == "A charge finished at {clock_time(first)}, and topping began again at {clock_time(second)}."
+}
+
 fn printed_energy(line: Str, column: Int) -> Int {
   line.words().get(column)?.replace(".", "").to_int() else panic("no energy in {line}")
 }
