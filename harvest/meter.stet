@@ -46,6 +46,8 @@ pub type Day {
   pub readonly topping_began: MinuteOfDay? = none,
   pub readonly charge_finished: MinuteOfDay? = none,
   pub readonly pump_off_from: MinuteOfDay? = none,
+  // Whether a charge finished before topping began. The times can't say, if the clock was set.
+  pub readonly finished_before_topping: Bool = false,
 }
   claim @energy == @hourly_energy.sum()
   claim @steps <= max_day_steps and @energy <= @steps * max_units_per_step
@@ -105,6 +107,7 @@ fn Day.add(edit self, minute: MinuteOfDay, energy: MilliwattHours, entry: Entry)
     @stage = entry.stage
     if @stage == :topping { @topping_began = @topping_began else minute }
     if @stage == :maintenance { @charge_finished = @charge_finished else minute }
+    if @stage == :maintenance and @topping_began is none { @finished_before_topping = true }
   }
 
   if not entry.is_pump_connected {

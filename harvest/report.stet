@@ -51,7 +51,7 @@ fn main_activity(day: Day, hour: Size) -> Activity? {
 
 fn charge_summary(day: Day) -> Text {
   match (day.topping_began, day.charge_finished) {
-    (some(began), some(finished)) if began <= finished =>
+    (some(began), some(finished)) if not day.finished_before_topping =>
       "Topping began at {clock_time(began)}, and the charge finished at {clock_time(finished)}."
     (some(began), some(finished)) =>
       "A charge finished at {clock_time(finished)}, and topping began again at {clock_time(began)}."
