@@ -151,6 +151,16 @@ pub fn Controller.step(edit self, time: Time, sensed: Reading?) -> Drive {
     result.ratio > 0
   }
 
+  // With those and some current, a sweep goes on, unless this step disconnects the pump.
+  claim if sensed is some(reading)
+      and (old self).is_mid_sweep()
+      and reading.panel_current >= 10
+      and may_run(@settings, @stage(), reading)
+      and not is_over_target(@settings, @stage(), reading) {
+    @tracker.is_sweeping()
+      or ((old self).drive().is_pump_connected and not result.is_pump_connected)
+  }
+
   // All that the running converter draws from the panel is recorded, in the hour that the clock
   // shows.
   claim meter.is_recorded(old @meter, @meter, time, drawn_power((old self).drive(), sensed))
@@ -234,6 +244,8 @@ spec fn Controller.is_ready_to_start(self, reading: Reading) -> Bool {
     and not @daylight.is_resting()
     and reading.panel_voltage > reading.battery_voltage + 2_000
 }
+
+spec fn Controller.is_mid_sweep(self) -> Bool { @tracker.is_sweeping() and @tracker.ratio < 9_500 }
 
 spec fn drawn_power(drive: Drive, sensed: Reading?) -> Int {
   if drive.ratio > 0 and sensed is some(reading) {
