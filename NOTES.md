@@ -1,8 +1,11 @@
 # Notes
 
 ## Open questions
+- A full battery that draws under 10 mA from the panel can't be told from one under a cloud, so its time at the topping voltage isn't counted. A simulated 7 Ah battery in steady sun was topped for 7 hours, or over 10 with noisy sensors, though `max_topping_minutes` was 180. Rule 2 wins. Should all the time at that voltage count towards `max_topping_minutes` instead?
+- A battery within 50 mV of its topping voltage counts as held there. So a thin cloud can finish a charge about three minutes before the sun would, at 98.2% full and not 98.3%. Is that close enough for rule 2, or must the battery be at the full voltage?
+- Shade or a pump that comes and goes every minute or two puts the panel back on a false peak faster than the sweeps leave it, which can cost over half the harvest. If the battery touches a limit at least every ten seconds, a sweep that's due never sets out (rule 6). Sweeping after every spell at a limit won back most of the first loss, but cost up to a quarter of the harvest in some steady shade. Are five minutes right?
 - On a dull day, a section with about 5% less light than the next can make a false peak that costs 3 or 4 W, and yet give readings that errors of 8 mA could get from an evenly lit panel. Rules 8 and 9 clash there. Rule 8 wins, so that peak is left but not counted. Is that the right way round?
-- A section that's covered over looks like dusk until a sweep gets past it, and under a limit of a few amps that takes more than the ten seconds allowed without current. Rules 1, 3 and 6 pull apart there. The strides and the ten seconds stay, and the sweep carries on after each rest, so part of the harvest is lost and the report says too dark, not shade (rule 9). May a sweep run for longer without current instead?
+- A section that's covered over looks like dusk until a sweep gets past it, and under a limit of a few amps that takes more than the ten seconds allowed without current. Rules 1, 3 and 6 pull apart there. The strides and the ten seconds stay, and the sweep carries on after each rest, so part of the harvest is lost and the report says too dark, not shade (rule 9). Clouds make it begin again: with two sections covered at 500 mA, a showery day gave 5 Wh and a clear one 50. A change of light that the idle voltage hides has put 1.6 A into that battery for a step. May a sweep run for longer without current instead?
 
 ## Rules that always hold
 1. The battery's voltage and current limits always come before more power.

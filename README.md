@@ -1,24 +1,24 @@
 # solar
 A charge controller for one solar panel, one lead-acid battery and a pump, as a Stet package.
 
-It nudges a step-down converter's switching ratio toward more power, and sweeps the whole range every five minutes, because shade makes false peaks. It takes the battery through fast, topping and maintenance charging at temperature-corrected voltages, disconnects the pump when the battery is low, and explains each day's harvest. A control step uses only integers and no heap, and took about 15 ns on a server's processor (bench/main.stet).
+It nudges a step-down converter's switching ratio toward more power, and sweeps the whole range every five minutes, because shade makes false peaks. It takes the battery through fast, topping and maintenance charging at temperature-corrected voltages, disconnects the pump when the battery is low, and explains each day's harvest. A control step uses only integers and no heap, and took about 16 ns on a server's processor (bench/main.stet).
 
 ## Try it
     stet run demo/main.stet
 
 That runs three June days in a simulated shed, and prints a report for each. This is part of one:
 
-    Day 2: 550.197 Wh from the panel
+    Day 2: 550.202 Wh from the panel
 
     Hour         Wh                        Mostly
-    09:00    56.092  ##########            taking all the panel gave
-    10:00    61.966  ###########           taking all the panel gave
-    11:00    85.682  ################      taking all the panel gave
-    12:00   104.610  ####################  held at the voltage limit
-    13:00    66.439  ############          held at the voltage limit
+    09:00    56.079  ##########            taking all the panel gave
+    10:00    61.920  ###########           taking all the panel gave
+    11:00    85.629  ################      taking all the panel gave
+    12:00   104.584  ####################  held at the voltage limit
+    13:00    66.446  ############          held at the voltage limit
 
     Topping began at 12:29, and the charge finished at 16:53.
-    9 sweeps moved the panel off a false peak made by shade.
+    10 sweeps moved the panel off a false peak made by shade.
     To protect the battery, the pump was off for 8 h 32 min, first at 00:00.
 
 ## Use it
@@ -44,6 +44,8 @@ Numbers are in millivolts, milliamps, °C and milliwatt-hours. The other [settin
 
 To drive your own hardware, provide the `Board` port, as [simulation.stet](simulation.stet) does. Take **ten steps a second**, since delays and energy are counted in steps. The battery's current has to settle within a step, and one unit of ratio has to change it by well under 128 mA, or it can overshoot a small limit and trip the converter. The simulated 200 W panel gives about 60.
 
+A full battery has to draw at least 10 mA from the panel at its topping voltage, which is about 30 mA at the battery. A small one that takes less looks as if it's under a cloud, and can stay in topping for hours past `max_topping_minutes`.
+
 | Call | What it does |
 |-|-|
 | `Controller(settings)` | Makes a controller, or fails with `BadSettings`, which says what to change. |
@@ -58,9 +60,9 @@ The controller aims 3% or 128 mA under `max_current`, whichever is more, and swe
 
 | `max_current` | Worst of 6,000 drawn patterns | Tested to be at least |
 |-|-|-|
-| 10 A | 96% | 94% |
+| 10 A | 95% | 94% |
 | 3 A | 88% | 86% |
-| 1 A | 77% | 73% |
+| 1 A | 75% | 73% |
 | 500 mA | 62% | 58% |
 
 A section that's covered over gives under 10 mA, so a slow sweep has to cross it ten seconds at a time, with a minute's rest between. The report counts those rests as too dark. With two sections covered, a quarter of an hour gave as little as 61% at 3 A, and nothing at 500 mA, where getting across can take longer than that.
@@ -72,7 +74,7 @@ The report counts a sweep as leaving a false peak only when its gain is more tha
 - They can make one reading look better than another. So the gain has to remain with both readings out by the whole limit.
 - They can lead the nudges off an evenly lit panel's only peak, so that the sweep really gains by going back. So the sweep also has to see the ledge that shade makes, where the current levels off as the voltage falls, and then rises again.
 
-Shade that takes only a few tens of milliamps from a section makes too low a ledge to be sure of. The tracker still leaves its false peak, but the report may not count it. A cloud's edge that passes during a sweep can fake a ledge, or hide one.
+Shade that takes only a few tens of milliamps from a section makes too low a ledge to be sure of. The tracker still leaves its false peak, but the report may not count it. A sweep that sees a cloud arrive isn't counted. A cloud that only lifts can still fake a ledge, mostly in the slow sweeps of a small limit.
 
 With worse sensors, don't trust:
 - **The count of false peaks.** It may blame shade on a clear roof, or miss real shade.
@@ -82,14 +84,14 @@ With worse sensors, don't trust:
 The battery's limits and the pump's voltages are only ever as exact as the readings.
 
 ## What's proved
-These hold for all readings, and all settings that are accepted. They're about what the sensors show, so a burst of sun can take the battery over a limit until the next step sees it.
+These hold for all readings, and all settings that are accepted. They're about what the sensors show, so rising light or a pump that stops can take the battery over a limit until the next step sees it.
 - **The battery comes first.** The converter is switched off in any step that finds the battery unreadable, outside its temperatures, over `max_current` or `max_voltage`, or more than 200 mV over its stage's corrected voltage. Its ratio is already being lowered once the battery is over that voltage, or within 3% of `max_current`.
 - **A cloud doesn't finish a charge.** A step counts towards one only if the converter is on, the panel gives current, and the battery is within its temperatures and no more than 50 mV under its topping voltage. One such step begins topping. Finishing takes five unbroken minutes of them at no more than the tail current, or `max_topping_minutes` of them in all. Either is enough, if the battery hasn't been under its recharge voltage on the way.
 - **The converter stays off in the dark.** It's off whenever the panel's voltage isn't above the battery's, and stops after ten seconds without current, whatever the voltage. It rests for at most a minute of readings. Otherwise it does start when the panel is over 2 V above a battery that has room.
-- **A sweep comes every five minutes.** The converter is switched off for the next within five minutes and three steps of the last one's end, or of the battery's last being at a limit. Every start is a sweep. It rises by at most about 3% a step, and only a limit, a failed reading, want of light or disconnecting the pump ends it short of the highest ratio. It begins at the idle panel's voltage, unless it's taking up one that a rest cut short. Which ratio it then keeps is only tested.
+- **A sweep comes every five minutes.** The converter is switched off for the next within five minutes and three steps of getting back from the last, or as soon after that as the battery has been clear of its limits for ten seconds. Every start is a sweep. It rises by at most about 3% a step, and only a limit, a failed reading, want of light or disconnecting the pump ends it short of the highest ratio. It begins no lower than the idle panel's voltage, unless it's taking up one that a rest cut short. Which ratio it then goes back to, and how soon, is only tested.
 - **A counted false peak had a ledge, and a real gain.** The day's count rises at most once for each sweep, and only if that sweep's own readings show a ledge. Errors of up to 8 mV and 8 mA can't make one in a curve whose current rises ever more slowly as its voltage falls. The count also rises only in a step whose panel power is above the step before's, with any such errors in both readings. That it ever rises is only tested.
 - **The hours add up exactly to the day.** Each step's energy goes to the hour that the clock shows, and a fraction of a milliwatt-hour is carried on and not lost.
-- **The pump is disconnected** after five seconds of a low or unreadable battery, or once such readings are five seconds ahead of the others, and only ever on such a reading. It then stays off until an unbroken minute at `pump_on_voltage`, which does connect it.
+- **The pump is disconnected** after five seconds of a low or unreadable battery, or once such readings are five seconds ahead of the others, and only ever on such a reading. A running converter is switched off in the same step. The pump then stays off until an unbroken minute at `pump_on_voltage`, which does connect it.
 - **A step always ends,** and never panics or allocates. `tick` takes one step on the board's time and reading, and gives the board exactly the outputs that the controller chose. The report and the simulated shed never panic either.
 
 The rules about runs of steps are in [proved.stet](proved.stet).
@@ -97,8 +99,11 @@ The rules about runs of steps are in [proved.stet](proved.stet).
 ## What's only tested
 - Finding the highest peak. In the simulated shed, with a 10 A limit and four patterns of steady light, the harvest is at least 97% of the panel's best, counting the sweeps. Drawn shade gives the shares above, and from 1 A up its best minute is within 5% of what the controller aims for. With one section in 40% of full sun or more, and the others down to 0.01%, it gets within 10% of that inside an hour.
 - That an evenly lit panel is never reported as shaded, with sensors inside their limit, in light that's steady or changes by up to 0.003 of full sun a minute, as on a clear June morning. The proof stops at the shape of the curve, and doesn't cover light that changes.
+- That a cloud which arrives once a sweep is past the peak isn't reported as shade.
 - That real shade is left and counted, on dull days too, and that sensors inside their limit tell dusk from daylight.
 - That the simulated battery is held at its limits, is never over its current limit in steady light, and is never over a limit for two steps running. Like a burst of sun, light that changes during a rest and leaves the panel's idle voltage the same can take it over for one.
+- That three seconds after the light or the watering changes, none of the controller's own moves takes the battery over its current limit.
+- That a false peak is still left when a pump or passing shade brings the battery to its limit every few minutes.
 - That a simulated battery that's called charged is at least 97% full, in drawn cloud at 25 °C.
 - That a minute under the recharge voltage begins a new fast charge, and nothing less does.
 - That the pump rides through its motor's start.
