@@ -71,6 +71,40 @@ test "a charge neither advances nor finishes while the converter is off" {
   }
 }
 
+// A small full battery, which draws too little for the panel's current to be told from noise.
+const trickle = Reading { ..sunny(14_400, 21), panel_current: 8 }
+
+fn topping_a_small_battery() -> Controller {
+  var controller = Controller(Settings { max_current: 2_000, tail_current: 100 })
+  _ = controller.repeat(Reading { ..sunny(14_400, 500), panel_current: 200 }, 10)
+  controller
+}
+
+fn Controller.stage_after(edit self, reading: Reading, length: Duration) -> Stage {
+  _ = @repeat(reading, length / 100ms)
+  @stage()
+}
+
+test "a small full battery is topped for three hours" {
+  var controller = topping_a_small_battery()
+  expect controller.stage_after(trickle, 179m) == :topping
+  expect controller.stage_after(trickle, 3m) == :maintenance
+}
+
+test "a cloud neither counts towards a small battery's three hours nor restarts them" {
+  var controller = topping_a_small_battery()
+  expect controller.stage_after(trickle, 100m) == :topping
+  expect controller.stage_after(Reading { ..trickle, battery_voltage: 13_500 }, 120m) == :topping
+  expect controller.stage_after(trickle, 79m) == :topping
+  expect controller.stage_after(trickle, 3m) == :maintenance
+}
+
+test "a charge whose time is up waits for some current before it finishes" {
+  var controller = topping_a_small_battery()
+  expect controller.stage_after(Reading { ..sunny(14_400, 0), panel_current: 0 }, 4h) == :topping
+  expect controller.stage_after(trickle, 2m) == :maintenance
+}
+
 test "one reading of a battery that's too hot doesn't begin topping" {
   var controller = Controller(usual)
   _ = controller.repeat(charging, 10)
