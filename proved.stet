@@ -8,14 +8,15 @@ import ./solar { Controller, Drive, Reading, Settings, Stage, Time }
 
 pub data Input { time: Time, sensed: Reading? }
 
-// One step as its caller saw it: the outputs that were in force, what the sensors showed, and the
-// stage that this led to.
-pub data Step { drive: Drive, sensed: Reading?, stage: Stage }
+// One step as its caller saw it: the outputs and the stage that were in force, what the sensors
+// showed, and the stage that this led to.
+pub data Step { drive: Drive, stage_before: Stage, sensed: Reading?, stage: Stage }
 
 fn take_step(edit controller: Controller, input: Input) -> Step {
   drive = controller.drive()
+  stage_before = controller.stage()
   _ = controller.step(input.time, input.sensed)
-  Step { drive, sensed: input.sensed, stage: controller.stage() }
+  Step { drive, stage_before, sensed: input.sensed, stage: controller.stage() }
 }
 
 // How many of the latest steps pass a test, without a break.
@@ -31,35 +32,45 @@ pub fn run_to_finished_charge(edit controller: Controller, inputs: [Input]) -> L
   proved require controller.stage() == :fast
 
   spec battery = old controller.settings
-  spec held_steps = result.count(step => is_held(battery, step))
+  spec topped_steps = result.count(step => is_topped(battery, step))
   spec full_steps = streak(result, step => is_full(battery, step))
-  spec max_held_steps = 600 * battery.max_topping_minutes
+  spec max_topped_steps = 600 * battery.max_topping_minutes
+  spec has_timed_out =
+    topped_steps >= max_topped_steps and result.last() is some(last) and is_fed(battery, last)
 
-  // It takes five unbroken minutes at the tail current, or the whole time allowed for topping. Only
-  // steps in which the panel holds the voltage up count, so a cloud adds to neither.
-  claim if controller.stage() == :maintenance { full_steps >= 3_000 or held_steps > max_held_steps }
+  // It takes five unbroken minutes at the tail current, or the whole time allowed for topping and
+  // then some current. Time that the battery spends under its voltage adds to neither.
+  claim if controller.stage() == :maintenance { full_steps >= 3_000 or has_timed_out }
 
   // Either of those does finish it, unless the battery has been low enough to begin again.
   claim if controller.stage() != :maintenance {
     result.size == inputs.size
       and (result.any(step => is_sagging(battery, step))
-        or (full_steps <= 3_000 and held_steps <= max_held_steps))
+        or (full_steps <= 3_000 and not has_timed_out))
+  }
+
+  // Nor can the time be put off, since one step with the panel holding the voltage begins topping.
+  claim if controller.stage() == :fast {
+    result.any(step => is_sagging(battery, step)) or not result.any(step => is_held(battery, step))
   }
 
   var steps = List<Step>()
   for done, input in inputs {
-    spec held = steps.count(step => is_held(battery, step))
+    spec topped = steps.count(step => is_topped(battery, step))
     spec full = streak(steps, step => is_full(battery, step))
 
     invariant steps.size == done and controller.settings == battery
     invariant controller.stage() != :maintenance and controller.charge.tail_steps <= full
-    invariant controller.stage() == :fast or controller.charge.held_steps < held
-    invariant controller.charge.held_steps < max_held_steps
+    invariant controller.charge.held_steps <= topped
     invariant if not steps.any(step => is_sagging(battery, step)) {
       if controller.stage() == :fast {
-        held == 0 and full == 0
+        topped == 0 and full == 0 and not steps.any(step => is_held(battery, step))
       } else {
-        held == controller.charge.held_steps + 1 and full <= controller.charge.tail_steps + 1
+        controller.charge.held_steps == min(topped, max_topped_steps)
+          and full <= controller.charge.tail_steps + 1
+          and not (topped >= max_topped_steps
+            and steps.last() is some(last)
+            and is_fed(battery, last))
       }
     }
 
@@ -72,6 +83,17 @@ pub fn run_to_finished_charge(edit controller: Controller, inputs: [Input]) -> L
 
 spec fn is_held(battery: Settings, step: Step) -> Bool {
   step.drive.ratio > 0 and step.sensed is some(reading) and solar.is_topping_up(battery, reading)
+}
+
+// Whether it counts towards `max_topping_minutes`, which goes by the battery alone.
+spec fn is_topped(battery: Settings, step: Step) -> Bool {
+  step.stage_before == :topping
+    and step.sensed is some(reading)
+    and solar.is_at_topping_voltage(battery, reading)
+}
+
+spec fn is_fed(battery: Settings, step: Step) -> Bool {
+  step.drive.ratio > 0 and step.sensed is some(reading) and solar.may_finish(battery, reading)
 }
 
 spec fn is_full(battery: Settings, step: Step) -> Bool {

@@ -135,12 +135,12 @@ pub fn Controller.step(edit self, time: Time, sensed: Reading?) -> Drive {
     (old self).drive().ratio > 0 and sensed is some(reading) and is_topping_up(@settings, reading)
   }
 
-  // A charge finishes only from topping, and only while the panel is holding the voltage up.
+  // A charge finishes only from topping, and only at that voltage with some current flowing.
   claim if @stage() == :maintenance and (old self).stage() != :maintenance {
     (old self).stage() == :topping
       and (old self).drive().ratio > 0
       and sensed is some(reading)
-      and is_topping_up(@settings, reading)
+      and may_finish(@settings, reading)
   }
 
   // None of that is met by staying off: with light and room in the battery, the converter starts.
@@ -233,10 +233,18 @@ internal spec fn is_over_target(battery: Settings, stage: Stage, reading: Readin
       > min((battery.max_current * 31).ceil_div(32), battery.max_current - 128)
 }
 
-internal spec fn is_topping_up(battery: Settings, reading: Reading) -> Bool {
-  reading.panel_current >= 10
-    and reading.battery_voltage >= target_voltage(battery, :topping, reading) - 50
+internal spec fn is_at_topping_voltage(battery: Settings, reading: Reading) -> Bool {
+  reading.battery_voltage >= target_voltage(battery, :topping, reading) - 50
     and battery.min_temperature <= reading.battery_temperature <= battery.max_temperature
+}
+
+internal spec fn is_topping_up(battery: Settings, reading: Reading) -> Bool {
+  is_at_topping_voltage(battery, reading) and reading.panel_current >= 10
+}
+
+internal spec fn may_finish(battery: Settings, reading: Reading) -> Bool {
+  is_at_topping_voltage(battery, reading)
+    and (reading.panel_current >= 10 or reading.battery_current >= 10)
 }
 
 spec fn Controller.is_ready_to_start(self, reading: Reading) -> Bool {
