@@ -1,7 +1,6 @@
 # Notes
 
 ## Open questions
-- A full battery that draws under 10 mA from the panel can't be told from one under a cloud, so its time at the topping voltage isn't counted. A simulated 7 Ah battery in steady sun was topped for 7 hours, or over 10 with noisy sensors, though `max_topping_minutes` was 180. Rule 2 wins. Should all the time at that voltage count towards `max_topping_minutes` instead?
 - A battery within 50 mV of its topping voltage counts as held there. So a thin cloud can finish a charge about three minutes before the sun would, at 98.2% full and not 98.3%. Is that close enough for rule 2, or must the battery be at the full voltage?
 - Shade or a pump that comes and goes every minute or two puts the panel back on a false peak faster than the sweeps leave it, which can cost over half the harvest. If the battery touches a limit at least every ten seconds, a sweep that's due never sets out (rule 6). Sweeping after every spell at a limit won back most of the first loss, but cost up to a quarter of the harvest in some steady shade. Are five minutes right?
 - On a dull day, a section with about 5% less light than the next can make a false peak that costs 3 or 4 W, and yet give readings that errors of 8 mA could get from an evenly lit panel. Rules 8 and 9 clash there. Rule 8 wins, so that peak is left but not counted. Is that the right way round?
@@ -9,7 +8,7 @@
 
 ## Rules that always hold
 1. The battery's voltage and current limits always come before more power.
-2. A passing cloud never counts as a finished charge.
+2. A passing cloud never finishes a charge, and time that the battery spends more than 50 mV under its topping voltage never counts towards one.
 3. The converter stays off in the dark.
 4. The hourly energy totals add up exactly to the daily figure.
 5. The pump is disconnected when the battery is low.
@@ -21,8 +20,8 @@
 ## Other rules
 - Light changes slowly if it moves the panel's current by no more than 20 mA a minute. A sweep allows for that much, so one that a battery limit slows down needs deeper shade to count.
 - A sweep is counted only if it also moves the ratio by over a fifth, and gains over a sixteenth. One that starts the converter, that a limit ends, or that sees the light fall, is never counted.
-- Topping begins when the panel brings the battery to its topping voltage.
-- A charge finishes after five unbroken minutes at that voltage with no more than the tail current, or after `max_topping_minutes` at that voltage in all. Time when the panel can't hold the voltage, the converter is off, or the battery is outside its temperatures counts for neither, and doesn't begin topping.
+- Topping begins at a step that finds the battery within its temperatures and at its topping voltage, with the converter on and at least 10 mA from the panel. Five unbroken minutes of such steps with no more than the tail current finish the charge.
+- Once topping has begun, every step that finds the battery within its temperatures and at that voltage counts towards `max_topping_minutes`, whatever the panel gives, and with the converter on or off. When that time is up, the charge finishes at the first such step with the converter on and at least 10 mA from the panel or into the battery.
 - A minute below the recharge voltage begins a new fast charge, from any stage. A night alone doesn't.
 - The charging voltages are corrected for temperature. The recharge voltage and the pump's aren't.
 - The current limit is on what goes into the battery, so the panel can supply the pump as well.

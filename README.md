@@ -44,7 +44,7 @@ Numbers are in millivolts, milliamps, °C and milliwatt-hours. The other [settin
 
 To drive your own hardware, provide the `Board` port, as [simulation.stet](simulation.stet) does. Take **ten steps a second**, since delays and energy are counted in steps. The battery's current has to settle within a step, and one unit of ratio has to change it by well under 128 mA, or it can overshoot a small limit and trip the converter. The simulated 200 W panel gives about 60.
 
-A full battery has to draw at least 10 mA from the panel at its topping voltage, which is about 30 mA at the battery. A small one that takes less looks as if it's under a cloud, and can stay in topping for hours past `max_topping_minutes`.
+To finish its charge, a full battery has to take at least 10 mA at its topping voltage. One that takes less, and draws under 10 mA from the panel, stays in topping past `max_topping_minutes` for as long as that lasts.
 
 | Call | What it does |
 |-|-|
@@ -86,7 +86,7 @@ The battery's limits and the pump's voltages are only ever as exact as the readi
 ## What's proved
 These hold for all readings, and all settings that are accepted. They're about what the sensors show, so rising light or a pump that stops can take the battery over a limit until the next step sees it.
 - **The battery comes first.** The converter is switched off in any step that finds the battery unreadable, outside its temperatures, over `max_current` or `max_voltage`, or more than 200 mV over its stage's corrected voltage. Its ratio is already being lowered once the battery is over that voltage, or within 3% of `max_current`.
-- **A cloud doesn't finish a charge.** A step counts towards one only if the converter is on, the panel gives current, and the battery is within its temperatures and no more than 50 mV under its topping voltage. One such step begins topping. Finishing takes five unbroken minutes of them at no more than the tail current, or `max_topping_minutes` of them in all. Either is enough, if the battery hasn't been under its recharge voltage on the way.
+- **A cloud doesn't finish a charge.** A step counts towards one only if the battery is within its temperatures and no more than 50 mV under its topping voltage. One such step with the converter on and 10 mA from the panel begins topping, and five unbroken minutes of those at no more than the tail current finish the charge. Otherwise it takes `max_topping_minutes` at that voltage since topping began, whatever the panel and the converter were doing, and a last step there with the converter on and 10 mA from the panel or into the battery. Either is enough, if the battery hasn't been under its recharge voltage on the way.
 - **The converter stays off in the dark.** It's off whenever the panel's voltage isn't above the battery's, and stops after ten seconds without current, whatever the voltage. It rests for at most a minute of readings. Otherwise it does start when the panel is over 2 V above a battery that has room.
 - **A sweep comes every five minutes.** The converter is switched off for the next within five minutes and three steps of getting back from the last, or as soon after that as the battery has been clear of its limits for ten seconds. Every start is a sweep. It rises by at most about 3% a step, and only a limit, a failed reading, want of light or disconnecting the pump ends it short of the highest ratio. It begins no lower than the idle panel's voltage, unless it's taking up one that a rest cut short. Which ratio it then goes back to, and how soon, is only tested.
 - **A counted false peak had a ledge, and a real gain.** The day's count rises at most once for each sweep, and only if that sweep's own readings show a ledge. Errors of up to 8 mV and 8 mA can't make one in a curve whose current rises ever more slowly as its voltage falls. The count also rises only in a step whose panel power is above the step before's, with any such errors in both readings. That it ever rises is only tested.

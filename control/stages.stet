@@ -1,7 +1,7 @@
 // Takes the battery through fast, topping and maintenance charging.
 //
 // A low current can mean a full battery, or only a cloud. The voltage tells them apart: under a
-// cloud it sags, so time counts towards a finished charge only while the panel holds it up.
+// cloud it sags, so time counts towards a finished charge only while the voltage stays up.
 
 import ./limits
 import ./settings { Settings }
@@ -15,13 +15,13 @@ pub type Stage = fast | topping | maintenance
 
 pub type Charge {
   pub readonly stage: Stage = :fast,
-  // All the time at the topping voltage, in this charge.
+  // All the time at the topping voltage, in this charge, until `max_topping_minutes` is up.
   pub readonly held_steps: Size = 0,
   // The latest unbroken part of that with no more than the tail current.
   pub readonly tail_steps: Size = 0,
   sagging_steps: Size = 0,  // Unbroken time below the recharge voltage.
 }
-  where held_steps < 65_535 * steps_per_minute
+  where held_steps <= 65_535 * steps_per_minute
     and tail_steps < tail_delay
     and sagging_steps < recharge_delay
   claim @stage == :topping or (@held_steps == 0 and @tail_steps == 0)
@@ -49,12 +49,10 @@ pub fn Charge.step(edit self, settings: Settings, reading: Reading, is_running: 
 
   // A battery that's too hot to charge has so low a target that it can be there without any help.
   target = @target_voltage(settings, reading.battery_temperature)
-  is_held = is_running
-    and reading.has_panel_current()
-    and limits.reached(settings, target, reading) == :voltage
+  is_held = limits.reached(settings, target, reading) == :voltage
   match @stage {
-    :fast => if is_held { @stage = :topping }
-    :topping => if is_held { @count_held_step(settings, reading) } else { @interrupt() }
+    :fast => if is_held and is_running and reading.has_panel_current() { @stage = :topping }
+    :topping => if is_held { @count_held_step(settings, reading, is_running) } else { @interrupt() }
     :maintenance => {}
   }
 }
@@ -62,13 +60,18 @@ pub fn Charge.step(edit self, settings: Settings, reading: Reading, is_running: 
 // For a step in which the battery isn't known to be held at its voltage.
 pub fn Charge.interrupt(edit self) { @tail_steps = 0 }
 
-fn Charge.count_held_step(edit self, settings: Settings, reading: Reading) {
+fn Charge.count_held_step(edit self, settings: Settings, reading: Reading, is_running: Bool) {
   proved require @stage == :topping
 
-  held_steps = @held_steps + 1
-  tail_steps = if reading.battery_current <= settings.tail_current { @tail_steps + 1 } else { 0 }
+  is_tailing_off =
+    is_running and reading.has_panel_current() and reading.battery_current <= settings.tail_current
+  tail_steps = if is_tailing_off { @tail_steps + 1 } else { 0 }
   max_held_steps = Int(settings.max_topping_minutes) * steps_per_minute
-  self = if tail_steps >= tail_delay or held_steps >= max_held_steps {
+  held_steps = min(@held_steps + 1, max_held_steps)
+
+  // The converter steps the current up, so a small battery's may show only on its own side.
+  is_fed = is_running and (reading.has_panel_current() or reading.has_charging_current())
+  self = if tail_steps >= tail_delay or (held_steps == max_held_steps and is_fed) {
     Charge { stage: :maintenance }
   } else {
     Charge { ..self, held_steps, tail_steps }

@@ -3,6 +3,7 @@ import ./samples { sunny, usual }
 table Weather | reading: Reading {
   absorbing   | sunny(14_400, 1_501)
   full        | sunny(14_350, 1_500)
+  trickle     | Reading { ..sunny(14_400, 10), panel_current: 9 }
   thin_cloud  | sunny(14_349, 500)
   black_cloud | Reading { ..sunny(14_400, 0), panel_current: 0 }
   resting     | sunny(12_600, 0)
@@ -38,8 +39,27 @@ test "dips of under a minute don't add up to a new fast charge" {
 test "a cloud doesn't finish a charge, however long it lasts, and restarts the wait" {
   var charge = Charge { stage: :topping }
   expect charge.endure(:full, 2_999) == :topping
-  expect charge.endure(each(Weather.thin_cloud, :black_cloud), each(1, 200_000)) == :topping
-  expect charge.endure(:full, 2_999) == :topping
+
+  // The last leaves the battery at its voltage for over three hours, so the sun's return ends it.
+  (cloud, steps, stage_in_sun): (Weather, Int, Stage) = each(
+    (:thin_cloud, 1, :topping),
+    (:thin_cloud, 200_000, :topping),
+    (:black_cloud, 1, :topping),
+    (:black_cloud, 100_000, :topping),
+    (:black_cloud, 200_000, :maintenance),
+  )
+  expect charge.endure(cloud, steps) == :topping
+  expect charge.endure(:full, 2_999) == stage_in_sun
+}
+
+test "the longest time that can be set runs out too, and then waits for current" {
+  settings = Settings { ..usual, max_topping_minutes: 65_535 }
+  var charge = Charge { stage: :topping, held_steps: 65_535 * 600 - 2 }
+  charge.step(settings, Weather.trickle.reading, true)
+  for _ in 0..5 { charge.step(settings, Weather.trickle.reading, false) }
+  expect charge.stage == :topping
+  charge.step(settings, Weather.trickle.reading, true)
+  expect charge.stage == :maintenance
 }
 
 test "a worn battery is topped for three hours, not counting clouds" {
@@ -65,7 +85,9 @@ fn plain_stage(history: [Weather]) -> Stage {
   first = minutes.find_where(weather => weather is :absorbing | :full) else return :fast
   later = minutes[first + 1..]
   has_tailed_off = later.split_where(weather => weather is not :full).any(run => run.size >= 5)
-  has_timed_out = later.count(weather => weather is :absorbing | :full) >= 8
+  last_fed = later.find_last_where(weather => weather is :absorbing | :full | :trickle)
+  has_timed_out = last_fed is some(last)
+    and later[..last + 1].count(weather => weather.reading.battery_voltage >= 14_350) >= 8
   if has_tailed_off or has_timed_out { :maintenance } else { :topping }
 }
 

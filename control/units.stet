@@ -30,8 +30,10 @@ pub data Reading {
 }
 
 // Less current than this can't be told from a sensor's noise.
-const min_panel_current = 10
+const min_current = 10
 
-pub fn Reading.has_panel_current(self) -> Bool { @panel_current >= min_panel_current }
+pub fn Reading.has_panel_current(self) -> Bool { @panel_current >= min_current }
+
+pub fn Reading.has_charging_current(self) -> Bool { @battery_current >= min_current }
 
 pub fn Reading.panel_power(self) -> Microwatts { @panel_voltage * @panel_current }
