@@ -221,16 +221,25 @@ test "a sack that's taken off while the converter rests doesn't overload the bat
   expect rig.shed.ratio == 0
 
   // The last has a cloud arrive in the same step, and leave the idle voltage just where it was.
-  // Nothing shows that, so like a burst of sun it's seen after one step of running.
-  (brightness, expected_steps_over) = each((1.0, 0), (0.5, 0), (0.1, 0), (0.03, 0), (0.05, 1))
-  rig.shed.light = [brightness; 3]
-  var steps_over = 0
-  for _ in 0..1_800 {
-    rig.run(100ms)
-    if rig.shed.battery_amps() > 0.5 { steps_over += 1 }
-  }
+  rig.shed.light = [each(1.0, 0.5, 0.1, 0.03, 0.05); 3]
+  rig.expect_no_overshoot()
+  expect rig.shed.battery_amps() > 0.2
+}
 
-  expect steps_over == expected_steps_over and rig.shed.battery_amps() > 0.2
+fn Rig.quiet(max_current: Milliamps, light: Light) -> Rig {
+  Rig.with_noise(0, 40, light, Settings { max_current, tail_current: 200 })
+}
+
+test "a cloud that arrives as a sack comes off doesn't overload the battery later" {
+  (max_current, most_amps) = each((500, 0.38), (1_000, 0.88))
+  var rig = Rig.quiet(max_current, [1.0, 1.0, 0.001])
+  rig.run(30s)
+  rig.shed.light = [0.1; 3]
+  rig.run(3s)
+  for _ in 0..1_170 {
+    rig.run(100ms)
+    expect rig.shed.battery_amps() < most_amps + 0.005
+  }
 }
 
 const no_shade = "No sweep found the panel on a false peak."
