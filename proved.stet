@@ -304,8 +304,8 @@ pub fn run_sweep(edit controller: Controller, first: Input, inputs: [Input]) -> 
     inputs.is_empty() or controller.drive().ratio == 0
   }
 
-  // It begins with the panel at its idle voltage, unless it's taking up one that was cut short.
-  claim if result.first() is some(start) and not (old controller).tracker.is_paused() {
+  // It begins with the panel at its idle voltage, where no light can make it give much current.
+  claim if result.first() is some(start) {
     first.sensed is some(idle)
       and start.drive.ratio <= max(idle.battery_voltage * 10_000 / max(idle.panel_voltage, 1), 1)
   }

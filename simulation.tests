@@ -315,9 +315,9 @@ test "the report blames the current limit just when the panel has more to give" 
   if offered_amps > 1.2 * charger.aimed_amps { expect held_steps > 2_400 }
 }
 
-// Runs for five minutes, in which the battery has to stay under its current limit at every step.
-fn Rig.expect_no_overshoot(edit self) {
-  for _ in 0..3_000 {
+// Runs for a time in which the battery has to stay under its current limit at every step.
+fn Rig.expect_no_overshoot(edit self, length: Duration = 5m) {
+  for _ in 0..length / 100ms {
     @run(100ms)
     expect @shed.battery_amps() * 1000.0 <= F64(@controller.settings.max_current)
   }
@@ -375,6 +375,21 @@ test "once the light and the watering have settled, no move overloads the batter
       rig.run(100ms)
       expect rig.shed.battery_amps() * 1000.0 <= F64(max_current)
     }
+  }
+}
+
+test "nor does one when sacks come and go, and leave the idle voltage as it was" (seed: u32) {
+  set_time_limit(120s)
+  var rng = random.new(seed)
+  max_current = rng.between(500, 2_000)
+  var rig = Rig(40, [0.0; 3], Settings { max_current, tail_current: 100 })
+  even = 0.02 + 0.1 * rng.float()
+  for spell in 0..10 {
+    // The idle voltage goes by the product of the three.
+    open = if spell % 2 == 0 { 0.5 + 0.7 * rng.float() } else { even }
+    rig.shed.light = [open, open, even.powi(3) / (open * open)]
+    rig.run(3s)
+    rig.expect_no_overshoot(rng.between(1, 150) * 1s)
   }
 }
 

@@ -71,8 +71,6 @@ pub fn Tracker.has_eased_lately(self) -> Bool { @phase is :nudging(climb) and cl
 
 pub spec fn Tracker.is_returning(self) -> Bool { @phase is :returning(_) }
 
-pub spec fn Tracker.is_paused(self) -> Bool { @phase is :paused(_) }
-
 // Whether it switches off for the next sweep within this many steps, unless a limit puts that off.
 pub spec fn Tracker.is_due_within(self, steps: Int) -> Bool {
   match @phase {
