@@ -242,6 +242,32 @@ test "a cloud that arrives as a sack comes off doesn't overload the battery late
   }
 }
 
+const covered: Light = [1.0, 0.0005, 0.0005]
+
+fn Rig.dark_steps(self) -> Int {
+  @controller.today().hourly_steps.sum(counts => counts[Int(Activity.dark)])
+}
+
+test "an hour of sun on a mostly covered panel is harvested, and isn't called too dark" {
+  (max_current, least_watts) =
+    each((10_000, 30.0), (5_000, 28.0), (3_000, 27.0), (1_000, 10.0), (500, 4.0))
+  var rig = Rig.quiet(max_current, covered)
+  rig.expect_no_overshoot(1h)
+  expect F64(rig.controller.today().energy) / 1000.0 >= least_watts and rig.dark_steps() == 0
+}
+
+test "thin cloud doesn't keep a mostly covered panel from being harvested" {
+  var rig = Rig.quiet(1_000, covered)
+  for _ in 0..10 {
+    rig.shed.light = covered
+    rig.run(3m)
+    rig.shed.light = [0.6, 0.0003, 0.0003]
+    rig.run(3m)
+  }
+
+  expect rig.controller.today().energy >= 6_000
+}
+
 const no_shade = "No sweep found the panel on a false peak."
 
 // Runs from midnight to midnight with no shade. `noon` is the light when the sun is highest.
