@@ -268,6 +268,23 @@ test "thin cloud doesn't keep a mostly covered panel from being harvested" {
   expect rig.controller.today().energy >= 6_000
 }
 
+test "any cover is crossed in one sweep, under any limit and whatever thin cloud passes" (
+  charger: Charger,
+  seed: u32,
+) {
+  var rng = random.new(seed), rig = charger.rig([0.0; 3]), most_amps = 0.0
+
+  // Each cover lets through from a ten-thousandth of the light to a hundredth.
+  (second, third) = (0.01 * (-4.6 * rng.float()).exp(), 0.01 * (-4.6 * rng.float()).exp())
+  for _ in 0..10 {
+    open = 0.6 + 0.4 * rng.float()
+    rig.shed.light = [open, open * second, open * third]
+    most_amps = max(most_amps, rig.mean(30s).amps)
+  }
+
+  expect most_amps > 0.25 and rig.dark_steps() == 0
+}
+
 const no_shade = "No sweep found the panel on a false peak."
 
 // Runs from midnight to midnight with no shade. `noon` is the light when the sun is highest.
