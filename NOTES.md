@@ -4,12 +4,11 @@
 - A battery within 50 mV of its topping voltage counts as held there. So a thin cloud can finish a charge about three minutes before the sun would, at 98.2% full and not 98.3%. Is that close enough for rule 2, or must the battery be at the full voltage?
 - Shade or a pump that comes and goes every minute or two puts the panel back on a false peak faster than the sweeps leave it, which can cost over half the harvest. If the battery touches a limit at least every ten seconds, a sweep that's due never sets out (rule 6). Sweeping after every spell at a limit won back most of the first loss, but cost up to a quarter of the harvest in some steady shade. Are five minutes right?
 - On a dull day, a section with about 5% less light than the next can make a false peak that costs 3 or 4 W, and yet give readings that errors of 8 mA could get from an evenly lit panel. Rules 8 and 9 clash there. Rule 8 wins, so that peak is left but not counted. Is that the right way round?
-- A section that's covered over looks like dusk until a sweep gets past it, and under a limit of a few amps that takes more than the ten seconds allowed without current. Rules 1, 3 and 6 pull apart there. The strides and the ten seconds stay, and the sweep carries on after each rest, so part of the harvest is lost and the report says too dark, not shade (rule 9). Clouds make it begin again: with two sections covered at 500 mA, a showery day gave 5 Wh and a clear one 50. A change of light that the idle voltage hides has put 1.6 A into that battery for a step. May a sweep run for longer without current instead?
 
 ## Rules that always hold
 1. The battery's voltage and current limits always come before more power.
 2. A passing cloud never finishes a charge, and time that the battery spends more than 50 mV under its topping voltage never counts towards one.
-3. The converter stays off in the dark.
+3. The converter stays off in the dark, and never runs for more than five minutes without current. In an hour of steady twilight, with no reading of 10 mA, it's on for at most 15 minutes.
 4. The hourly energy totals add up exactly to the daily figure.
 5. The pump is disconnected when the battery is low.
 6. Shade doesn't leave the panel stuck on a false peak.
@@ -29,7 +28,9 @@
 - After a sweep, the converter goes back towards the peak in moves that the battery has room for.
 - The converter sweeps each time it starts. Reaching a limit ends a sweep.
 - A sweep is due after five minutes of running between sweeps, and then waits until the battery has been clear of its limits for ten seconds. The five minutes begin again when it sets out, or when any sweep reaches the highest ratio.
-- After ten seconds with under 10 mA from the panel, the converter rests for a minute of readings, which the report counts as too dark. If that cut a sweep short, the next begins where it got to, provided the idle panel has stayed within 200 mV of where that sweep began.
+- After ten seconds of running with under 10 mA from the panel, the converter rests for a minute of readings, which the report counts as too dark. A sweep may go on for five minutes, or until it reaches the highest ratio. A stop for any other reason doesn't restart the count, unless the light has grown.
+- If that took over ten seconds, sweeps get only ten for a while: 24 times as long as the extra time, and at most an hour. The wait ends early at a reading of 10 mA, or when the light has grown.
+- The light has grown when the idle panel is over 200 mV above its lowest since the last long sweep or the last such rise.
 - Disconnecting the pump switches a running converter off for that step, so it sweeps again.
 - A good battery reading takes back only one low one, so a battery that's mostly low loses the pump too.
 - A new controller begins in fast charging with the pump connected. Nothing is saved across a restart.

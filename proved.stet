@@ -203,18 +203,22 @@ spec fn is_low(battery: Settings, step: Step) -> Bool {
   }
 }
 
-// Whatever voltage the panel shows, a running converter stops after ten seconds without current.
-// Returns whether it stopped.
+// Whatever voltage the panel shows, a running converter stops after ten seconds without current, or
+// after five minutes if it's sweeping. Returns whether it stopped.
 pub fn run_without_current(edit controller: Controller, inputs: [Input]) -> Bool {
   proved require controller.drive().ratio > 0
   proved require every input in inputs {
     if input.sensed is some(reading) { reading.panel_current < 10 }
   }
 
-  claim if inputs.size >= 100 { result }
+  spec was_sweeping = (old controller).tracker.is_sweeping()
+
+  claim if inputs.size >= 3_000 { result }
+  claim if inputs.size >= 100 and not was_sweeping { result }
 
   for done, input in inputs {
-    invariant controller.drive().ratio > 0 and controller.daylight.is_fruitless_for(done)
+    invariant controller.drive().ratio > 0 and controller.daylight.fruitless_steps >= done
+    invariant was_sweeping or not controller.tracker.is_sweeping()
 
     if controller.step(input.time, input.sensed).ratio == 0 { return true }
   }
@@ -238,7 +242,7 @@ pub fn run_to_start(edit controller: Controller, inputs: [Input]) -> List<Step> 
   var steps = List<Step>()
   for done, input in inputs {
     invariant controller.drive().ratio == 0
-    invariant controller.daylight.is_rested_within(max(599 - done, 0))
+    invariant controller.daylight.rest_left <= max(599 - done, 0)
 
     steps.push(take_step(edit controller, input))
     if controller.drive().ratio > 0 { break }

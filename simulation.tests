@@ -216,12 +216,25 @@ test "a panel with a sack over part of it is still harvested, under any current 
 }
 
 test "a sack that's taken off while the converter rests doesn't overload the battery" {
+  // One section in this light can't reach the battery's voltage, so the sweep finds nothing.
+  var rig = Rig(30, [0.2, 0.0001, 0.0001], Settings { max_current: 500, tail_current: 100 })
+  rig.run(1s)
+  while rig.shed.ratio > 0 { rig.run(100ms) }
+  rig.run(each(1s, 59s, 129s))
+  expect rig.shed.ratio == 0
+
+  rig.shed.light = [each(1.0, 0.5, 0.1, 0.03, 0.05); 3]
+  rig.expect_no_overshoot()
+  expect rig.shed.battery_amps() > 0.2
+}
+
+test "one that's taken off during a sweep is seen in the next step, like a burst of sun" {
   var rig = Rig(30, [1.0, 1.0, 0.0001], Settings { max_current: 500, tail_current: 100 })
   rig.run(each(11s, 69s, 139s))
-  expect rig.shed.ratio == 0
 
   // The last has a cloud arrive in the same step, and leave the idle voltage just where it was.
   rig.shed.light = [each(1.0, 0.5, 0.1, 0.03, 0.05); 3]
+  rig.run(100ms)
   rig.expect_no_overshoot()
   expect rig.shed.battery_amps() > 0.2
 }
@@ -279,10 +292,29 @@ test "any cover is crossed in one sweep, under any limit and whatever thin cloud
   for _ in 0..10 {
     open = 0.6 + 0.4 * rng.float()
     rig.shed.light = [open, open * second, open * third]
-    most_amps = max(most_amps, rig.mean(30s).amps)
+    for _ in 0..300 { most_amps = max(most_amps, rig.mean(100ms).amps) }
   }
 
   expect most_amps > 0.25 and rig.dark_steps() == 0
+}
+
+test "a covered panel is harvested after an hour of twilight" {
+  // In the second, the idle voltage doesn't rise to show that the light has changed.
+  (dusk, light): (Brightness, Light) = each((0.0001, covered), (0.001, [1.0, 0.00003, 0.00003]))
+  var rig = Rig.quiet(1_000, [dusk; 3])
+  rig.run(1h)
+  rig.shed.light = light
+  expect rig.mean_watts(1h) >= 5.0
+}
+
+test "and within five minutes of a thick cloud's lifting, whenever that came" {
+  var rig = Rig.quiet(500, covered)
+  rig.run(each(1m, 160s, 5m))
+  rig.shed.light = each([0.1, 0.00005, 0.00005], [0.0; 3])
+  rig.run(each(5s, 2m, 20m))
+  rig.shed.light = covered
+  rig.run(5m)
+  expect rig.shed.battery_amps() > 0.3
 }
 
 const no_shade = "No sweep found the panel on a false peak."
@@ -488,6 +520,22 @@ test "sensors inside their limit tell dusk from daylight" {
     steps_on = if rig.shed.ratio > 0 { steps_on + 1 } else { 0 }
     expect steps_on <= 100
   }
+}
+
+fn Rig.time_on(edit self, length: Duration) -> Duration {
+  var on = 0s
+  for _ in 0..length / 100ms {
+    @run(100ms)
+    if @shed.ratio > 0 { on += 100ms }
+  }
+
+  on
+}
+
+test "the converter is on for at most a quarter of an hour of twilight, and none of the night" {
+  (brightness, longest) = each((0.0001, 15m), (0.0, 0m))
+  var rig = Rig(40, [brightness; 3], Settings { max_current: each(500, 10_000), tail_current: 200 })
+  for _ in 0..2 { expect rig.time_on(1h) <= longest }
 }
 
 test "a pump that's left on doesn't flatten the battery, and comes back with the sun" {

@@ -189,7 +189,7 @@ fn Controller.charge_battery(edit self, reading: Reading, edit entry: Entry) {
   if was_running { entry.power = reading.panel_power() }
 
   @charge.step(@settings, reading, was_running)
-  if not @daylight.step(reading, was_running) {
+  if not @daylight.step(reading, was_running, @tracker.is_sweeping()) {
     @tracker.pause(reading)
     entry.activity = :dark
     return

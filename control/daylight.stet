@@ -3,32 +3,48 @@
 // The panel's voltage isn't enough to go by. At twilight it's high with no current behind it, and
 // some converters hold it up from the battery for as long as they run. So a converter that gets no
 // current is rested, which also lets the panel show its real voltage.
+//
+// A section that's covered over looks like twilight until a sweep gets past it, which can take
+// minutes. So a sweep is given longer. Once one has found nothing, the next few aren't, unless the
+// light grows. Otherwise the converter would run for most of the twilight.
 
-import ./units { Reading, steps_per_minute, steps_per_second }
+import ./units { Millivolts, Reading, steps_per_hour, steps_per_minute, steps_per_second }
 
 // How far the idle panel has to be above the battery, in millivolts.
 const wake_margin = 2_000
 const give_up_delay = 10 * steps_per_second
+const long_give_up_delay = 5 * steps_per_minute
 const rest_length = steps_per_minute
 
-pub type Daylight { fruitless_steps: Size = 0, rest_left: Size = 0 }
-  where fruitless_steps < give_up_delay and rest_left < rest_length
+// The next long sweep waits this many steps for each that was wasted after `give_up_delay`. With
+// the short tries between them, that keeps the converter under 15 minutes in an hour of twilight.
+const wait_per_step = 24
+const max_wait = steps_per_hour
+
+// An idle panel whose voltage rises by no more than this, in millivolts, is in much the same light.
+const idle_tolerance = 200
+
+pub type Daylight {
+  // Running without current. It outlasts a stop, or frequent stops would put off the rest for ever.
+  pub readonly fruitless_steps: Size = 0,
+  pub readonly rest_left: Size = 0,
+  pub readonly wait_left: Size = 0,                      // Until a sweep may be a long one.
+  pub readonly lowest_idle_voltage: Millivolts? = none,  // Since the last long sweep or rise.
+} where fruitless_steps < long_give_up_delay and rest_left < rest_length and wait_left <= max_wait
 
 pub fn Daylight.new() -> Daylight { Daylight {} }
 
 pub spec fn Daylight.is_resting(self) -> Bool { @rest_left > 0 }
 
-pub spec fn Daylight.is_rested_within(self, steps: Int) -> Bool { @rest_left <= steps }
-
-pub spec fn Daylight.is_fruitless_for(self, steps: Int) -> Bool { @fruitless_steps >= steps }
-
-// Returns whether the converter may run. `is_running` is whether it was on for this reading.
-pub fn Daylight.step(edit self, reading: Reading, is_running: Bool) -> Bool {
-  if not is_running or reading.has_panel_current() {
-    @fruitless_steps = 0
-  } else if @fruitless_steps + 1 < give_up_delay {
-    @fruitless_steps += 1
-  } else {
+// Returns whether the converter may run. `is_running` and `is_sweeping` are what it was doing for
+// this reading.
+pub fn Daylight.step(edit self, reading: Reading, is_running: Bool, is_sweeping: Bool) -> Bool {
+  @wait_left = max(@wait_left - 1, 0)
+  if reading.has_panel_current() {
+    @note_light()
+  } else if not is_running {
+    @watch_idle_panel(reading.panel_voltage)
+  } else if not @keep_trying(is_sweeping) {
     @rest_left = rest_length
   }
 
@@ -39,4 +55,34 @@ pub fn Daylight.step(edit self, reading: Reading, is_running: Bool) -> Bool {
 
   margin = if is_running { 0 } else { wake_margin }
   reading.panel_voltage > reading.battery_voltage + margin
+}
+
+fn Daylight.note_light(edit self) {
+  @fruitless_steps = 0
+  @wait_left = 0
+}
+
+// Counts a step of running without current. Returns false if it's time to give up.
+fn Daylight.keep_trying(edit self, is_sweeping: Bool) -> Bool {
+  steps = @fruitless_steps + 1
+
+  // A cloud may come during a long sweep, so it's the light at its end that has to be bettered.
+  if steps > give_up_delay { @lowest_idle_voltage = none }
+
+  delay = if is_sweeping and @wait_left == 0 { long_give_up_delay } else { give_up_delay }
+  if steps < delay {
+    @fruitless_steps = steps
+    return true
+  }
+
+  @fruitless_steps = 0
+  @wait_left = min(@wait_left + (steps - give_up_delay) * wait_per_step, max_wait)
+  false
+}
+
+fn Daylight.watch_idle_panel(edit self, voltage: Millivolts) {
+  lowest = @lowest_idle_voltage else voltage
+  has_risen = voltage > lowest + idle_tolerance
+  if has_risen { @note_light() }
+  @lowest_idle_voltage = if has_risen { voltage } else { min(lowest, voltage) }
 }
