@@ -190,7 +190,7 @@ fn Controller.charge_battery(edit self, reading: Reading, edit entry: Entry) {
 
   @charge.step(@settings, reading, was_running)
   if not @daylight.step(reading, was_running, @tracker.is_sweeping()) {
-    @tracker.pause(reading)
+    @tracker.stop()
     entry.activity = :dark
     return
   }

@@ -20,18 +20,12 @@ const hold_length = 10 * steps_per_second
 const nudge_divisor = 256
 const sweep_divisor = 32
 
-// An idle panel whose voltage moves by no more than this, in millivolts, is in much the same light.
-const idle_tolerance = 200
-
 type RunningRatio = Int where 1 <= it <= max_ratio
 
 data Point { ratio: RunningRatio, sample: Sample }
 
 // `home` is where the tracker was before the sweep, if the converter was running.
-data Sweep { home: RunningRatio?, idle_voltage: Millivolts, best: Point, curve: Curve }
-
-// A sweep that began at `idle_voltage` had no current when it got down to `voltage`.
-data Headway { idle_voltage: Millivolts, voltage: Millivolts }
+data Sweep { home: RunningRatio?, best: Point, curve: Curve }
 
 data Climb { is_rising: Bool = true, last_power: Microwatts = 0, hold_left: Size = 0 }
   where hold_left <= hold_length
@@ -41,7 +35,6 @@ data Climb { is_rising: Bool = true, last_power: Microwatts = 0, hold_left: Size
 // tries them again in consecutive steps, and keeps the better.
 type Phase =
   | off(RunningRatio?)  // The next sweep's home.
-  | paused(Headway)
   | sweeping(Sweep)
   | returning(Sweep)
   | trying_home(RunningRatio, Bool)  // The sweep's best ratio, and whether it saw shade.
@@ -54,7 +47,7 @@ pub type Tracker {
   // Until a sweep is due. It outlasts a stop, since a limit may cut the next start's sweep short.
   steps_left: Size = sweep_interval,
 } where steps_left <= sweep_interval
-  claim (@ratio == 0) == (@phase is :off(_) | :paused(_))
+  claim (@ratio == 0) == (@phase is :off(_))
   claim if @phase is :sweeping(sweep) { sweep.curve.steps < @ratio }  // Each step raises the ratio.
   // The wait begins again only when a sweep is finished, or one that was due sets out.
   claim every pub method {
@@ -74,7 +67,7 @@ pub spec fn Tracker.is_returning(self) -> Bool { @phase is :returning(_) }
 // Whether it switches off for the next sweep within this many steps, unless a limit puts that off.
 pub spec fn Tracker.is_due_within(self, steps: Int) -> Bool {
   match @phase {
-    :off(_) | :paused(_) => steps >= 0
+    :off(_) => steps >= 0
     :sweeping(_) | :returning(_) => false
     :trying_home(_, _) => steps >= sweep_interval + 3
     :trying_best(_, _) => steps >= sweep_interval + 2
@@ -88,13 +81,11 @@ pub spec fn Tracker.goes_by(self, samples: [Sample]) -> Bool {
     :sweeping(sweep) | :returning(sweep) => sweep.curve.samples == samples
     :trying_home(_, saw_shade) | :trying_best(_, saw_shade) =>
       not saw_shade or curve.shows_ledge(samples)
-    :off(_) | :paused(_) | :nudging(_) => true
+    :off(_) | :nudging(_) => true
   }
 }
 
-pub spec fn Tracker.is_done_with_sweep(self) -> Bool {
-  @phase is :off(_) | :paused(_) | :nudging(_)
-}
+pub spec fn Tracker.is_done_with_sweep(self) -> Bool { @phase is :off(_) | :nudging(_) }
 
 // Chooses the next ratio. Returns whether this step found that it had been on a false peak.
 pub fn Tracker.step(edit self, verdict: Verdict, reading: Reading) -> Bool {
@@ -116,33 +107,9 @@ pub fn Tracker.step(edit self, verdict: Verdict, reading: Reading) -> Bool {
 
 pub fn Tracker.stop(edit self) { self = Tracker { steps_left: @steps_left } }
 
-// Stops for want of light. A section that's covered over can give no current for more of a slow
-// sweep than the converter may run without any. So while the light stays the same, the tracker
-// remembers how far the sweep got, or it would never reach what the other sections can give.
-pub fn Tracker.pause(edit self, reading: Reading) {
-  match @phase {
-    :sweeping(sweep) if reading.panel_voltage > reading.battery_voltage => {
-      // This goes by the ratio, since failing light can pull the panel lower than the sweep had.
-      voltage = min(reading.battery_voltage * ratio_scale / @ratio, sweep.idle_voltage)
-      @ratio = 0
-      @phase = :paused(Headway { idle_voltage: sweep.idle_voltage, voltage })
-    }
-    :paused(headway) if headway.still_holds(reading) => {}
-    else => @stop()
-  }
-}
-
-fn Headway.still_holds(self, idle: Reading) -> Bool {
-  (idle.panel_voltage - @idle_voltage).abs() <= idle_tolerance
-}
-
 fn Tracker.seek(edit self, max_stride: Stride, reading: Reading) -> Bool {
   match @phase {
-    :off(home) => @begin_sweep(home, reading, reading.panel_voltage)
-    // The light may have grown by the tolerance, so this goes back by as much.
-    :paused(headway) if headway.still_holds(reading) =>
-      @begin_sweep(none, reading, min(headway.voltage + idle_tolerance, reading.panel_voltage))
-    :paused(_) => @begin_sweep(none, reading, reading.panel_voltage)
+    :off(home) => @begin_sweep(home, reading)
     :sweeping(sweep) => @continue_sweep(sweep, @point(reading), max_stride)
     :returning(sweep) => @go_back(sweep, @point(reading), max_stride)
     :trying_home(best, saw_shade) => {
@@ -170,12 +137,13 @@ fn Tracker.point(self, reading: Reading) -> Point {
   Point { ratio: @ratio, sample }
 }
 
-// `idle` was read with the converter off, and the panel is to give no current at `voltage`.
-fn Tracker.begin_sweep(edit self, home: RunningRatio?, idle: Reading, voltage: Millivolts) {
-  ratio = ratio_for(voltage, idle.battery_voltage)
+// `idle` was read with the converter off. Only at that voltage is the panel sure to give no more
+// than the battery can take, since the light may have changed since any earlier reading.
+fn Tracker.begin_sweep(edit self, home: RunningRatio?, idle: Reading) {
+  ratio = ratio_for(idle.panel_voltage, idle.battery_voltage)
   sample = Sample { voltage: idle.panel_voltage, current: 0 }
   best = Point { ratio, sample }
-  sweep = Sweep { home, idle_voltage: idle.panel_voltage, best, curve: Curve(sample) }
+  sweep = Sweep { home, best, curve: Curve(sample) }
   self = Tracker { ..self, ratio, phase: :sweeping(sweep) }
 }
 

@@ -88,24 +88,6 @@ test "a limit on the way back from a sweep ends that too" {
   expect tracker.ratio == ratio - 1 and tracker.phase is :nudging(_)
 }
 
-test "a sweep that found no current is taken up again only if the light has stayed the same" {
-  idle = Reading { ..sunny(13_000, 0), panel_current: 0 }
-  (resting, waking, ratio) = each(
-    (40_200, 39_800, 3_661),  // 13 V out of the 35.3 V that it got to, and 200 mV more.
-    (40_201, 40_000, 3_250),  // 13 V out of 40 V.
-    (39_799, 40_000, 3_250),
-    (40_000, 40_201, 3_233),
-    (40_000, 39_799, 3_266),
-  )
-  var tracker = Tracker.new()
-  for _ in 0..109 { _ = tracker.step(:seek(4), idle) }
-  tracker.pause(Reading { ..idle, panel_voltage: each(35_300, 14_000) })
-  tracker.pause(Reading { ..idle, panel_voltage: resting })
-  expect tracker.ratio == 0
-  _ = tracker.step(:seek(4), Reading { ..idle, panel_voltage: waking })
-  expect tracker.ratio == ratio
-}
-
 test "the tracker stays at the end of its range if the peak is beyond it" {
   light: Light = [0.02, 0.02, 1.1]
   var tracker = Tracker.new()
