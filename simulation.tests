@@ -468,6 +468,20 @@ test "nor does one when sacks come and go, and leave the idle voltage as it was"
   }
 }
 
+// Shade lifts and leaves the tracker on the far side of the peak, as the battery nears its voltage.
+fn expect_safe_easing(battery_percent: Percent, max_current: Milliamps, open: Brightness) {
+  var rig = Rig(battery_percent, [open, open, 0.1], Settings { max_current, tail_current: 100 })
+  rig.shed.is_watering = true
+  rig.run(20s)
+  rig.shed.light = [open; 3]
+  rig.run(3s)
+  rig.expect_no_overshoot()
+}
+
+test "easing off at the voltage limit doesn't take the battery over its current limit" {
+  expect_safe_easing(98, 8_500, 1.1)
+}
+
 test "a battery is filled, and then kept at its corrected maintenance voltage" {
   (celsius, volts) = each((-10, 14.44), (25, 13.6), (45, 13.12))
   var rig = Rig(80, [1.0; 3])
