@@ -482,6 +482,16 @@ test "easing off at the voltage limit doesn't take the battery over its current 
   expect_safe_easing(98, 8_500, 1.1)
 }
 
+test "nor does it for any nearly full battery, under any current limit" (seed: u32) {
+  set_time_limit(120s)
+  var rng = random.new(seed)
+  max_current = rng.between(2_000, 10_000)
+
+  // Two sections give less than the pump and the limit can use, and three give more.
+  open = (0.75 + 0.2 * rng.float()) * F64(max_current + 4_000) / 9_000.0
+  expect_safe_easing(rng.between(90, 100), max_current, open)
+}
+
 test "a battery is filled, and then kept at its corrected maintenance voltage" {
   (celsius, volts) = each((-10, 14.44), (25, 13.6), (45, 13.12))
   var rig = Rig(80, [1.0; 3])
