@@ -24,7 +24,7 @@
 - A minute below the recharge voltage begins a new fast charge, from any stage. A night alone doesn't.
 - The charging voltages are corrected for temperature. The recharge voltage and the pump's aren't.
 - The current limit is on what goes into the battery, so the panel can supply the pump as well.
-- The converter is switched off 16 mA or 0.4% short of the current limit, whichever is more.
+- The converter is switched off 16 mA or 0.4% short of the current limit, whichever is more, or sooner if easing off could take the battery over it.
 - After a sweep, the converter goes back towards the peak in moves that the battery has room for.
 - The converter sweeps each time it starts. Reaching a limit ends a sweep.
 - A sweep is due after five minutes of running between sweeps, and then waits until the battery has been clear of its limits for ten seconds. The five minutes begin again when it sets out, or when any sweep reaches the highest ratio.

@@ -3,10 +3,7 @@
 // As the voltage of an evenly lit panel falls, its current rises ever more slowly. Shade puts a
 // ledge in that curve: the current levels off, and rises again once a shaded section is bypassed.
 
-import ./units { Microwatts, Milliamps, Millivolts, steps_per_second }
-
-// How far out a reading may be, in millivolts or milliamps.
-const max_error = 8
+import ./units { Microwatts, Milliamps, Millivolts, max_error, steps_per_second }
 
 // How far out the difference of two readings may be. Each is also rounded to a whole number.
 const max_difference_error = 2 * (max_error + 1)

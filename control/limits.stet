@@ -5,7 +5,7 @@
 // above the second, the converter is switched off.
 
 import ./settings { Settings, voltage_margin }
-import ./units { Milliamps, Millivolts, Reading }
+import ./units { Milliamps, Millivolts, Reading, max_error, ratio_scale }
 
 // One unit of ratio for this much distance from a limit. Where its curve is steepest, a 200 W panel
 // gives a 12 V battery about 60 mA more for each unit, so one move doesn't use up all the headroom.
@@ -36,7 +36,22 @@ pub fn judge(settings: Settings, target: Millivolts, reading: Reading) -> Verdic
   voltage_room = target - reading.battery_voltage
   current_room = settings.max_current - current_margin(settings) - reading.battery_current
   room = min(voltage_room / millivolts_per_unit, current_room / milliamps_per_unit)
-  if voltage_room < 0 or current_room < 0 { :ease(1 - room) } else { :seek(1 + room) }
+  if voltage_room >= 0 and current_room >= 0 { return :seek(1 + room) }
+  if current_room < 0 and could_overload(settings, reading, 1 - room) {
+    :stop
+  } else {
+    :ease(1 - room)
+  }
+}
+
+// Whether lowering the ratio by `stride` could take the battery over its current limit. At worst,
+// what the converter supplies grows by as much as the ratio shrinks.
+fn could_overload(settings: Settings, reading: Reading, stride: Stride) -> Bool {
+  if reading.battery_voltage == 0 or reading.panel_voltage == 0 { return true }  // No telling.
+  ratio = reading.battery_voltage * ratio_scale / reading.panel_voltage
+  supplied = reading.panel_power() / reading.battery_voltage
+  spare = settings.max_current - max_error - reading.battery_current
+  supplied * stride > spare * (ratio - stride)
 }
 
 // The milliamps that a move may add, if the verdict allows this stride. It's half the headroom.

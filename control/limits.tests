@@ -18,6 +18,8 @@ test verdict_at {
   12_400, 9_962  => :stop
   12_400, 10_001 => :stop
   14_480, 9_961  => :ease(11)
+  14_600, 9_952  => :ease(26)
+  14_600, 9_953  => :stop  // Easing could add over 39 mA, and the reading could be 8 too low.
 }
 
 fn limit_at(voltage: Millivolts, current: SignedMilliamps) -> Limit? {

@@ -29,6 +29,9 @@ pub data Reading {
   battery_temperature: Celsius,
 }
 
+// How far out a reading may be, in millivolts or milliamps.
+pub const max_error = 8
+
 // Less current than this can't be told from a sensor's noise.
 const min_current = 10
 
