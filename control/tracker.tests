@@ -88,6 +88,20 @@ test "a limit on the way back from a sweep ends that too" {
   expect tracker.ratio == ratio - 1 and tracker.phase is :nudging(_)
 }
 
+test "a slow way back doesn't end by jumping to a peak that it passed over three seconds ago" {
+  var tracker = Tracker { phase: :off(3_100) }
+  while tracker.phase is not :returning(_) or tracker.ratio > 4_500 {
+    _ = tracker.step(:seek(4), reading_at(shaded, tracker.ratio))
+  }
+
+  // The light grows. The battery has little room here, and the peak would give it far too much.
+  brighter: Light = [2.0, 2.0, 1.0]
+  for step in 0..200 {
+    _ = tracker.step(:seek(1), reading_at(brighter, tracker.ratio))
+    if step >= 30 { expect tracker.ratio <= 4_500 }
+  }
+}
+
 test "the tracker stays at the end of its range if the peak is beyond it" {
   light: Light = [0.02, 0.02, 1.1]
   var tracker = Tracker.new()
