@@ -4,7 +4,7 @@
 must not panic
 
 import ./control/curve { Sample }
-import ./solar { Controller, Drive, Reading, Settings, Stage, Time }
+import ./solar { Controller, Drive, Ratio, Reading, Settings, Stage, Time }
 
 pub data Input { time: Time, sensed: Reading? }
 
@@ -328,6 +328,22 @@ pub fn run_sweep(edit controller: Controller, first: Input, inputs: [Input]) -> 
   }
 
   steps
+}
+
+// Runs from any moment for as long as the converter is on at no more than `ceiling`, and returns
+// how many steps that was.
+pub fn run_under(edit controller: Controller, ceiling: Ratio, inputs: [Input]) -> Int {
+  // It never leaps to a ratio that it hasn't been up to in the last three seconds.
+  claim if result >= 28 { controller.drive().ratio <= ceiling + ceiling / 32 + 1 }
+
+  for done, input in inputs {
+    invariant done < 28 or controller.drive().ratio <= ceiling + ceiling / 32 + 1
+
+    if not (0 < controller.drive().ratio <= ceiling) { return done }
+    _ = controller.step(input.time, input.sensed)
+  }
+
+  inputs.size
 }
 
 spec fn is_at_limit(battery: Settings, step: Step) -> Bool {
