@@ -25,7 +25,7 @@
 - The charging voltages are corrected for temperature. The recharge voltage and the pump's aren't.
 - The current limit is on what goes into the battery, so the panel can supply the pump as well.
 - The converter is switched off 16 mA or 0.4% short of the current limit, whichever is more, or sooner if easing off could take the battery over it.
-- After a sweep, the converter goes back towards the peak in moves that the battery has room for.
+- After a sweep, the converter goes back towards the peak in moves that the battery has room for. If it takes over 2.5 seconds to get between the peak and where it was before, it sweeps again in place of comparing the two, and counts no false peak.
 - The converter sweeps each time it starts. Reaching a limit ends a sweep.
 - A sweep is due after five minutes of running between sweeps, and then waits until the battery has been clear of its limits for ten seconds. The five minutes begin again when it sets out, or when any sweep reaches the highest ratio.
 - After ten seconds of running with under 10 mA from the panel, the converter rests for a minute of readings, which the report counts as too dark. A sweep may go on for five minutes, or until it reaches the highest ratio. A stop for any other reason doesn't restart the count, unless the light has grown.

@@ -321,9 +321,16 @@ pub fn run_sweep(edit controller: Controller, first: Input, inputs: [Input]) -> 
   start = controller.step(first.time, first.sensed)
   if start.ratio == 0 { return steps }
   for input in inputs {
+    invariant controller.tracker.is_sweeping() and controller.settings == battery
     invariant if steps.last() is some(last) { is_small_rise(last.drive, controller.drive()) }
 
-    steps.push(take_step(edit controller, input))
+    step = take_step(edit controller, input)
+    prove if step.drive.ratio < 9_500 and has_light_and_room(battery, step) {
+      controller.tracker.is_sweeping()
+        or (step.drive.is_pump_connected and not is_pump_on(controller))
+    }
+
+    steps.push(step)
     if not controller.tracker.is_sweeping() { break }
   }
 
@@ -337,6 +344,7 @@ pub fn run_under(edit controller: Controller, ceiling: Ratio, inputs: [Input]) -
   claim if result >= 28 { controller.drive().ratio <= ceiling + ceiling / 32 + 1 }
 
   for done, input in inputs {
+    invariant controller.tracker.is_done_jumping_within(26 - done, ceiling)
     invariant done < 28 or controller.drive().ratio <= ceiling + ceiling / 32 + 1
 
     if not (0 < controller.drive().ratio <= ceiling) { return done }

@@ -16,11 +16,16 @@ const sweep_interval = 5 * steps_per_minute
 // The battery counts as held at a limit until this long after it last touched one.
 const hold_length = 10 * steps_per_second
 
+// The tracker may jump up to a ratio for this long after passing it. The light may have grown
+// since, so the jumps have to be over within three seconds.
+const jump_window = 25 * steps_per_second / 10
+
 // A move is this fraction of the ratio, and so of the panel's voltage.
 const nudge_divisor = 256
 const sweep_divisor = 32
 
 type RunningRatio = Int where 1 <= it <= max_ratio
+type WindowLeft = Int where 0 <= it <= jump_window
 
 data Point { ratio: RunningRatio, sample: Sample }
 
@@ -36,7 +41,7 @@ data Climb { is_rising: Bool = true, last_power: Microwatts = 0, hold_left: Size
 type Phase =
   | off(RunningRatio?)  // The next sweep's home.
   | sweeping(Sweep)
-  | returning(Sweep)
+  | returning(Sweep, WindowLeft)     // And the steps left for jumping to home and the best ratio.
   | trying_home(RunningRatio, Bool)  // The sweep's best ratio, and whether it saw shade.
   | trying_best(Point, Bool)         // Home, and whether the sweep saw shade.
   | nudging(Climb)
@@ -49,6 +54,7 @@ pub type Tracker {
 } where steps_left <= sweep_interval
   claim (@ratio == 0) == (@phase is :off(_))
   claim if @phase is :sweeping(sweep) { sweep.curve.steps < @ratio }  // Each step raises the ratio.
+  claim if @phase is :returning(sweep, _) and sweep.home is none { sweep.best.ratio < @ratio }
   // The wait begins again only when a sweep is finished, or one that was due sets out.
   claim every pub method {
     @steps_left <= old @steps_left
@@ -62,23 +68,34 @@ pub fn Tracker.is_sweeping(self) -> Bool { @phase is :sweeping(_) }
 
 pub fn Tracker.has_eased_lately(self) -> Bool { @phase is :nudging(climb) and climb.hold_left > 0 }
 
-pub spec fn Tracker.is_returning(self) -> Bool { @phase is :returning(_) }
+pub spec fn Tracker.is_returning(self) -> Bool { @phase is :returning(_, _) }
 
 // Whether it switches off for the next sweep within this many steps, unless a limit puts that off.
 pub spec fn Tracker.is_due_within(self, steps: Int) -> Bool {
   match @phase {
     :off(_) => steps >= 0
-    :sweeping(_) | :returning(_) => false
+    :sweeping(_) | :returning(_, _) => false
     :trying_home(_, _) => steps >= sweep_interval + 3
     :trying_best(_, _) => steps >= sweep_interval + 2
     :nudging(climb) => steps >= max(@steps_left, climb.hold_left) + 1
   }
 }
 
+// Whether any jump to a ratio over `ceiling` will have been made within this many steps.
+pub spec fn Tracker.is_done_jumping_within(self, steps: Int, ceiling: Int) -> Bool {
+  match @phase {
+    :returning(sweep, window_left) =>
+      window_left == 0 or window_left < steps or max(sweep.best.ratio, sweep.home else 1) <= ceiling
+    :trying_home(best, _) => steps >= 1 or best <= ceiling
+    :trying_best(home, _) => steps >= 1 or home.ratio <= ceiling
+    :off(_) | :sweeping(_) | :nudging(_) => true
+  }
+}
+
 // Whether all that it believes about shade comes from these samples, taken by the latest sweep.
 pub spec fn Tracker.goes_by(self, samples: [Sample]) -> Bool {
   match @phase {
-    :sweeping(sweep) | :returning(sweep) => sweep.curve.samples == samples
+    :sweeping(sweep) | :returning(sweep, _) => sweep.curve.samples == samples
     :trying_home(_, saw_shade) | :trying_best(_, saw_shade) =>
       not saw_shade or curve.shows_ledge(samples)
     :off(_) | :nudging(_) => true
@@ -111,7 +128,7 @@ fn Tracker.seek(edit self, max_stride: Stride, reading: Reading) -> Bool {
   match @phase {
     :off(home) => @begin_sweep(home, reading)
     :sweeping(sweep) => @continue_sweep(sweep, @point(reading), max_stride)
-    :returning(sweep) => @go_back(sweep, @point(reading), max_stride)
+    :returning(sweep, window_left) => @go_back(sweep, window_left, @point(reading), max_stride)
     :trying_home(best, saw_shade) => {
       @phase = :trying_best(@point(reading), saw_shade)
       @ratio = best
@@ -158,16 +175,25 @@ fn Tracker.continue_sweep(edit self, sweep: Sweep, here: Point, max_stride: Stri
     @phase = :sweeping(Sweep { ..sweep, best, curve })
   } else {
     @steps_left = sweep_interval
-    @go_back(Sweep { ..sweep, best, curve }, here, max_stride)
+    @go_back(Sweep { ..sweep, best, curve }, jump_window, here, max_stride)
   }
 }
 
-fn Tracker.go_back(edit self, sweep: Sweep, here: Point, max_stride: Stride) {
+fn Tracker.go_back(
+  edit self,
+  sweep: Sweep,
+  window_left: WindowLeft,
+  here: Point,
+  max_stride: Stride,
+) {
   best = sweep.best.ratio
   lowest = here.lowest_safe_ratio(max_stride)
+  has_passed_one = @ratio < max(best, sweep.home else best)
   if lowest > min(best, sweep.home else best) {
     @ratio = lowest
-    @phase = :returning(sweep)
+    @phase = :returning(sweep, if has_passed_one { count_down(window_left) } else { window_left })
+  } else if window_left == 0 {
+    @stop()  // The next sweep has no home, so it ends at its best ratio without a jump.
   } else if sweep.home is some(home) {
     @ratio = home
     @phase = :trying_home(best, sweep.curve.shows_shade())

@@ -82,7 +82,7 @@ test "a limit ends a sweep" {
 
 test "a limit on the way back from a sweep ends that too" {
   var tracker = Tracker.new()
-  while tracker.phase is not :returning(_) { _ = tracker.hunt(clear, 1) }
+  while tracker.phase is not :returning(_, _) { _ = tracker.hunt(clear, 1) }
   ratio = tracker.ratio
   _ = tracker.step(:ease(1), reading_at(clear, ratio))
   expect tracker.ratio == ratio - 1 and tracker.phase is :nudging(_)
@@ -90,7 +90,7 @@ test "a limit on the way back from a sweep ends that too" {
 
 test "a slow way back doesn't end by jumping to a peak that it passed over three seconds ago" {
   var tracker = Tracker { phase: :off(3_100) }
-  while tracker.phase is not :returning(_) or tracker.ratio > 4_500 {
+  while tracker.phase is not :returning(_, _) or tracker.ratio > 4_500 {
     _ = tracker.step(:seek(4), reading_at(shaded, tracker.ratio))
   }
 
@@ -100,6 +100,8 @@ test "a slow way back doesn't end by jumping to a peak that it passed over three
     _ = tracker.step(:seek(1), reading_at(brighter, tracker.ratio))
     if step >= 30 { expect tracker.ratio <= 4_500 }
   }
+
+  expect tracker.hunt(brighter, 150) == 0 and tracker.is_at_best(brighter)
 }
 
 test "the tracker stays at the end of its range if the peak is beyond it" {
@@ -147,7 +149,10 @@ fn noisy_sweep(home: RunningRatio, max_stride: Stride, seed: u32, light: fn(F64)
     var reading = reading_at(light(F64(steps) / F64(steps_per_minute)), tracker.ratio)
     reading.panel_voltage = max(reading.panel_voltage + rng.between(-20, 20).clamp(-8, 8), 0)
     reading.panel_current = max(reading.panel_current + rng.between(-20, 20).clamp(-8, 8), 0)
-    if tracker.step(:seek(max_stride), reading) { return true }
+
+    // The way back has to be quick enough for the two peaks to be compared.
+    stride = if tracker.phase is :returning(_, _) { max(max_stride, 10) } else { max_stride }
+    if tracker.step(:seek(stride), reading) { return true }
     if tracker.phase is :nudging(_) { return false }
     steps += 1
   }
