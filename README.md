@@ -88,7 +88,7 @@ These hold for all readings, and all settings that are accepted. They're about w
 - **The battery comes first.** The converter is switched off in any step that finds the battery unreadable, outside its temperatures, over `max_current` or `max_voltage`, or more than 200 mV over its stage's corrected voltage. Its ratio is already being lowered once the battery is over that voltage, or within 3% of `max_current`.
 - **A cloud doesn't finish a charge.** A step counts towards one only if the battery is within its temperatures and no more than 50 mV under its topping voltage. One such step with the converter on and 10 mA from the panel begins topping, and five unbroken minutes of those at no more than the tail current finish the charge. Otherwise it takes `max_topping_minutes` at that voltage since topping began, whatever the panel and the converter were doing, and a last step there with the converter on and 10 mA from the panel or into the battery. Either is enough, if the battery hasn't been under its recharge voltage on the way.
 - **The converter stays off in the dark.** It's off whenever the panel's voltage isn't above the battery's, and stops after ten seconds without current, whatever the voltage. It rests for at most a minute of readings. Otherwise it does start when the panel is over 2 V above a battery that has room.
-- **A sweep comes every five minutes.** The converter is switched off for the next within five minutes and three steps of getting back from the last, or as soon after that as the battery has been clear of its limits for ten seconds. Every start is a sweep. It rises by at most about 3% a step, and only a limit, a failed reading, want of light or disconnecting the pump ends it short of the highest ratio. It begins no lower than the idle panel's voltage. Which ratio it then goes back to, and how soon, is only tested.
+- **A sweep comes every five minutes.** The way back from one takes at most 15 minutes and 50 seconds. The converter is switched off for the next within five minutes and three steps of getting back, which is under 21 minutes in all, or as soon after that as the battery has been clear of its limits for ten seconds. Every start is a sweep. It rises by at most about 3% a step, and only a limit, a failed reading, want of light or disconnecting the pump ends it short of the highest ratio. It begins no lower than the idle panel's voltage. Which ratio it then goes back to is only tested.
 - **A counted false peak had a ledge, and a real gain.** The day's count rises at most once for each sweep, and only if that sweep's own readings show a ledge. Errors of up to 8 mV and 8 mA can't make one in a curve whose current rises ever more slowly as its voltage falls. The count also rises only in a step whose panel power is above the step before's, with any such errors in both readings. That it ever rises is only tested.
 - **The hours add up exactly to the day.** Each step's energy goes to the hour that the clock shows, and a fraction of a milliwatt-hour is carried on and not lost.
 - **The pump is disconnected** after five seconds of a low or unreadable battery, or once such readings are five seconds ahead of the others, and only ever on such a reading. A running converter is switched off in the same step. The pump then stays off until an unbroken minute at `pump_on_voltage`, which does connect it.

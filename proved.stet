@@ -258,6 +258,28 @@ spec fn invites_start(battery: Settings, step: Step) -> Bool {
     and not is_at_limit(battery, step)
 }
 
+// Runs from any moment outside a sweep until the way back from it is over, which is where
+// `run_between_sweeps` begins. Returns how many steps that took.
+pub fn run_back_from_sweep(edit controller: Controller, inputs: [Input]) -> Int {
+  proved require not controller.tracker.is_sweeping()
+
+  claim not controller.tracker.is_sweeping()
+  claim result == inputs.size or not controller.tracker.is_returning()
+
+  // Each step lowers the ratio, so it takes at most 15 minutes and 50 seconds.
+  claim result <= 9_500
+
+  for done, input in inputs {
+    invariant not controller.tracker.is_sweeping() and done <= 9_500
+    invariant if controller.tracker.is_returning() { controller.drive().ratio <= 9_500 - done }
+
+    if not controller.tracker.is_returning() { return done }
+    _ = controller.step(input.time, input.sensed)
+  }
+
+  inputs.size
+}
+
 // Runs from any moment between sweeps until the converter is switched off, as it is before each
 // one. Returns the steps taken.
 pub fn run_between_sweeps(edit controller: Controller, inputs: [Input]) -> List<Step> {

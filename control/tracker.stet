@@ -68,7 +68,7 @@ pub fn Tracker.is_sweeping(self) -> Bool { @phase is :sweeping(_) }
 
 pub fn Tracker.has_eased_lately(self) -> Bool { @phase is :nudging(climb) and climb.hold_left > 0 }
 
-pub spec fn Tracker.is_returning(self) -> Bool { @phase is :returning(_, _) }
+pub fn Tracker.is_returning(self) -> Bool { @phase is :returning(_, _) }
 
 // Whether it switches off for the next sweep within this many steps, unless a limit puts that off.
 pub spec fn Tracker.is_due_within(self, steps: Int) -> Bool {

@@ -82,7 +82,7 @@ test "a limit ends a sweep" {
 
 test "a limit on the way back from a sweep ends that too" {
   var tracker = Tracker.new()
-  while tracker.phase is not :returning(_, _) { _ = tracker.hunt(clear, 1) }
+  while not tracker.is_returning() { _ = tracker.hunt(clear, 1) }
   ratio = tracker.ratio
   _ = tracker.step(:ease(1), reading_at(clear, ratio))
   expect tracker.ratio == ratio - 1 and tracker.phase is :nudging(_)
@@ -90,7 +90,7 @@ test "a limit on the way back from a sweep ends that too" {
 
 test "a slow way back doesn't end by jumping to a peak that it passed over three seconds ago" {
   var tracker = Tracker { phase: :off(3_100) }
-  while tracker.phase is not :returning(_, _) or tracker.ratio > 4_500 {
+  while not tracker.is_returning() or tracker.ratio > 4_500 {
     _ = tracker.step(:seek(4), reading_at(shaded, tracker.ratio))
   }
 
@@ -151,7 +151,7 @@ fn noisy_sweep(home: RunningRatio, max_stride: Stride, seed: u32, light: fn(F64)
     reading.panel_current = max(reading.panel_current + rng.between(-20, 20).clamp(-8, 8), 0)
 
     // The way back has to be quick enough for the two peaks to be compared.
-    stride = if tracker.phase is :returning(_, _) { max(max_stride, 10) } else { max_stride }
+    stride = if tracker.is_returning() { max(max_stride, 10) } else { max_stride }
     if tracker.step(:seek(stride), reading) { return true }
     if tracker.phase is :nudging(_) { return false }
     steps += 1
