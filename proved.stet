@@ -4,7 +4,7 @@
 must not panic
 
 import ./control/curve { Sample }
-import ./solar { Controller, Drive, Ratio, Reading, Settings, Stage, Time }
+import ./solar { Controller, Drive, Millivolts, Ratio, Reading, Settings, Stage, Time }
 
 pub data Input { time: Time, sensed: Reading? }
 
@@ -224,6 +224,49 @@ pub fn run_without_current(edit controller: Controller, inputs: [Input]) -> Bool
   }
 
   false
+}
+
+// Runs from any moment for as long as the twilight is steady: no reading shows 10 mA, and the idle
+// panel stays between `low` and 200 mV more. Returns how many readings found the converter on.
+pub fn run_in_twilight(edit controller: Controller, low: Millivolts, inputs: [Input]) -> Int {
+  proved require inputs.size <= 36_000
+
+  // That's at most 15 minutes of any hour, whatever the settings and the battery.
+  claim result <= 9_000
+
+  var on = 0
+  spec var overtime = 0  // Those of them that came after ten seconds without current.
+  for done, input in inputs {
+    spec daylight = controller.daylight
+    spec this_try = min(daylight.fruitless_steps, 100)
+    spec this_overtime = daylight.fruitless_steps - this_try
+    spec may_rise = daylight.lowest_idle_voltage is some(lowest) and lowest < low
+
+    // The light can seem to grow only once, and before any overtime. That may restart one try.
+    invariant if may_rise { overtime == 0 }
+
+    // Apart from overtime, every 100 steps of running are followed by 599 of rest.
+    invariant 699 * (on - overtime) + 100 * overtime
+      <= 100 * (done + daylight.rest_left) + 599 * (this_try + if may_rise { 0 } else { 100 })
+    invariant if daylight.is_resting() { on == 0 or this_try == 0 }
+
+    // Each step of overtime adds 24 to the wait, unless that outlasts the hour.
+    invariant 25 * overtime <= done + daylight.wait_left + 24 * this_overtime
+      or done + daylight.wait_left > 36_000
+    invariant 0 <= overtime <= 4_225 and 0 <= on <= done
+
+    is_on = controller.drive().ratio > 0
+    if input.sensed is some(reading) {
+      is_steady = is_on or low <= reading.panel_voltage <= low + 200
+      if reading.panel_current >= 10 or not is_steady { break }
+      if is_on { on += 1 }
+      spec overtime += if is_on and this_try == 100 { 1 } else { 0 }
+    }
+
+    _ = controller.step(input.time, input.sensed)
+  }
+
+  on
 }
 
 // Runs from any moment when the converter is off until it starts, and returns the steps taken.

@@ -31,6 +31,7 @@ pub type Daylight {
   pub readonly wait_left: Size = 0,                      // Until a sweep may be a long one.
   pub readonly lowest_idle_voltage: Millivolts? = none,  // Since the last long sweep or rise.
 } where fruitless_steps < long_give_up_delay and rest_left < rest_length and wait_left <= max_wait
+  claim @wait_left == 0 or @fruitless_steps < give_up_delay
 
 pub fn Daylight.new() -> Daylight { Daylight {} }
 
