@@ -189,13 +189,16 @@ fn Controller.charge_battery(edit self, reading: Reading, edit entry: Entry) {
   if was_running { entry.power = reading.panel_power() }
 
   @charge.step(@settings, reading, was_running)
+  target = @charge.target_voltage(@settings, reading.battery_temperature)
   if not @daylight.step(reading, was_running, @tracker.is_sweeping()) {
     @tracker.stop()
-    entry.activity = :dark
+
+    // A small full battery can take so little that the converter is rested in full sun.
+    is_full = daylight.looks_lit(reading) and limits.reached(@settings, target, reading) == :voltage
+    entry.activity = if is_full { :voltage_limit } else { :dark }
     return
   }
 
-  target = @charge.target_voltage(@settings, reading.battery_temperature)
   verdict = limits.judge(@settings, target, reading)
   entry.left_false_peak = @tracker.step(verdict, reading)
   is_held_back = verdict is not :seek(_) or @tracker.has_eased_lately()

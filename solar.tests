@@ -105,6 +105,18 @@ test "a charge whose time is up waits for some current before it finishes" {
   expect controller.stage_after(trickle, 2m) == :maintenance
 }
 
+test "a small full battery's rests aren't reported as too dark, but the night is" {
+  var controller = topping_a_small_battery()
+  for _ in 0..9_000 {
+    _ = controller.repeat(trickle, 1)
+    _ = controller.repeat(Reading { ..trickle, battery_voltage: 14_401 }, 1)
+  }
+
+  expect controller.today().hourly_steps[12][Int(Activity.dark)] == 0
+  _ = controller.repeat(Reading { ..trickle, panel_voltage: 0 }, 7)
+  expect controller.today().hourly_steps[12][Int(Activity.dark)] == 7
+}
+
 test "one reading of a battery that's too hot doesn't begin topping" {
   var controller = Controller(usual)
   _ = controller.repeat(charging, 10)

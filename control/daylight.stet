@@ -54,9 +54,11 @@ pub fn Daylight.step(edit self, reading: Reading, is_running: Bool, is_sweeping:
     return false
   }
 
-  margin = if is_running { 0 } else { wake_margin }
-  reading.panel_voltage > reading.battery_voltage + margin
+  if is_running { reading.panel_voltage > reading.battery_voltage } else { looks_lit(reading) }
 }
+
+// Whether the panel's voltage is high enough to be worth trying the converter.
+pub fn looks_lit(idle: Reading) -> Bool { idle.panel_voltage > idle.battery_voltage + wake_margin }
 
 fn Daylight.note_light(edit self) {
   @fruitless_steps = 0
