@@ -40,7 +40,7 @@ pub spec fn Daylight.is_resting(self) -> Bool { @rest_left > 0 }
 // Returns whether the converter may run. `is_running` and `is_sweeping` are what it was doing for
 // this reading.
 pub fn Daylight.step(edit self, reading: Reading, is_running: Bool, is_sweeping: Bool) -> Bool {
-  @wait_left = max(@wait_left - 1, 0)
+  if @wait_left > 0 { @wait_left -= 1 }
   if reading.has_panel_current() {
     @note_light()
   } else if not is_running {
@@ -84,8 +84,11 @@ fn Daylight.keep_trying(edit self, is_sweeping: Bool) -> Bool {
 }
 
 fn Daylight.watch_idle_panel(edit self, voltage: Millivolts) {
-  lowest = @lowest_idle_voltage else voltage
-  has_risen = voltage > lowest + idle_tolerance
-  if has_risen { @note_light() }
-  @lowest_idle_voltage = if has_risen { voltage } else { min(lowest, voltage) }
+  match @lowest_idle_voltage {
+    some(lowest) if voltage > lowest + idle_tolerance => @note_light()
+    some(lowest) if voltage >= lowest => return
+    else => {}
+  }
+
+  @lowest_idle_voltage = voltage
 }

@@ -47,14 +47,20 @@ pub fn Charge.step(edit self, settings: Settings, reading: Reading, is_running: 
     self = Charge.new()
   }
 
-  // A battery that's too hot to charge has so low a target that it can be there without any help.
-  target = @target_voltage(settings, reading.battery_temperature)
-  is_held = limits.reached(settings, target, reading) == :voltage
   match @stage {
-    :fast => if is_held and is_running and reading.has_panel_current() { @stage = :topping }
-    :topping => if is_held { @count_held_step(settings, reading, is_running) } else { @interrupt() }
+    :fast => if is_running and reading.has_panel_current() and @is_held(settings, reading) {
+      @stage = :topping
+    }
+    :topping if @is_held(settings, reading) => @count_held_step(settings, reading, is_running)
+    :topping => @interrupt()
     :maintenance => {}
   }
+}
+
+// A battery that's too hot to charge has so low a target that it can be there without any help.
+fn Charge.is_held(self, settings: Settings, reading: Reading) -> Bool {
+  target = @target_voltage(settings, reading.battery_temperature)
+  limits.reached(settings, target, reading) == :voltage
 }
 
 // For a step in which the battery isn't known to be held at its voltage.
