@@ -1,10 +1,5 @@
 # Notes
 
-## Open questions
-- A battery within 50 mV of its topping voltage counts as held there. So a thin cloud can finish a charge about three minutes before the sun would, at 98.2% full and not 98.3%. Is that close enough for rule 2, or must the battery be at the full voltage?
-- Shade or a pump that comes and goes every minute or two puts the panel back on a false peak faster than the sweeps leave it, which can cost over half the harvest. If the battery touches a limit at least every ten seconds, a sweep that's due never sets out (rule 6). Sweeping after every spell at a limit won back most of the first loss, but cost up to a quarter of the harvest in some steady shade. Are five minutes right?
-- On a dull day, a section with about 5% less light than the next can make a false peak that costs 3 or 4 W, and yet give readings that errors of 8 mA could get from an evenly lit panel. Rules 8 and 9 clash there. Rule 8 wins, so that peak is left but not counted. Is that the right way round?
-
 ## Rules that always hold
 1. The battery's voltage and current limits always come before more power. Once the light and the watering have been steady for three seconds, nothing that the controller does takes the battery over its current limit.
 2. A passing cloud never finishes a charge, and time that the battery spends more than 50 mV under its topping voltage never counts towards one.
@@ -14,11 +9,12 @@
 6. Shade doesn't leave the panel stuck on a false peak.
 7. A control step is a few integer operations, and never crashes with the converter left running.
 8. With sensors within 8 mV and 8 mA, an evenly lit panel in steady or slowly changing light is never reported as shaded. A sweep counts only when its gain is more than those errors could explain.
-9. Real shade that costs several watts is reported, on dull days too.
+9. Real shade that costs several watts is reported, on dull days too. But rule 8 wins over counting faint shade, and a gain under a sixteenth isn't counted. Nor is one that rule 1 leaves no safe way to measure.
 
 ## Other rules
 - Light changes slowly if it moves the panel's current by no more than 20 mA a minute. A sweep allows for that much, so one that a battery limit slows down needs deeper shade to count.
 - A sweep is counted only if it also moves the ratio by over a fifth, and gains over a sixteenth. One that starts the converter, that a limit ends, or that sees the light fall, is never counted.
+- A battery no more than 50 mV under its topping voltage counts as at it.
 - Topping begins at a step that finds the battery within its temperatures and at its topping voltage, with the converter on and at least 10 mA from the panel. Five unbroken minutes of such steps with no more than the tail current finish the charge.
 - Once topping has begun, every step that finds the battery within its temperatures and at that voltage counts towards `max_topping_minutes`, whatever the panel gives, and with the converter on or off. When that time is up, the charge finishes at the first such step with the converter on and at least 10 mA from the panel or into the battery.
 - A minute below the recharge voltage begins a new fast charge, from any stage. A night alone doesn't.

@@ -42,7 +42,7 @@ fn main() {
 
 Numbers are in millivolts, milliamps, °C and milliwatt-hours. The other [settings](control/settings.stet) default to a 12 V battery's, so check them against its data sheet.
 
-To drive your own hardware, provide the `Board` port, as [simulation.stet](simulation.stet) does. Take **ten steps a second**, since delays and energy are counted in steps. The battery's current has to settle within a step, and one unit of ratio has to change it by well under 128 mA, or it can overshoot a small limit and trip the converter. The simulated 200 W panel gives about 60.
+To drive your own hardware, provide the `Board` port, as [simulation.stet](simulation.stet) does. Take **ten steps a second**, since delays and energy are counted in steps. The battery's current and the idle panel's voltage have to settle within a step, and one unit of ratio has to change it by well under 128 mA, or it can overshoot a small limit and trip the converter. The simulated 200 W panel gives about 60.
 
 To finish its charge, a full battery has to take at least 10 mA at its topping voltage. One that takes less, and draws under 10 mA from the panel, stays in topping past `max_topping_minutes` for as long as that lasts.
 
@@ -65,7 +65,12 @@ The controller aims 3% or 128 mA under `max_current`, whichever is more, and swe
 | 1 A | 75% | 73% |
 | 500 mA | 62% | 58% |
 
-A section that's covered over gives under 10 mA, so a slow sweep has to cross it ten seconds at a time, with a minute's rest between. The report counts those rests as too dark. With two sections covered, a quarter of an hour gave as little as 61% at 3 A, and nothing at 500 mA, where getting across can take longer than that.
+A section that's covered over gives under 10 mA, so a sweep may run for five minutes without current to get past it. With two sections covered, that takes about three minutes at 500 mA, and has to be done again whenever brightening light trips the converter. An hour of sun then gave 31 Wh at 10 A, 10.8 at 1 A and 4.5 at 500 mA. With thin cloud for three minutes in every six, it gave 23, 7.4 and 2.2.
+
+A long sweep that finds nothing is taken for twilight. The next waits until the idle panel's voltage rises by over 200 mV, or for up to an hour, and the report counts most of that wait as too dark.
+
+## What five minutes between sweeps cost
+Shade or a pump that changes faster than that can cost much of the harvest, sometimes over half. It puts the panel back on a false peak sooner than the sweeps can leave it.
 
 ## How good the sensors have to be
 Each reading has to be within **8 mV and 8 mA** of the truth.
@@ -74,7 +79,7 @@ The report counts a sweep as leaving a false peak only when its gain is more tha
 - They can make one reading look better than another. So the gain has to remain with both readings out by the whole limit.
 - They can lead the nudges off an evenly lit panel's only peak, so that the sweep really gains by going back. So the sweep also has to see the ledge that shade makes, where the current levels off as the voltage falls, and then rises again.
 
-Shade that takes only a few tens of milliamps from a section makes too low a ledge to be sure of. The tracker still leaves its false peak, but the report may not count it. A sweep that sees a cloud arrive isn't counted. A cloud that only lifts can still fake a ledge, mostly in the slow sweeps of a small limit.
+Shade that takes only a few tens of milliamps from a section makes too low a ledge to be sure of. The tracker still leaves its false peak, but the report may not count it. Nor does it count a gain under a sixteenth. A sweep that sees a cloud arrive isn't counted. A cloud that only lifts can still fake a ledge, mostly in the slow sweeps of a small limit.
 
 With worse sensors, don't trust:
 - **The count of false peaks.** It may blame shade on a clear roof, or miss real shade.
@@ -87,8 +92,8 @@ The battery's limits and the pump's voltages are only ever as exact as the readi
 These hold for all readings, and all settings that are accepted. They're about what the sensors show, so rising light or a pump that stops can take the battery over a limit until the next step sees it.
 - **The battery comes first.** The converter is switched off in any step that finds the battery unreadable, outside its temperatures, over `max_current` or `max_voltage`, or more than 200 mV over its stage's corrected voltage. Its ratio is already being lowered once the battery is over that voltage, or within 3% of `max_current`.
 - **A cloud doesn't finish a charge.** A step counts towards one only if the battery is within its temperatures and no more than 50 mV under its topping voltage. One such step with the converter on and 10 mA from the panel begins topping, and five unbroken minutes of those at no more than the tail current finish the charge. Otherwise it takes `max_topping_minutes` at that voltage since topping began, whatever the panel and the converter were doing, and a last step there with the converter on and 10 mA from the panel or into the battery. Either is enough, if the battery hasn't been under its recharge voltage on the way.
-- **The converter stays off in the dark.** It's off whenever the panel's voltage isn't above the battery's, and stops after ten seconds without current, whatever the voltage. It rests for at most a minute of readings. Otherwise it does start when the panel is over 2 V above a battery that has room.
-- **A sweep comes every five minutes.** The way back from one takes at most 15 minutes and 50 seconds. The converter is switched off for the next within five minutes and three steps of getting back, which is under 21 minutes in all, or as soon after that as the battery has been clear of its limits for ten seconds. Every start is a sweep. It rises by at most about 3% a step, and only a limit, a failed reading, want of light or disconnecting the pump ends it short of the highest ratio. It begins no lower than the idle panel's voltage. Which ratio it then goes back to is only tested.
+- **The converter stays off in the dark.** It's off whenever the panel's voltage isn't above the battery's, and stops after ten seconds without current, or five minutes in a sweep, whatever the voltage. In any hour with no reading of 10 mA, and the idle panel steady to within 200 mV, at most 15 minutes of readings find it on. It rests for at most a minute of readings. Otherwise it does start when the panel is over 2 V above a battery that has room.
+- **A sweep comes every five minutes.** The way back from one takes at most 15 minutes and 50 seconds. The converter is switched off for the next within five minutes and three steps of getting back, which is under 21 minutes in all, or as soon after that as the battery has been clear of its limits for ten seconds. Every start is a sweep. It rises by at most about 3% a step, and only a limit, a failed reading, want of light or disconnecting the pump ends it short of the highest ratio. It begins no lower than the idle panel's voltage. Once the converter has run for three seconds, its ratio never leaps more than about 3% above its highest of the last three. Which ratio a sweep goes back to is only tested.
 - **A counted false peak had a ledge, and a real gain.** The day's count rises at most once for each sweep, and only if that sweep's own readings show a ledge. Errors of up to 8 mV and 8 mA can't make one in a curve whose current rises ever more slowly as its voltage falls. The count also rises only in a step whose panel power is above the step before's, with any such errors in both readings. That it ever rises is only tested.
 - **The hours add up exactly to the day.** Each step's energy goes to the hour that the clock shows, and a fraction of a milliwatt-hour is carried on and not lost.
 - **The pump is disconnected** after five seconds of a low or unreadable battery, or once such readings are five seconds ahead of the others, and only ever on such a reading. A running converter is switched off in the same step. The pump then stays off until an unbroken minute at `pump_on_voltage`, which does connect it.
@@ -98,11 +103,12 @@ The rules about runs of steps are in [proved.stet](proved.stet).
 
 ## What's only tested
 - Finding the highest peak. In the simulated shed, with a 10 A limit and four patterns of steady light, the harvest is at least 97% of the panel's best, counting the sweeps. Drawn shade gives the shares above, and from 1 A up its best minute is within 5% of what the controller aims for. With one section in 40% of full sun or more, and the others down to 0.01%, it gets within 10% of that inside an hour.
+- That a sweep does get past covered sections, in thin cloud and after twilight or thick cloud, and that the crossing isn't reported as too dark.
 - That an evenly lit panel is never reported as shaded, with sensors inside their limit, in light that's steady or changes by up to 0.003 of full sun a minute, as on a clear June morning. The proof stops at the shape of the curve, and doesn't cover light that changes.
 - That a cloud which arrives once a sweep is past the peak isn't reported as shade.
 - That real shade is left and counted, on dull days too, and that sensors inside their limit tell dusk from daylight.
 - That the simulated battery is held at its limits, is never over its current limit in steady light, and is never over a limit for two steps running.
-- That three seconds after the light or the watering changes, none of the controller's own moves takes the battery over its current limit.
+- That three seconds after the light or the watering changes, none of the controller's own moves takes the battery over its current limit, with covered sections and a nearly full battery too.
 - That a false peak is still left when a pump or passing shade brings the battery to its limit every few minutes.
 - That a simulated battery that's called charged is at least 97% full, in drawn cloud at 25 °C.
 - That a minute under the recharge voltage begins a new fast charge, and nothing less does.
