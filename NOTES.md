@@ -24,8 +24,9 @@
 - After a sweep, the converter goes back towards the peak in moves that the battery has room for. If it takes over 2.5 seconds to get between the peak and where it was before, it sweeps again in place of comparing the two, and counts no false peak.
 - The converter sweeps each time it starts. Reaching a limit ends a sweep.
 - A sweep is due after five minutes of running between sweeps, and then waits until the battery has been clear of its limits for ten seconds. The five minutes begin again when it sets out, or when any sweep reaches the highest ratio.
-- After ten seconds of running with under 10 mA from the panel, the converter rests for a minute of readings. The report counts that as too dark, unless the panel is over 2 V above a battery that's at its voltage. A sweep may go on for five minutes, or until it reaches the highest ratio. A stop for any other reason doesn't restart the count, unless the light has grown.
-- If that took over ten seconds, sweeps get only ten for a while: 24 times as long as the extra time, and at most an hour. The wait ends early at a reading of 10 mA, or when the light has grown.
+- After ten seconds of running with under 10 mA from the panel, the converter rests for a minute of readings. A long sweep may go on for five minutes, or until it reaches the highest ratio. A stop for any other reason doesn't restart the count, unless the light has grown.
+- The report counts a rest as too dark, unless the panel is over 2 V above a battery that's at its stage's voltage.
+- After a long sweep that found nothing, sweeps get only ten seconds for a while: 24 times as long as it ran beyond its own ten, and at most an hour. That wait ends early at a reading of 10 mA, or when the light has grown.
 - The light has grown when the idle panel is over 200 mV above its lowest since the last long sweep or the last such rise.
 - Disconnecting the pump switches a running converter off for that step, so it sweeps again.
 - A good battery reading takes back only one low one, so a battery that's mostly low loses the pump too.

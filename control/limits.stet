@@ -37,6 +37,8 @@ pub fn judge(settings: Settings, target: Millivolts, reading: Reading) -> Verdic
   current_room = settings.max_current - current_margin(settings) - reading.battery_current
   room = min(voltage_room / millivolts_per_unit, current_room / milliamps_per_unit)
   if voltage_room >= 0 and current_room >= 0 { return :seek(1 + room) }
+
+  // Under the current that's aimed for, the margin has room for any easing.
   if current_room < 0 and could_overload(settings, reading, 1 - room) {
     :stop
   } else {
