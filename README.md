@@ -65,7 +65,7 @@ The controller aims 3% or 128 mA under `max_current`, whichever is more, and swe
 | 1 A | 75% | 73% |
 | 500 mA | 62% | 58% |
 
-A section that's covered over gives under 10 mA, so a sweep may run for five minutes without current to get past it. With two sections covered, that takes about three minutes at 500 mA, and has to be done again whenever brightening light trips the converter. An hour of sun then gave 31 Wh at 10 A, 10.8 at 1 A and 4.5 at 500 mA. With thin cloud for three minutes in every six, it gave 23, 7.4 and 2.2.
+A section that's covered over gives under 10 mA, so a sweep may run for five minutes without current to get past it. With two sections covered, that takes about three minutes at 500 mA, and has to be done again whenever brightening light trips the converter. An hour of sun then gave 31 Wh at 10 A, 10.8 at 1 A and 4.5 at 500 mA. With thin cloud for three minutes in every six, it gave 23, 7.4 and 2.2. Between sweeps, a cloud can still leave such a panel ten seconds without current, which costs a minute's rest and another crossing.
 
 A long sweep that finds nothing is taken for twilight. The next waits until the idle panel's voltage rises by over 200 mV, or for up to an hour, and the report counts most of that wait as too dark.
 
