@@ -1,15 +1,17 @@
 # Notes
 
 ## Rules that always hold
-1. The battery's voltage and current limits always come before more power. Once the light and the watering have been steady for three seconds, nothing that the controller does takes the battery over its current limit.
+1. The battery's voltage and current limits always come before more power. Once the light and the watering have been steady for three seconds, nothing that the controller does takes the battery over its current limit. Its own starting or stopping of the pump never does.
 2. A passing cloud never finishes a charge, and time that the battery spends more than 50 mV under its topping voltage never counts towards one.
 3. The converter stays off in the dark, and never runs for more than five minutes without current. In an hour of steady twilight, with no reading of 10 mA, it's on for at most 15 minutes.
 4. The hourly energy totals add up exactly to the daily figure.
-5. The pump is disconnected when the battery is low.
+5. The pump is disconnected when the battery is low, and no plan overrides that.
 6. Shade doesn't leave the panel stuck on a false peak.
 7. A control step is a few integer operations, and never crashes with the converter left running.
 8. With sensors within 8 mV and 8 mA, an evenly lit panel in steady or slowly changing light is never reported as shaded. A sweep counts only when its gain is more than those errors could explain.
 9. Real shade that costs several watts is reported, on dull days too. But rule 8 wins over counting faint shade, and a gain under a sixteenth isn't counted. Nor is one that rule 1 leaves no safe way to measure.
+10. With a plan, at every step, the day's owed from before plus planned is exactly its watered on time, made up, given up and still owed together. The switch has been on for exactly the time watered on time and made up, and each day begins owing what the last still owed.
+11. No try at making up discharges the battery for over a minute.
 
 ## Other rules
 - Light changes slowly if it moves the panel's current by no more than 20 mA a minute. A sweep allows for that much, so one that a battery limit slows down needs deeper shade to count.
@@ -28,9 +30,17 @@
 - The report counts a rest as too dark, unless the panel is over 2 V above a battery that's at its stage's voltage.
 - After a long sweep that found nothing, sweeps get only ten seconds for a while: 24 times as long as it ran beyond its own ten, and at most an hour. That wait ends early at a reading of 10 mA, or when the light has grown.
 - The light has grown when the idle panel is over 200 mV above its lowest since the last long sweep or the last such rise.
-- Disconnecting the pump switches a running converter off for that step, so it sweeps again.
+- Switching the pump off, to protect the battery or because watering is over, switches a running converter off for that step, so it sweeps again.
 - A good battery reading takes back only one low one, so a battery that's mostly low loses the pump too.
-- A new controller begins in fast charging with the pump connected. Nothing is saved across a restart.
+- A new controller begins in fast charging with the protection allowing the pump. Nothing is saved across a restart, not even the watering that's owed.
 - The report blames the current limit only if the battery is near it, and the converter has had to back off in the last ten seconds.
 - The harvest is measured at the panel, before the converter's losses, and only while the converter runs.
-- Setting the clock changes only which hour gets the energy. A day ends when the clock's day number changes, or after 48 hours of steps if the clock has stopped.
+- Setting the clock changes only which hour gets the energy, and when waterings fall due. A day ends when the clock's day number changes, or after 48 hours of steps if the clock has stopped.
+
+## Rules for a plan
+- A plan has one to four daily waterings, each at least a minute long, that don't overlap or run past midnight. An empty one is refused, since taking it for no plan would leave the pump on.
+- A watering falls due at the day's first step whose clock shows its starting minute, lasts its whole length in steps, and follows any that's under way. Its day is the record's, so it can fall due again after any change of the day number, or 48 hours of a stopped clock.
+- A step of it that the protection prevents is owed, up to the length of one day's plan, and beyond that is given up.
+- Making up begins when time is owed, the protection allows it, and there have just been five unbroken minutes of spare sun with the pump off. A failed reading breaks those minutes. They count while the protection has the pump off too.
+- It stops when nothing is owed, a planned watering begins, the protection disconnects the pump, or 60 seconds of the try's readings have failed or shown the battery discharging. A try's readings are those taken with its pump on, and even 1 mA out is discharging.
+- The time that the pump was off to protect the battery is all the time that the protection wouldn't allow it, whether or not a watering was due.
