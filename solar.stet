@@ -32,7 +32,7 @@ pub type Settings = settings.Settings
 pub type BadSettings = settings.BadSettings
 pub type Stage = stages.Stage
 pub type MilliwattHours = meter.MilliwattHours
-pub type MinuteOfDay = meter.MinuteOfDay
+pub type MinuteOfDay = units.MinuteOfDay
 pub type Time = meter.Time
 pub type Activity = meter.Activity
 pub type Day = meter.Day

@@ -1,5 +1,6 @@
 // Values that the tests share.
 
+import ./plan { Watering }
 import ./settings { Settings }
 import ./units { Millivolts, Reading, SignedMilliamps }
 
@@ -14,4 +15,8 @@ pub fn sunny(battery_voltage: Millivolts, battery_current: SignedMilliamps) -> R
     battery_current,
     battery_temperature: 25,
   }
+}
+
+pub fn watering(hour: Int, minute: Int, minutes: Int) -> Watering {
+  Watering { start: hour * 60 + minute, minutes }
 }

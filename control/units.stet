@@ -5,6 +5,9 @@ pub const steps_per_second = 10
 pub const steps_per_minute = 60 * steps_per_second
 pub const steps_per_hour = 60 * steps_per_minute
 
+pub const minutes_per_day = 24 * 60
+pub type MinuteOfDay = Int where 0 <= it < minutes_per_day
+
 // These ranges are far beyond any one panel, and show that no product of readings overflows.
 pub type Millivolts = Int where 0 <= it <= 250_000
 pub type Milliamps = Int where 0 <= it <= 250_000

@@ -4,7 +4,7 @@
 // So nothing is lost to rounding, and the hours add up to the day.
 
 import ../control/stages { Stage }
-import ../control/units { Microwatts, max_power, steps_per_hour }
+import ../control/units { Microwatts, MinuteOfDay, max_power, steps_per_hour }
 
 // A milliwatt-hour, in microwatt-steps.
 const energy_unit = 1_000 * steps_per_hour
@@ -14,7 +14,6 @@ const max_units_per_step = max_power / energy_unit + 1
 const max_day_steps = 48 * steps_per_hour
 
 pub type MilliwattHours = Size
-pub type MinuteOfDay = Int where 0 <= it < 24 * 60
 
 // The local time. `day` is any number that changes at midnight.
 pub data Time { day: Int, minute: MinuteOfDay }

@@ -1,7 +1,7 @@
 // Explains a day's harvest in words.
 
-import ../control/units { steps_per_minute, steps_per_second }
-import ./meter { Activity, Day, MilliwattHours, MinuteOfDay }
+import ../control/units { MinuteOfDay, steps_per_minute, steps_per_second }
+import ./meter { Activity, Day, MilliwattHours }
 
 const bar_width = 20
 
