@@ -8,15 +8,22 @@ import ./solar { Controller, Drive, Millivolts, Ratio, Reading, Settings, Stage,
 
 pub data Input { time: Time, sensed: Reading? }
 
-// One step as its caller saw it: the outputs and the stage that were in force, what the sensors
-// showed, and the stage that this led to.
-pub data Step { drive: Drive, stage_before: Stage, sensed: Reading?, stage: Stage }
+// One step: the outputs, the stage and the battery's protection that were in force, what the
+// sensors showed, and the stage that this led to.
+pub data Step {
+  drive: Drive,
+  stage_before: Stage,
+  was_pump_allowed: Bool,
+  sensed: Reading?,
+  stage: Stage,
+}
 
 fn take_step(edit controller: Controller, input: Input) -> Step {
   drive = controller.drive()
   stage_before = controller.stage()
+  was_pump_allowed = controller.pump.is_connected
   _ = controller.step(input.time, input.sensed)
-  Step { drive, stage_before, sensed: input.sensed, stage: controller.stage() }
+  Step { drive, stage_before, was_pump_allowed, sensed: input.sensed, stage: controller.stage() }
 }
 
 // How many of the latest steps pass a test, without a break.
@@ -114,7 +121,9 @@ pub fn run_on_low_battery(edit controller: Controller, inputs: [Input]) {
     }
   }
 
-  claim if inputs.size >= 50 { not controller.drive().is_pump_connected }
+  claim if inputs.size >= 50 {
+    not is_pump_allowed(controller) and not is_pump_on(controller)
+  }
 
   for done, input in inputs {
     invariant controller.pump.is_off_or_low_for(done)
@@ -123,13 +132,13 @@ pub fn run_on_low_battery(edit controller: Controller, inputs: [Input]) {
   }
 }
 
-// Whatever came before, a minute of a well-charged battery leaves the pump connected.
+// Whatever came before, a minute of a well-charged battery leaves the pump allowed.
 pub fn run_on_good_battery(edit controller: Controller, inputs: [Input]) {
   proved require every input in inputs {
     input.sensed is some(reading) and reading.battery_voltage >= controller.settings.pump_on_voltage
   }
 
-  claim if inputs.size >= 600 { controller.drive().is_pump_connected }
+  claim if inputs.size >= 600 { is_pump_allowed(controller) }
 
   for done, input in inputs {
     invariant controller.pump.is_on_or_recovered_for(done)
@@ -138,9 +147,9 @@ pub fn run_on_good_battery(edit controller: Controller, inputs: [Input]) {
   }
 }
 
-// Runs from any moment when the pump is connected, as it is at first, and returns the steps taken.
+// Runs from any moment when the pump is allowed, as it is at first, and returns the steps taken.
 pub fn run_pump(edit controller: Controller, inputs: [Input]) -> List<Step> {
-  proved require controller.drive().is_pump_connected
+  proved require is_pump_allowed(controller)
 
   spec battery = old controller.settings
 
@@ -148,20 +157,20 @@ pub fn run_pump(edit controller: Controller, inputs: [Input]) -> List<Step> {
 
   // Once it's disconnected, nothing but an unbroken minute of a recovered battery brings it back.
   claim if result.last() is some(last)
-      and not last.drive.is_pump_connected
-      and is_pump_on(controller) {
+      and not last.was_pump_allowed
+      and is_pump_allowed(controller) {
     streak(result, step => has_recovered(battery, step)) >= 600
   }
 
   // It's never taken away from a battery that isn't low.
   claim if result.last() is some(last)
-      and last.drive.is_pump_connected
-      and not is_pump_on(controller) {
+      and last.was_pump_allowed
+      and not is_pump_allowed(controller) {
     is_low(battery, last)
   }
 
   // Gaps don't hide a low battery. It goes once the low readings are 50 ahead of the others.
-  claim if is_pump_on(controller) and result.all(step => step.drive.is_pump_connected) {
+  claim if is_pump_allowed(controller) and result.all(step => step.was_pump_allowed) {
     result.count(step => is_low(battery, step)) - result.count(step => not is_low(battery, step))
       < 50
   }
@@ -173,11 +182,11 @@ pub fn run_pump(edit controller: Controller, inputs: [Input]) -> List<Step> {
     invariant steps.size == done and controller.settings == battery
     invariant controller.pump.has_recovered_for_at_most(recovered)
     invariant if steps.last() is some(last)
-        and last.drive.is_pump_connected != is_pump_on(controller) {
-      if is_pump_on(controller) { recovered >= 600 } else { is_low(battery, last) }
+        and last.was_pump_allowed != is_pump_allowed(controller) {
+      if is_pump_allowed(controller) { recovered >= 600 } else { is_low(battery, last) }
     }
 
-    invariant if steps.all(step => step.drive.is_pump_connected) {
+    invariant if steps.all(step => step.was_pump_allowed) {
       controller.pump.is_off_or_low_for(
         steps.count(step => is_low(battery, step)) - steps.count(step => not is_low(battery, step))
       )
@@ -188,6 +197,9 @@ pub fn run_pump(edit controller: Controller, inputs: [Input]) -> List<Step> {
 
   steps
 }
+
+// Whether the battery's protection lets the pump run. Without a plan, it's then on.
+spec fn is_pump_allowed(controller: Controller) -> Bool { controller.pump.is_connected }
 
 spec fn is_pump_on(controller: Controller) -> Bool { controller.drive().is_pump_connected }
 
@@ -360,7 +372,7 @@ pub fn run_sweep(edit controller: Controller, first: Input, inputs: [Input]) -> 
   spec battery = old controller.settings
 
   // Every start is a sweep, and it goes on for as long as there's light and room in the battery,
-  // right up to the highest ratio. Only disconnecting the pump ends it sooner.
+  // right up to the highest ratio. Only switching the pump off ends it sooner.
   claim if result.last() is some(last) {
     if controller.tracker.is_sweeping() {
       result.size == inputs.size

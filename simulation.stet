@@ -23,7 +23,8 @@ pub type Brightness = panel.Brightness
 pub type Light = panel.Light
 pub type Percent = Int where 0 <= it <= 100
 
-// Set the public fields between steps, to make the weather and do the watering.
+// Set the public fields between steps, to make the weather and do the watering. The pump runs while
+// `is_watering` and its switch are both on, so leave that true for a controller that has a plan.
 pub type Shed {
   pub light: Light = [0.0; 3],
   pub battery_temperature: Celsius = 25,
@@ -51,6 +52,8 @@ pub fn Shed.battery_amps(self) -> F64 { @battery.amps }
 
 // Lets a tenth of a second pass, and then gives the controller a tick.
 pub fn Shed.step(edit self, edit controller: Controller) {
+  // A new shed's switch is on, but a controller with a plan has it off even before its first tick.
+  if not controller.drive().is_pump_connected { @is_pump_connected = false }
   @advance()
   with Board = edit self { controller.tick() }
 }

@@ -1,8 +1,8 @@
 // The controller and the shed together.
 
 import math { pi }
-import ./control/samples { usual }
-import ./solar { Activity, Settings }
+import ./control/samples { usual, watering }
+import ./solar { Activity, Settings, Watering }
 
 type Rig { shed: Shed, controller: Controller, was_over_limit: Bool = false }
 
@@ -584,6 +584,30 @@ test "disconnecting the pump doesn't hand its current to the battery" {
   while rig.shed.is_pump_connected { rig.run(100ms) }
   rig.expect_no_overshoot()
   expect rig.shed.battery_amps() > 0.7
+}
+
+// Gives a new rig a plan, and a pump that runs whenever its switch is on.
+fn Rig.follow(edit self, plan: [Watering]) {
+  @controller = Controller.with_plan(@controller.settings, plan)
+  @shed.is_watering = true
+}
+
+test "a planned watering in full sun never takes the battery over its current limit" {
+  var rig = Rig.quiet(each(1_000, 3_000, 10_000), [1.0; 3]), pumped = 0s
+  rig.follow([watering(0, 10, 5)])
+  for _ in 0..30m / 100ms {
+    rig.expect_no_overshoot(100ms)
+    if rig.shed.is_pump_connected { pumped += 100ms }
+  }
+
+  expect pumped == 5m
+}
+
+test "a new shed's pump doesn't run before a planned controller's first tick" {
+  var rig = Rig.quiet(10_000, [0.0; 3])
+  rig.follow([watering(0, 10, 5)])
+  rig.run(100ms)
+  expect rig.shed.battery_amps() == 0.0
 }
 
 data Spell { light: [Percent; 3], is_watering: Bool, seconds: u8 }

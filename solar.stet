@@ -10,7 +10,9 @@ must not panic
 
 import ./control/daylight { Daylight }
 import ./control/limits
+import ./control/plan { Plan }
 import ./control/pump { PumpSwitch }
+import ./control/scheduler { Scheduler }
 import ./control/settings
 import ./control/stages { Charge }
 import ./control/tracker { Tracker }
@@ -30,6 +32,8 @@ pub type Ratio = units.Ratio
 pub type Reading = units.Reading
 pub type Settings = settings.Settings
 pub type BadSettings = settings.BadSettings
+pub type Watering = plan.Watering
+pub type BadPlan = plan.BadPlan
 pub type Stage = stages.Stage
 pub type MilliwattHours = meter.MilliwattHours
 pub type MinuteOfDay = units.MinuteOfDay
@@ -53,7 +57,8 @@ pub type Controller {
   internal readonly charge: Charge = Charge.new(),
   internal readonly daylight: Daylight = Daylight.new(),
   internal readonly tracker: Tracker = Tracker.new(),
-  internal readonly pump: PumpSwitch = PumpSwitch.new(),
+  internal readonly pump: PumpSwitch = PumpSwitch.new(),  // The battery's protection.
+  internal readonly scheduler: Scheduler? = none,
   meter: Meter = Meter.new(),
 }
   claim @settings.max_voltage >= settings.voltage_margin
@@ -61,16 +66,25 @@ pub type Controller {
   claim @settings.max_topping_minutes > 0
   claim @tracker.ratio == 0 or not @daylight.is_resting()
 
+// A controller that leaves the pump's switch on, unless the battery is low.
 pub fn Controller.new(battery: Settings) -> Controller fails BadSettings {
   battery.validate()
   Controller { settings: battery }
+}
+
+// A controller that switches the pump on only to water. It takes one to four, in any order.
+pub fn Controller.with_plan(battery: Settings, waterings: [Watering]) -> Controller
+    fails BadSettings | BadPlan {
+  battery.validate()
+  Controller { settings: battery, scheduler: Scheduler(Plan(waterings)) }
 }
 
 pub fn Controller.stage(self) -> Stage { @charge.stage }
 
 // What the latest step returned.
 pub fn Controller.drive(self) -> Drive {
-  Drive { ratio: @tracker.ratio, is_pump_connected: @pump.is_connected }
+  is_wanted = @scheduler?.is_watering else true
+  Drive { ratio: @tracker.ratio, is_pump_connected: @pump.is_connected and is_wanted }
 }
 
 // The record of the day so far.
@@ -125,7 +139,13 @@ pub fn Controller.step(edit self, time: Time, sensed: Reading?) -> Drive {
     result.ratio == 0 or result.ratio < (old self).drive().ratio
   }
 
-  // Disconnecting the pump never leaves the converter sending the pump's share to the battery.
+  // No plan overrides the battery's protection. Without a plan, nothing else switches the pump off.
+  claim if result.is_pump_connected { @pump.is_connected }
+  claim if old @scheduler is none {
+    @scheduler is none and result.is_pump_connected == @pump.is_connected
+  }
+
+  // Switching the pump off never leaves the converter sending the pump's share to the battery.
   claim if (old self).drive().is_pump_connected and not result.is_pump_connected {
     (old self).drive().ratio == 0 or result.ratio == 0
   }
@@ -151,7 +171,7 @@ pub fn Controller.step(edit self, time: Time, sensed: Reading?) -> Drive {
     result.ratio > 0
   }
 
-  // With those and some current, a sweep goes on, unless this step disconnects the pump.
+  // With those and some current, a sweep goes on, unless this step switches the pump off.
   claim if sensed is some(reading)
       and (old self).is_mid_sweep()
       and reading.panel_current >= 10
@@ -165,7 +185,7 @@ pub fn Controller.step(edit self, time: Time, sensed: Reading?) -> Drive {
   // shows.
   claim meter.is_recorded(old @meter, @meter, time, drawn_power((old self).drive(), sensed))
 
-  was_feeding_pump = @tracker.ratio > 0 and @pump.is_connected
+  was_feeding_pump = @tracker.ratio > 0 and @drive().is_pump_connected
   @pump.step(@settings, sensed?.battery_voltage)
   var entry = Entry { power: 0, activity: :no_reading, is_pump_connected: @pump.is_connected }
   if sensed is some(reading) {
@@ -175,8 +195,13 @@ pub fn Controller.step(edit self, time: Time, sensed: Reading?) -> Drive {
     @tracker.stop()
   }
 
+  if edit @scheduler is some(schedule) {
+    if @meter.is_new_day(time) { schedule.begin_day() }
+    schedule.step(time.minute, @pump.is_connected)
+  }
+
   // The pump's share could be too much for the battery, so the converter starts again from nothing.
-  if was_feeding_pump and not @pump.is_connected { @tracker.stop() }
+  if was_feeding_pump and not @drive().is_pump_connected { @tracker.stop() }
 
   entry.stage = @charge.stage
   @meter.record(time, entry)

@@ -78,10 +78,15 @@ pub spec fn is_recorded(before: Meter, after: Meter, time: Time, power: Int) -> 
     }
 }
 
+// Whether a step at this time would be the first of a new day.
+pub fn Meter.is_new_day(self, time: Time) -> Bool {
+  time.day != @today.number or @today.steps == max_day_steps
+}
+
 pub fn Meter.record(edit self, time: Time, entry: Entry) {
   claim is_recorded(old self, self, time, entry.power)
 
-  if time.day != @today.number or @today.steps == max_day_steps {
+  if @is_new_day(time) {
     if @today.steps > 0 { @finished = @today }
     @today = Day { number: time.day, stage: @today.stage }
   }
