@@ -34,6 +34,7 @@ pub type Settings = settings.Settings
 pub type BadSettings = settings.BadSettings
 pub type Watering = plan.Watering
 pub type BadPlan = plan.BadPlan
+pub type WateringSteps = scheduler.WateringSteps
 pub type Stage = stages.Stage
 pub type MilliwattHours = meter.MilliwattHours
 pub type MinuteOfDay = units.MinuteOfDay
@@ -65,6 +66,7 @@ pub type Controller {
   claim @settings.pump_off_voltage < @settings.pump_on_voltage
   claim @settings.max_topping_minutes > 0
   claim @tracker.ratio == 0 or not @daylight.is_resting()
+  claim @meter.today.watering_steps == @scheduler?.today
 
 // A controller that leaves the pump's switch on, unless the battery is low.
 pub fn Controller.new(battery: Settings) -> Controller fails BadSettings {
@@ -76,7 +78,8 @@ pub fn Controller.new(battery: Settings) -> Controller fails BadSettings {
 pub fn Controller.with_plan(battery: Settings, waterings: [Watering]) -> Controller
     fails BadSettings | BadPlan {
   battery.validate()
-  Controller { settings: battery, scheduler: Scheduler(Plan(waterings)) }
+  schedule = Scheduler(Plan(waterings))
+  Controller { settings: battery, scheduler: schedule, meter: Meter(schedule.today) }
 }
 
 pub fn Controller.stage(self) -> Stage { @charge.stage }
@@ -198,6 +201,7 @@ pub fn Controller.step(edit self, time: Time, sensed: Reading?) -> Drive {
   if edit @scheduler is some(schedule) {
     if @meter.is_new_day(time) { schedule.begin_day() }
     schedule.step(time.minute, @pump.is_connected)
+    entry.watering_steps = schedule.today
   }
 
   // The pump's share could be too much for the battery, so the converter starts again from nothing.

@@ -1,7 +1,8 @@
 // A controller that has a plan, on readings that the tests choose.
 
+import arrays
 import ./control/samples { usual, watering }
-import ./solar { Controller, Reading, Settings, Time, Watering }
+import ./solar { Controller, Day, Reading, Settings, Time, Watering }
 
 const night = Reading {
   panel_voltage: 0,
@@ -49,6 +50,24 @@ fn Plot.until(edit self, end: Duration, sensed: Reading?) {
   }
 }
 
+// Owed from before, planned, watered on time, made up, given up and still owed.
+fn times_of(day: Day) -> [Duration; 6] {
+  steps = day.watering_steps else panic("the day has no plan")
+  arrays.map(
+    [
+      steps.owed_before,
+      steps.planned,
+      steps.on_time,
+      steps.made_up,
+      steps.given_up,
+      steps.still_owed,
+    ],
+    count => count * 100ms,
+  )
+}
+
+fn Plot.times(self) -> [Duration; 6] { times_of(@controller.today()) }
+
 test "a controller refuses a bad plan, and bad settings beside a good one" {
   expect Controller.with_plan(usual, [watering(6, 0, 0)]) fails :too_short
   expect Controller.with_plan(
@@ -59,17 +78,19 @@ test "a controller refuses a bad plan, and bad settings beside a good one" {
 
 test "with a plan, the pump's switch is on only to water" {
   var plot = Plot()
-  expect not plot.controller.drive().is_pump_connected
+  expect not plot.controller.drive().is_pump_connected and plot.times() == [0s; 6]
   plot.until(24h, night)
   expect plot.runs == [(6h, 6h + 30m), (20h, 20h + 15m)]
+  expect plot.times() == [0s, 45m, 45m, 0s, 0s, 0s]
   expect plot.controller.today().pump_off_steps == 0
 }
 
-test "the battery's protection cuts a watering short" {
+test "the battery's protection cuts a watering short, and the rest is owed" {
   var plot = Plot()
   plot.until(6h + 10m, night)
   plot.until(9h, low)
   expect plot.runs == [(6h, 6h + 10m + 4.9s)]
+  expect plot.times() == [0s, 30m, 10m + 4.9s, 0s, 0s, 19m + 55.1s]
 }
 
 test "the protection works while the pump is waiting, and a watering resumes when it lifts" {
@@ -89,6 +110,7 @@ test "setting the clock back doesn't repeat a watering, and setting it on can sk
   plot.clock = 20h + 5m
   plot.until(24h, night)
   expect plot.runs == [(6h, 6h + 30m)]
+  expect plot.times() == [0s, 30m, 30m, 0s, 0s, 0s]
 }
 
 test "a watering that begins as another ends runs on without a break" {
@@ -120,4 +142,36 @@ test "the converter is stopped when the pump is, but not when an idle pump is fo
 
   plot.until(1m + 5.1s, Reading { ..spare, battery_voltage: 11_700 })
   expect plot.controller.today().pump_off_steps == 1 and plot.controller.drive().ratio > 0
+}
+
+test "a watering that the clock carries past midnight counts in both days" {
+  var plot = Plot()
+  plot.until(6h + 10m, night)
+  plot.clock = 24h
+  plot.until(25h, night)
+  expect plot.controller.take_finished_day().map(times_of) == [0s, 10m, 10m, 0s, 0s, 0s]
+  expect plot.times() == [0s, 20m, 20m, 0s, 0s, 0s]
+}
+
+test "owed time carries over up to one day's plan, and the rest is given up" {
+  var plot = Plot()
+  plot.until(24h, low)
+  expect plot.times() == [0s, 45m, 0s, 0s, 0s, 45m]
+  plot.until(48h, low)
+  expect plot.times() == [45m, 45m, 0s, 0s, 45m, 45m]
+}
+
+test "a clock that stops at a watering's start gives it once in each day of 48 hours" {
+  var controller = Controller.with_plan(usual, twice_daily)
+  for _ in 0..49h / 100ms { _ = controller.step(Time { day: 1, minute: 360 }, low) }
+
+  // A new controller's protection takes five seconds to act.
+  expect controller.take_finished_day().map(times_of) == [0s, 30m, 4.9s, 0s, 0s, 29m + 55.1s]
+  expect times_of(controller.today()) == [29m + 55.1s, 30m, 0s, 0s, 14m + 55.1s, 45m]
+}
+
+test "without a plan, the day has no watering times" {
+  var controller = Controller(usual)
+  _ = controller.step(Time { day: 1, minute: 0 }, night)
+  expect controller.today().watering_steps is none
 }

@@ -3,6 +3,7 @@
 // Like a household meter, it counts whole units and carries the fraction on, even past midnight.
 // So nothing is lost to rounding, and the hours add up to the day.
 
+import ../control/scheduler { WateringSteps }
 import ../control/stages { Stage }
 import ../control/units { Microwatts, MinuteOfDay, max_power, steps_per_hour }
 
@@ -27,8 +28,9 @@ pub data Entry {
   power: Microwatts,
   activity: Activity,
   stage: Stage = :fast,
-  is_pump_connected: Bool = true,
+  is_pump_connected: Bool = true,  // By the battery's protection, even if it's waiting to water.
   left_false_peak: Bool = false,
+  watering_steps: WateringSteps? = none,  // The day's so far.
 }
 
 pub type Day {
@@ -41,6 +43,7 @@ pub type Day {
   pub readonly stage: Stage = :fast,  // After the latest step.
   pub readonly false_peaks: Size = 0,
   pub readonly pump_off_steps: Size = 0,
+  pub readonly watering_steps: WateringSteps? = none,  // None without a plan.
   // When each of these first happened.
   pub readonly topping_began: MinuteOfDay? = none,
   pub readonly charge_finished: MinuteOfDay? = none,
@@ -61,7 +64,9 @@ pub type Meter {
   pub readonly fraction: Size = 0,
 } where fraction < energy_unit
 
-pub fn Meter.new() -> Meter { Meter {} }
+pub fn Meter.new(watering_steps: WateringSteps? = none) -> Meter {
+  Meter { today: Day { number: 0, watering_steps } }
+}
 
 // Whether `after` is `before` with one step at this power added to the right hour, and nothing
 // lost.
@@ -106,6 +111,7 @@ fn Day.add(edit self, minute: MinuteOfDay, energy: MilliwattHours, entry: Entry)
   @hourly_energy[hour] += energy
   @steps += 1
   @hourly_steps[hour][Int(entry.activity)] += 1
+  @watering_steps = entry.watering_steps
   if entry.left_false_peak { @false_peaks += 1 }
   if entry.stage != @stage {
     @stage = entry.stage
