@@ -86,7 +86,7 @@ pub fn Controller.stage(self) -> Stage { @charge.stage }
 
 // What the latest step returned.
 pub fn Controller.drive(self) -> Drive {
-  is_wanted = @scheduler?.is_watering else true
+  is_wanted = @scheduler?.is_watering() else true
   Drive { ratio: @tracker.ratio, is_pump_connected: @pump.is_connected and is_wanted }
 }
 
@@ -200,7 +200,8 @@ pub fn Controller.step(edit self, time: Time, sensed: Reading?) -> Drive {
 
   if edit @scheduler is some(schedule) {
     if @meter.is_new_day(time) { schedule.begin_day() }
-    schedule.step(time.minute, @pump.is_connected)
+    has_spare_sun = sensed is some(reading) and is_sun_spare(@settings, @charge, reading)
+    schedule.step(time.minute, @pump.is_connected, has_spare_sun, sensed?.battery_current)
     entry.watering_steps = schedule.today
   }
 
@@ -223,7 +224,7 @@ fn Controller.charge_battery(edit self, reading: Reading, edit entry: Entry) {
     @tracker.stop()
 
     // A small full battery can take so little that the converter is rested in full sun.
-    is_full = daylight.looks_lit(reading) and limits.reached(@settings, target, reading) == :voltage
+    is_full = is_sun_spare(@settings, @charge, reading)
     entry.activity = if is_full { :voltage_limit } else { :dark }
     return
   }
@@ -232,6 +233,12 @@ fn Controller.charge_battery(edit self, reading: Reading, edit entry: Entry) {
   entry.left_false_peak = @tracker.step(verdict, reading)
   is_held_back = verdict is not :seek(_) or @tracker.has_eased_lately()
   entry.activity = activity_at(limits.reached(@settings, target, reading), is_held_back)
+}
+
+// Whether the panel is lit, and the battery is already at its stage's voltage.
+fn is_sun_spare(battery: Settings, charge: Charge, reading: Reading) -> Bool {
+  target = charge.target_voltage(battery, reading.battery_temperature)
+  daylight.looks_lit(reading) and limits.reached(battery, target, reading) == :voltage
 }
 
 // Half of a small current limit counts as near it, and may be all that the panel has.

@@ -22,6 +22,14 @@ const spare = Reading {
   battery_current: 2_000,
 }
 
+const cloud = Reading {
+  ..night,
+  panel_voltage: 30_000,
+  panel_current: 400,
+  battery_voltage: 13_000,
+  battery_current: -3_000,
+}
+
 const twice_daily: List<Watering> = [watering(6, 0, 30), watering(20, 0, 15)]
 
 type Plot {
@@ -174,4 +182,107 @@ test "without a plan, the day has no watering times" {
   var controller = Controller(usual)
   _ = controller.step(Time { day: 1, minute: 0 }, night)
   expect controller.today().watering_steps is none
+}
+
+// The last reading of some minutes is taken this long before they end.
+const early = 100ms
+
+// It's 09:00, and 19 min 55.1 s are owed.
+fn Plot.owing() -> Plot {
+  var plot = Plot()
+  plot.until(6h + 10m, night)
+  plot.until(9h, low)
+  plot.runs.clear()
+  plot
+}
+
+const all_made_up = [0s, 30m, 10m + 4.9s, 19m + 55.1s, 0s, 0s]
+
+test "what's owed is made up after five minutes of spare sun" {
+  var plot = Plot.owing()
+  plot.until(10h, spare)
+  expect plot.runs == [(9h + 5m - early, 9h + 24m + 55.1s - early)]
+  expect plot.times() == all_made_up
+}
+
+test "a minute of cloud ends a try at making up, and the next needs its own five minutes" {
+  var plot = Plot.owing()
+  plot.until(9h + 10m, spare)
+  plot.until(9h + 30m, cloud)
+  plot.until(10h, spare)
+  expect plot.runs
+    == [(9h + 5m - early, 9h + 11m - early), (9h + 35m - early, 9h + 48m + 55.1s - early)]
+  expect plot.times() == all_made_up
+}
+
+test "making up gives way to a planned watering, and waits for five minutes after it" {
+  var plot = Plot()
+  evening = 48h + 19h
+  plot.until(evening + 45m, low)
+  plot.until(72h, spare)
+  expect plot.runs
+    == [(evening + 50m - early, evening + 75m), (evening + 80m, evening + 115m - early)]
+  expect plot.times() == [45m, 45m, 15m, 45m, 30m, 0s]
+}
+
+test "a try's minute adds up failed and discharging readings, and each try has its own" {
+  var plot = Plot.owing()
+  for _ in 0..2 {
+    plot.until(plot.clock + 5m, spare)
+    for _ in 0..30 {
+      plot.until(plot.clock + 2s, Reading { ..spare, battery_current: 0 })
+      plot.until(plot.clock + 1s, none)
+      plot.until(plot.clock + 1s, Reading { ..spare, battery_current: -1 })
+    }
+  }
+
+  expect plot.runs == [(9h + 5m - early, 9h + 7m - early), (9h + 12m - early, 9h + 14m - early)]
+}
+
+test "the battery's protection ends a try" {
+  var plot = Plot.owing()
+  plot.until(9h + 10m, spare)
+  plot.until(10h, each(some(low), none))
+  expect plot.runs == [(9h + 5m - early, 9h + 10m + 4.9s)]
+}
+
+test "no try begins until the protection allows it" {
+  // At 50 °C, this battery is charged at 13 V, so sun can be spare under its `pump_on_voltage`.
+  settings = Settings { ..usual, topping_voltage: 13_600, pump_on_voltage: 12_990 }
+  hot = Reading { ..spare, battery_voltage: 12_960, battery_temperature: 50 }
+  var plot = Plot { controller: Controller.with_plan(settings, [watering(0, 1, 2)]) }
+  plot.until(3m, low)
+  plot.until(20m, hot)
+  plot.until(30m, Reading { ..hot, battery_voltage: 12_990 })
+  expect plot.runs == [(21m - early, 23m - early)]
+}
+
+// Whether five minutes of spare sun stay unbroken if this is one of their readings.
+fn counts_as_spare(sensed: Reading?) -> Bool {
+  var plot = Plot([watering(0, 1, 2)])
+  plot.until(3m, low)
+  plot.until(5m, spare)
+  plot.until(5m + 100ms, sensed)
+  plot.until(10m, spare)
+  not plot.runs.is_empty()
+}
+
+test counts_as_spare {
+  none                                         => false
+  Reading { ..spare, panel_current: 0, battery_current: -1 } => true
+  Reading { ..spare, battery_voltage: 14_350 } => true
+  Reading { ..spare, battery_voltage: 14_349 } => false
+  Reading { ..spare, panel_voltage: 16_401 }   => true
+  Reading { ..spare, panel_voltage: 16_400 }   => false
+  Reading { ..spare, battery_voltage: 13_750, battery_temperature: 50 } => true
+  Reading { ..spare, battery_temperature: 51 } => false
+  Reading { ..spare, battery_temperature: 22 } => false
+}
+
+test "on maintenance, sun is spare at the maintenance voltage" {
+  var plot = Plot([watering(0, 10, 1)])
+  plot.until(9m, Reading { ..spare, battery_current: 1_000 })
+  plot.until(11m, none)
+  plot.until(20m, Reading { ..spare, battery_voltage: 13_550 })
+  expect plot.controller.stage() == :maintenance and plot.runs == [(16m - early, 17m - early)]
 }

@@ -1,10 +1,16 @@
-// Decides when the pump waters, and keeps account of the watering that's missed.
+// Decides when the pump waters, and makes up from spare sun what a low battery prevented.
 //
 // The clock only says when a watering falls due. Its length is counted in steps, so setting the
 // clock can't stretch it or cut it short.
 
 import ./plan { Plan, max_waterings }
-import ./units { MinuteOfDay }
+import ./units { MinuteOfDay, SignedMilliamps, steps_per_minute }
+
+const make_up_delay = 5 * steps_per_minute
+
+// Spare sun may not be enough for the pump, and only trying can tell. This is how long a try may
+// draw on the battery, which also sees it through the sweeps.
+const max_drain_steps = steps_per_minute
 
 // It takes a clock whose day changes at every step, for centuries, to have this much due.
 const max_due_steps = 1 << 56
@@ -19,31 +25,53 @@ pub data WateringSteps {
   still_owed: Size = 0,
 }
 
+pub type Job = waiting | following_plan | making_up
+
 pub type Scheduler {
   pub readonly plan: Plan,
-  pub readonly is_watering: Bool = false,
+  pub readonly job: Job = :waiting,
   // For each of the plan's slots, whether it has today.
   pub readonly has_fallen_due: [Bool; max_waterings] = [false; max_waterings],
   // What's left of the watering that's under way, and of any that follow it.
   pub readonly due_steps: Size = 0,
   pub readonly today: WateringSteps = WateringSteps {},
-}
+  pub readonly spare_steps: Size = 0,  // Unbroken spare sun with the pump off.
+  pub readonly drain_steps: Size = 0,  // This try's readings that failed or showed a discharge.
+} where spare_steps <= make_up_delay and drain_steps < max_drain_steps
   claim @today.owed_before + @today.planned
     == @today.on_time + @today.made_up + @today.given_up + @today.still_owed
   claim @today.owed_before <= @plan.steps() and @today.still_owed <= @plan.steps()
 
 pub fn Scheduler.new(daily: Plan) -> Scheduler { Scheduler { plan: daily } }
 
+pub fn Scheduler.is_watering(self) -> Bool { @job != :waiting }
+
 pub fn Scheduler.begin_day(edit self) {
   @has_fallen_due = [false; max_waterings]
   @today = WateringSteps { owed_before: @today.still_owed, still_owed: @today.still_owed }
 }
 
-// `is_allowed` is whether the battery's protection lets the pump run.
-pub fn Scheduler.step(edit self, minute: MinuteOfDay, is_allowed: Bool) {
+// `is_allowed` is whether the battery's protection lets the pump run. `battery_current` is none if
+// the reading failed.
+pub fn Scheduler.step(
+  edit self,
+  minute: MinuteOfDay,
+  is_allowed: Bool,
+  is_sun_spare: Bool,
+  battery_current: SignedMilliamps?,
+) {
   @watch_clock(minute)
-  @is_watering = @due_steps > 0 and is_allowed
-  if @due_steps > 0 { @follow_plan(is_allowed) }
+  @watch_battery(is_sun_spare, battery_current)
+  has_sun = @job == :making_up or @spare_steps == make_up_delay
+  if @due_steps > 0 {
+    @follow_plan(is_allowed)
+  } else if @today.still_owed > 0 and is_allowed and has_sun {
+    @job = :making_up
+    @today.still_owed -= 1
+    @today.made_up += 1
+  } else {
+    @job = :waiting
+  }
 }
 
 fn Scheduler.watch_clock(edit self, minute: MinuteOfDay) {
@@ -55,9 +83,22 @@ fn Scheduler.watch_clock(edit self, minute: MinuteOfDay) {
   }
 }
 
+// The reading was taken during the job that the last step chose. It may end a try at making up.
+fn Scheduler.watch_battery(edit self, is_sun_spare: Bool, battery_current: SignedMilliamps?) {
+  is_spare = is_sun_spare and @job == :waiting
+  @spare_steps = if is_spare { min(@spare_steps + 1, make_up_delay) } else { 0 }
+
+  if @job != :making_up {
+    @drain_steps = 0
+  } else if not (battery_current is some(current) and current >= 0) {
+    if @drain_steps + 1 < max_drain_steps { @drain_steps += 1 } else { @job = :waiting }
+  }
+}
+
 fn Scheduler.follow_plan(edit self, is_allowed: Bool) {
   proved require @due_steps > 0
 
+  @job = if is_allowed { :following_plan } else { :waiting }
   @due_steps -= 1
   @today.planned += 1
   if is_allowed {
