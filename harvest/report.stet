@@ -1,5 +1,6 @@
 // Explains a day's harvest in words.
 
+import ../control/scheduler { WateringSteps }
 import ../control/units { MinuteOfDay, steps_per_minute, steps_per_second }
 import ./meter { Activity, Day, MilliwattHours }
 
@@ -28,6 +29,7 @@ pub fn of(day: Day) -> Text {
     }
   }
 
+  if day.watering_steps is some(steps) { text.add(watering_table(steps)) }
   "{text}\n{charge_summary(day)}\n{shade_summary(day)}\n{pump_summary(day)}"
 }
 
@@ -47,6 +49,24 @@ fn main_activity(day: Day, hour: Size) -> Activity? {
   counts = day.hourly_steps[hour]
   activity = try Activity.all.max_by(each => counts[Int(each)])
   if counts[Int(activity)] > 0 { activity } else { none }
+}
+
+fn watering_table(watering: WateringSteps) -> Text {
+  rows = [
+    (watering.owed_before, "owed from before"),
+    (watering.planned, "planned"),
+    (watering.on_time, "watered on time"),
+    (watering.made_up, "made up"),
+    (watering.given_up, "given up"),
+    (watering.still_owed, "still owed"),
+  ]
+
+  var text = "\nWatering:\n"
+  for (steps, label) in rows {
+    text.add("{exact_time_span(steps).pad_start(17)}  {label}\n")
+  }
+
+  text
 }
 
 fn charge_summary(day: Day) -> Text {
@@ -71,7 +91,11 @@ fn shade_summary(day: Day) -> Text {
 }
 
 fn pump_summary(day: Day) -> Text {
-  from = day.pump_off_from else return "The pump stayed connected."
+  from = day.pump_off_from else {
+    if day.watering_steps is none { return "The pump stayed connected." }
+    return "The pump was never off to protect the battery."
+  }
+
   length = time_span(day.pump_off_steps)
   "To protect the battery, the pump was off for {length}, first at {clock_time(from)}."
 }
@@ -87,4 +111,10 @@ fn time_span(steps: Size) -> Text {
   if steps < steps_per_minute { return "{steps.ceil_div(steps_per_second)} s" }
   minutes = (steps + steps_per_minute / 2) / steps_per_minute
   if minutes < 60 { "{minutes} min" } else { "{minutes / 60} h {(minutes % 60).zero_pad(2)} min" }
+}
+
+// Shows every step, since rounded times wouldn't add up.
+fn exact_time_span(steps: Size) -> Text {
+  tenths = steps % steps_per_minute * 10 / steps_per_second
+  "{steps / steps_per_minute} min {tenths / 10}.{tenths % 10} s"
 }

@@ -119,3 +119,42 @@ test "the printed hours add up to the printed day" (steps: List<(MinuteOfDay, Mi
   expect printed_energy(lines[0], 2) == meter.today.energy
   expect lines[3..27].sum(line => printed_energy(line, 1)) == meter.today.energy
 }
+
+test exact_time_span {
+  0         => "0 min 0.0 s"
+  599       => "0 min 59.9 s"
+  600       => "1 min 0.0 s"
+  1_727_999 => "2879 min 59.9 s"
+}
+
+test "with a plan, a report gives the six times, and doesn't say that the pump stayed connected" {
+  (is_pump_connected, protection) = each(
+    (true, "The pump was never off to protect the battery."),
+    (false, "To protect the battery, the pump was off for 1 s, first at 00:00."),
+  )
+  watering_steps = WateringSteps {
+    owed_before: 27_000,
+    planned: 108_000,
+    on_time: 6_049,
+    made_up: 11_951,
+    given_up: 9_001,
+    still_owed: 107_999,
+  }
+
+  var meter = Meter.new()
+  entry = Entry { power: 0, activity: :dark, is_pump_connected, watering_steps }
+  meter.record(Time { day: 1, minute: 0 }, entry)
+  expect of(meter.today).cut_text("1 s  too dark\n\n").1 == """
+    Watering:
+         45 min 0.0 s  owed from before
+        180 min 0.0 s  planned
+         10 min 4.9 s  watered on time
+        19 min 55.1 s  made up
+         15 min 0.1 s  given up
+       179 min 59.9 s  still owed
+
+    The battery still needs a fast charge.
+    No sweep found the panel on a false peak.
+    {protection}
+    """
+}
