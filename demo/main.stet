@@ -1,18 +1,19 @@
 // Runs the controller for three simulated days, and prints each day's report.
 
 import ../simulation { Shed }
-import ../solar { Controller, Day, Settings }
+import ../solar { Controller, Day, Settings, Watering }
 import ./weather { Weather }
 
 const battery = Settings { max_current: 10_000, tail_current: 1_500 }
+const plan = [Watering { start: 5 * 60, minutes: 90 }, Watering { start: 20 * 60, minutes: 90 }]
 const steps_per_hour = 3_600 * solar.steps_per_second
 
 fn run_day(edit shed: Shed, edit controller: Controller, today: Weather) -> Day {
+  shed.is_watering = true  // The pump runs whenever the controller switches it on.
   for step in 0..24 * steps_per_hour {
     hour = F64(step) / F64(steps_per_hour)
     shed.light = today.light(hour)
     shed.battery_temperature = today.temperature(hour)
-    shed.is_watering = 5.0 <= hour < 6.5 or 20.0 <= hour < 21.5
     shed.step(edit controller)
   }
 
@@ -20,7 +21,7 @@ fn run_day(edit shed: Shed, edit controller: Controller, today: Weather) -> Day 
 }
 
 fn main() {
-  var shed = Shed(battery_percent: 40), controller = Controller(battery)
+  var shed = Shed(battery_percent: 40), controller = Controller.with_plan(battery, plan)
   for today in Weather.all {
     day = run_day(edit shed, edit controller, today)
     Console.print("=== {today.description} ===\n{solar.daily_report(day)}\n")
