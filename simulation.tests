@@ -603,6 +603,51 @@ test "a planned watering in full sun never takes the battery over its current li
   expect pumped == 5m
 }
 
+test "nor does any start or stop of the pump, at any point of a sweep, in any steady shade" (
+  battery_percent: Percent,
+  max_current: MaxCurrent,
+  seed: u32,
+) {
+  var rng = random.new(seed)
+  var rig = Rig(battery_percent, [0.0; 3], Settings { max_current, tail_current: 100 })
+  rig.follow([watering(0, 1, 1), watering(0, 3, 1)])
+
+  // The light comes, and a sweep begins, just before the pump starts or stops.
+  rig.run(rng.between(1, 2) * 1m - rng.below(100) * 100ms)
+  open = 1.2 * rng.float()
+  rig.shed.light = [open, open, open * min(2.0 * rng.float(), 1.0)]
+  rig.expect_no_overshoot(4m)
+}
+
+// A rig with a nearly full battery, whose sensors were out for all of yesterday's ten minutes.
+fn Rig.owing(max_current: Milliamps, light: Light) -> Rig {
+  var rig = Rig(100, light, Settings { max_current, tail_current: 200 })
+  rig.follow([watering(12, 0, 10)])
+  for step in 0..11 * 600 {
+    _ = rig.controller.step(Time { day: 0, minute: 719 + step / 600 }, none)
+  }
+
+  rig
+}
+
+test "nor does making up, which spare sun pays for even from a shaded panel" {
+  var rig = Rig.owing(each(1_000, 3_000, 10_000), each([1.0; 3], [1.0, 1.0, 0.18]))
+  rig.expect_no_overshoot(40m)
+  expect rig.controller.today().watering_steps?.made_up == 6_000
+}
+
+test "in sun too weak for the pump, each try at making up draws on the battery for a minute" {
+  var rig = Rig.owing(10_000, [0.2; 3]), drained = 0s, longest = 0s
+  for _ in 0..30m / 100ms {
+    rig.run(100ms)
+    if rig.shed.battery_amps() < 0.0 { drained += 100ms }
+    longest = max(longest, drained)
+    if not rig.shed.is_pump_connected { drained = 0s }
+  }
+
+  expect longest == 1m
+}
+
 test "a new shed's pump doesn't run before a planned controller's first tick" {
   var rig = Rig.quiet(10_000, [0.0; 3])
   rig.follow([watering(0, 10, 5)])
