@@ -1,0 +1,109 @@
+// Compares a controller that has a plan with a plain model of the rules for watering.
+
+import random { Rng }
+import ./control/samples { usual }
+import ./solar { Controller, Reading, Time, Watering, WateringSteps }
+
+type Model {
+  plan: List<Watering>,
+  day: Int = 0,
+  seen_minutes: Set<Int> = Set(),
+  queue: List<Int> = [],  // The steps left of each watering that has fallen due.
+  times: WateringSteps = WateringSteps {},
+  is_on: Bool = false,
+  spare_readings: Int = 0,
+  bad_readings: Int? = none,  // None unless it's making up.
+}
+
+fn Model.read_clock(edit self, time: Time) {
+  if time.day != @day {
+    @day = time.day
+    @seen_minutes = Set()
+    @times = WateringSteps { owed_before: @times.still_owed, still_owed: @times.still_owed }
+  }
+
+  if @seen_minutes.has(time.minute) { return }
+  @seen_minutes.add(time.minute)
+  for watering in @plan {
+    if watering.start == time.minute { @queue.push(watering.minutes * 600) }
+  }
+}
+
+fn Model.read_sensors(edit self, sensed: Reading?, stage_voltage: Int) {
+  is_spare = sensed is some(reading)
+    and -20 <= reading.battery_temperature <= 50
+    and reading.battery_voltage >= stage_voltage - 24 * (reading.battery_temperature - 25) - 50
+    and reading.panel_voltage > reading.battery_voltage + 2_000
+  @spare_readings = if is_spare and not @is_on { @spare_readings + 1 } else { 0 }
+  if (sensed?.battery_current else -1) < 0 { @bad_readings = @bad_readings.map(bad => bad + 1) }
+}
+
+fn Model.switch_pump(edit self, is_allowed: Bool) {
+  may_make_up = @queue.is_empty() and is_allowed and @times.still_owed > 0
+  if @spare_readings >= 3_000 { @bad_readings = 0 }
+  if not may_make_up or @bad_readings == 600 { @bad_readings = none }
+
+  @is_on = @bad_readings is not none
+  if @is_on { @times.made_up += 1 }
+  if not @queue.is_empty() {
+    @queue[0] -= 1
+    @queue.retain(left => left > 0)
+    @is_on = is_allowed
+    @times.planned += 1
+    if is_allowed { @times.on_time += 1 }
+  }
+
+  missed = @times.owed_before + @times.planned - @times.on_time - @times.made_up - @times.given_up
+  @times.still_owed = min(missed, @plan.sum(watering => watering.minutes * 600))
+  @times.given_up += missed - @times.still_owed
+}
+
+// The clock keeps to each day's first half hour, so that a run sees several days.
+const day_length = 30m
+
+fn draw_plan(edit rng: Rng) -> List<Watering> {
+  var plan = List<Watering>(), start = rng.below(3)
+  for _ in 0..rng.between(1, 4) {
+    minutes = rng.between(1, 4)
+    plan.push(Watering { start, minutes })
+    start += minutes + rng.below(4)
+  }
+
+  rng.shuffle(edit plan)
+  plan
+}
+
+fn draw_reading(edit rng: Rng) -> Reading? {
+  if rng.below(10) == 0 { return none }
+  Reading {
+    panel_voltage: if rng.below(10) == 0 { 0 } else { 36_000 },
+    panel_current: 1_000,
+    battery_voltage: [11_700, 11_700, 13_600, 14_400, 14_400, 14_400][rng.below(6)],
+    battery_current: [-3_000, -1, 0, 2_000][rng.below(4)],
+    battery_temperature: if rng.below(10) == 0 { 51 } else { 25 },
+  }
+}
+
+test "the switch and the six times follow the rules, whatever the readings and the clock do" (
+  seed: u32,
+) {
+  set_time_limit(120s)
+  var rng = random.new(seed), model = Model { plan: draw_plan(edit rng) }, clock = 0s
+  var controller = Controller.with_plan(usual, model.plan)
+  var unplanned = Controller(usual)  // Its switch shows what the battery's protection allows.
+  for _ in 0..25 {
+    if rng.below(4) == 0 { clock = rng.below(2 * day_length / 100ms) * 100ms }
+    sensed = draw_reading(edit rng)
+    for _ in 0..rng.below([100, 4_000, 4_000][rng.below(3)]) {
+      time = Time { day: clock / day_length, minute: clock % day_length / 1m }
+      drive = controller.step(time, sensed)
+      model.read_clock(time)
+      model.read_sensors(sensed, if controller.stage() == :maintenance { 13_600 } else { 14_400 })
+      model.switch_pump(unplanned.step(time, sensed).is_pump_connected)
+      expect drive.is_pump_connected == model.is_on
+      expect controller.today().watering_steps == model.times
+      expect controller.today().pump_off_steps == unplanned.today().pump_off_steps
+      clock += 100ms
+    }
+  }
+}
