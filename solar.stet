@@ -60,6 +60,7 @@ pub type Controller {
   internal readonly tracker: Tracker = Tracker.new(),
   internal readonly pump: PumpSwitch = PumpSwitch.new(),  // The battery's protection.
   internal readonly scheduler: Scheduler? = none,
+  is_pump_on: Bool = true,
   meter: Meter = Meter.new(),
 }
   claim @settings.max_voltage >= settings.voltage_margin
@@ -67,9 +68,16 @@ pub type Controller {
   claim @settings.max_topping_minutes > 0
   claim @tracker.ratio == 0 or not @daylight.is_resting()
   claim @meter.today.watering_steps == @scheduler?.today
+  claim if @scheduler is some(schedule) {
+    schedule.is_watering() == @is_pump_on and schedule.steps_counted() <= @meter.today.steps
+  }
 
 // A controller that leaves the pump's switch on, unless the battery is low.
 pub fn Controller.new(battery: Settings) -> Controller fails BadSettings {
+  claim if succeeds {
+    result.scheduler is none and result.drive().is_pump_connected
+  }
+
   battery.validate()
   Controller { settings: battery }
 }
@@ -79,15 +87,16 @@ pub fn Controller.with_plan(battery: Settings, waterings: [Watering]) -> Control
     fails BadSettings | BadPlan {
   battery.validate()
   schedule = Scheduler(Plan(waterings))
-  Controller { settings: battery, scheduler: schedule, meter: Meter(schedule.today) }
+  var record = Meter.new()
+  record.record_watering(schedule.today)
+  Controller { settings: battery, scheduler: schedule, is_pump_on: false, meter: record }
 }
 
 pub fn Controller.stage(self) -> Stage { @charge.stage }
 
 // What the latest step returned.
 pub fn Controller.drive(self) -> Drive {
-  is_wanted = @scheduler?.is_watering() else true
-  Drive { ratio: @tracker.ratio, is_pump_connected: @pump.is_connected and is_wanted }
+  Drive { ratio: @tracker.ratio, is_pump_connected: @is_pump_on }
 }
 
 // The record of the day so far.
@@ -188,7 +197,7 @@ pub fn Controller.step(edit self, time: Time, sensed: Reading?) -> Drive {
   // shows.
   claim meter.is_recorded(old @meter, @meter, time, drawn_power((old self).drive(), sensed))
 
-  was_feeding_pump = @tracker.ratio > 0 and @drive().is_pump_connected
+  was_feeding_pump = @tracker.ratio > 0 and @is_pump_on
   @pump.step(@settings, sensed?.battery_voltage)
   var entry = Entry { power: 0, activity: :no_reading, is_pump_connected: @pump.is_connected }
   if sensed is some(reading) {
@@ -198,18 +207,20 @@ pub fn Controller.step(edit self, time: Time, sensed: Reading?) -> Drive {
     @tracker.stop()
   }
 
+  entry.stage = @charge.stage
+  @meter.record(time, entry)
+
+  @is_pump_on = @pump.is_connected
   if edit @scheduler is some(schedule) {
-    if @meter.is_new_day(time) { schedule.begin_day() }
-    has_spare_sun = sensed is some(reading) and is_sun_spare(@settings, @charge, reading)
-    schedule.step(time.minute, @pump.is_connected, has_spare_sun, sensed?.battery_current)
-    entry.watering_steps = schedule.today
+    if @meter.today.steps == 1 { schedule.begin_day() }
+    is_sun_spare = shows_spare_sun(@settings, @charge, sensed)
+    schedule.step(time.minute, @pump.is_connected, is_sun_spare, sensed?.battery_current)
+    @is_pump_on = schedule.is_watering()
+    @meter.record_watering(schedule.today)
   }
 
   // The pump's share could be too much for the battery, so the converter starts again from nothing.
-  if was_feeding_pump and not @drive().is_pump_connected { @tracker.stop() }
-
-  entry.stage = @charge.stage
-  @meter.record(time, entry)
+  if was_feeding_pump and not @is_pump_on { @tracker.stop() }
   @drive()
 }
 
@@ -224,7 +235,7 @@ fn Controller.charge_battery(edit self, reading: Reading, edit entry: Entry) {
     @tracker.stop()
 
     // A small full battery can take so little that the converter is rested in full sun.
-    is_full = is_sun_spare(@settings, @charge, reading)
+    is_full = daylight.looks_lit(reading) and limits.reached(@settings, target, reading) == :voltage
     entry.activity = if is_full { :voltage_limit } else { :dark }
     return
   }
@@ -236,7 +247,8 @@ fn Controller.charge_battery(edit self, reading: Reading, edit entry: Entry) {
 }
 
 // Whether the panel is lit, and the battery is already at its stage's voltage.
-fn is_sun_spare(battery: Settings, charge: Charge, reading: Reading) -> Bool {
+fn shows_spare_sun(battery: Settings, charge: Charge, sensed: Reading?) -> Bool {
+  reading = sensed else return false
   target = charge.target_voltage(battery, reading.battery_temperature)
   daylight.looks_lit(reading) and limits.reached(battery, target, reading) == :voltage
 }

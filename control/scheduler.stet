@@ -4,7 +4,7 @@
 // clock can't stretch it or cut it short.
 
 import ./plan { Plan, max_waterings }
-import ./units { MinuteOfDay, SignedMilliamps, steps_per_minute }
+import ./units { MinuteOfDay, SignedMilliamps, max_day_steps, steps_per_minute }
 
 const make_up_delay = 5 * steps_per_minute
 
@@ -46,6 +46,8 @@ pub fn Scheduler.new(daily: Plan) -> Scheduler { Scheduler { plan: daily } }
 
 pub fn Scheduler.is_watering(self) -> Bool { @job != :waiting }
 
+pub spec fn Scheduler.steps_counted(self) -> Int { @today.planned + @today.made_up }
+
 pub fn Scheduler.begin_day(edit self) {
   @has_fallen_due = [false; max_waterings]
   @today = WateringSteps { owed_before: @today.still_owed, still_owed: @today.still_owed }
@@ -60,6 +62,8 @@ pub fn Scheduler.step(
   is_sun_spare: Bool,
   battery_current: SignedMilliamps?,
 ) {
+  proved require @steps_counted() < max_day_steps
+
   @watch_clock(minute)
   @watch_battery(is_sun_spare, battery_current)
   has_sun = @job == :making_up or @spare_steps == make_up_delay
@@ -96,7 +100,7 @@ fn Scheduler.watch_battery(edit self, is_sun_spare: Bool, battery_current: Signe
 }
 
 fn Scheduler.follow_plan(edit self, is_allowed: Bool) {
-  proved require @due_steps > 0
+  proved require @due_steps > 0 and @steps_counted() < max_day_steps
 
   @job = if is_allowed { :following_plan } else { :waiting }
   @due_steps -= 1

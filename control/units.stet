@@ -5,6 +5,9 @@ pub const steps_per_second = 10
 pub const steps_per_minute = 60 * steps_per_second
 pub const steps_per_hour = 60 * steps_per_minute
 
+// Only a stopped clock gives a day this long. Closing it keeps the totals from overflowing.
+pub const max_day_steps = 48 * steps_per_hour
+
 pub const minutes_per_day = 24 * 60
 pub type MinuteOfDay = Int where 0 <= it < minutes_per_day
 

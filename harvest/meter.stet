@@ -5,14 +5,11 @@
 
 import ../control/scheduler { WateringSteps }
 import ../control/stages { Stage }
-import ../control/units { Microwatts, MinuteOfDay, max_power, steps_per_hour }
+import ../control/units { Microwatts, MinuteOfDay, max_day_steps, max_power, steps_per_hour }
 
 // A milliwatt-hour, in microwatt-steps.
 const energy_unit = 1_000 * steps_per_hour
 const max_units_per_step = max_power / energy_unit + 1
-
-// Only a stopped clock gives a day this long. Closing it keeps the totals from overflowing.
-const max_day_steps = 48 * steps_per_hour
 
 pub type MilliwattHours = Size
 
@@ -30,7 +27,6 @@ pub data Entry {
   stage: Stage = :fast,
   is_pump_connected: Bool = true,  // By the battery's protection, even if it's waiting to water.
   left_false_peak: Bool = false,
-  watering_steps: WateringSteps? = none,  // The day's so far.
 }
 
 pub type Day {
@@ -64,9 +60,7 @@ pub type Meter {
   pub readonly fraction: Size = 0,
 } where fraction < energy_unit
 
-pub fn Meter.new(watering_steps: WateringSteps? = none) -> Meter {
-  Meter { today: Day { number: 0, watering_steps } }
-}
+pub fn Meter.new() -> Meter { Meter {} }
 
 // Whether `after` is `before` with one step at this power added to the right hour, and nothing
 // lost.
@@ -83,15 +77,10 @@ pub spec fn is_recorded(before: Meter, after: Meter, time: Time, power: Int) -> 
     }
 }
 
-// Whether a step at this time would be the first of a new day.
-pub fn Meter.is_new_day(self, time: Time) -> Bool {
-  time.day != @today.number or @today.steps == max_day_steps
-}
-
 pub fn Meter.record(edit self, time: Time, entry: Entry) {
   claim is_recorded(old self, self, time, entry.power)
 
-  if @is_new_day(time) {
+  if time.day != @today.number or @today.steps == max_day_steps {
     if @today.steps > 0 { @finished = @today }
     @today = Day { number: time.day, stage: @today.stage }
   }
@@ -100,6 +89,9 @@ pub fn Meter.record(edit self, time: Time, entry: Entry) {
   @fraction = unrecorded % energy_unit
   @today.add(time.minute, unrecorded / energy_unit, entry)
 }
+
+// Sets the day's watering so far. It follows `record`, which may have begun a new day.
+pub fn Meter.record_watering(edit self, steps: WateringSteps) { @today.watering_steps = steps }
 
 pub fn Meter.take_finished(edit self) -> Day? { @finished.take() }
 
@@ -111,7 +103,6 @@ fn Day.add(edit self, minute: MinuteOfDay, energy: MilliwattHours, entry: Entry)
   @hourly_energy[hour] += energy
   @steps += 1
   @hourly_steps[hour][Int(entry.activity)] += 1
-  @watering_steps = entry.watering_steps
   if entry.left_false_peak { @false_peaks += 1 }
   if entry.stage != @stage {
     @stage = entry.stage

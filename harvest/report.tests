@@ -142,8 +142,9 @@ test "with a plan, a report gives the six times, and doesn't say that the pump s
   }
 
   var meter = Meter.new()
-  entry = Entry { power: 0, activity: :dark, is_pump_connected, watering_steps }
+  entry = Entry { power: 0, activity: :dark, is_pump_connected }
   meter.record(Time { day: 1, minute: 0 }, entry)
+  meter.record_watering(watering_steps)
   expect of(meter.today).cut_text("1 s  too dark\n\n").1 == """
     Watering:
          45 min 0.0 s  owed from before
