@@ -4,7 +4,9 @@
 must not panic
 
 import ./control/curve { Sample }
-import ./solar { Controller, Drive, Millivolts, Ratio, Reading, Settings, Stage, Time }
+import ./solar {
+  Controller, Drive, Millivolts, Ratio, Reading, Settings, Stage, Time, WateringSteps,
+}
 
 pub data Input { time: Time, sensed: Reading? }
 
@@ -213,6 +215,98 @@ spec fn is_low(battery: Settings, step: Step) -> Bool {
   } else {
     true
   }
+}
+
+// Takes any step of a controller that has a plan, and returns the day's watering after it.
+pub fn run_planned_step(edit controller: Controller, input: Input) -> WateringSteps {
+  proved require has_plan(controller)
+
+  spec day = (old controller).today()
+  spec is_same_day = day.number == input.time.day and day.steps < 48 * 36_000
+  spec before = watering(old controller)
+
+  claim has_plan(controller)
+
+  // No watering is lost from the record, or invented.
+  claim result.owed_before + result.planned
+    == result.on_time + result.made_up + result.given_up + result.still_owed
+  claim result.owed_before == if is_same_day { before.owed_before } else { before.still_owed }
+
+  // The step counts as watered just if it has the switch on.
+  claim result.on_time + result.made_up
+    == (if is_same_day { before.on_time + before.made_up } else { 0 }) + Int(is_pump_on(controller))
+
+  _ = controller.step(input.time, input.sensed)
+  watering(controller)
+}
+
+// Runs from any moment for as long as each step is made up. Returns how many of the readings that
+// followed such a step failed, or showed the battery discharging.
+pub fn run_making_up(edit controller: Controller, inputs: [Input]) -> Int {
+  claim result <= 600
+
+  var drained = 0
+  for done, input in inputs {
+    invariant if done == 0 {
+      drained == 0
+    } else {
+      controller.scheduler is some(schedule)
+        and schedule.job == :making_up
+        and drained <= schedule.drain_steps
+    }
+
+    if done > 0 and (input.sensed?.battery_current else -1) < 0 { drained += 1 }
+    made_up = watering(controller).made_up
+    _ = controller.step(input.time, input.sensed)
+    if not has_made_up_more(controller, made_up) { break }
+  }
+
+  drained
+}
+
+// Runs a new controller until a try at making up begins, other than in the first `from` steps.
+// Returns the steps taken, or none if no such try begins.
+pub fn run_to_making_up(edit controller: Controller, from: Int, inputs: [Input]) -> List<Step>? {
+  proved require controller.scheduler?.spare_steps == 0 and not is_pump_on(controller)
+
+  spec battery = old controller.settings
+
+  // Every try needs its own five unbroken minutes of spare sun with the pump off.
+  claim if result is some(taken) { streak(taken, step => is_spare(battery, step)) >= 3_000 }
+
+  var steps = List<Step>(), was_making_up = false
+  for done, input in inputs {
+    invariant controller.settings == battery and steps.size == done
+    invariant controller.scheduler is some(schedule)
+      and schedule.spare_steps <= streak(steps, step => is_spare(battery, step))
+      and was_making_up == (schedule.job == :making_up)
+
+    made_up = watering(controller).made_up
+    steps.push(take_step(edit controller, input))
+    is_making_up = has_made_up_more(controller, made_up)
+    if is_making_up and not was_making_up and done >= from { return steps }
+    was_making_up = is_making_up
+  }
+
+  none
+}
+
+spec fn has_plan(controller: Controller) -> Bool { controller.today().watering_steps is not none }
+
+fn watering(controller: Controller) -> WateringSteps {
+  controller.today().watering_steps else WateringSteps {}
+}
+
+// Whether the latest step added to the time made up, which was `before`.
+fn has_made_up_more(controller: Controller, before: Size) -> Bool {
+  is_new_day = controller.today().steps == 1
+  watering(controller).made_up > if is_new_day { 0 } else { before }
+}
+
+spec fn is_spare(battery: Settings, step: Step) -> Bool {
+  not step.drive.is_pump_connected
+    and step.sensed is some(reading)
+    and solar.has_spare_sun(battery, step.stage, reading)
 }
 
 // Whatever voltage the panel shows, a running converter stops after ten seconds without current, or

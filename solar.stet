@@ -85,6 +85,11 @@ pub fn Controller.new(battery: Settings) -> Controller fails BadSettings {
 // A controller that switches the pump on only to water. It takes one to four, in any order.
 pub fn Controller.with_plan(battery: Settings, waterings: [Watering]) -> Controller
     fails BadSettings | BadPlan {
+  claim if succeeds { result.today().watering_steps == WateringSteps {} }
+  claim if succeeds {
+    not result.drive().is_pump_connected and result.scheduler?.spare_steps == 0
+  }
+
   battery.validate()
   schedule = Scheduler(Plan(waterings))
   var record = Meter.new()
@@ -291,6 +296,12 @@ internal spec fn is_at_topping_voltage(battery: Settings, reading: Reading) -> B
 
 internal spec fn is_topping_up(battery: Settings, reading: Reading) -> Bool {
   is_at_topping_voltage(battery, reading) and reading.panel_current >= 10
+}
+
+internal spec fn has_spare_sun(battery: Settings, stage: Stage, reading: Reading) -> Bool {
+  reading.battery_voltage >= target_voltage(battery, stage, reading) - 50
+    and battery.min_temperature <= reading.battery_temperature <= battery.max_temperature
+    and reading.panel_voltage > reading.battery_voltage + 2_000
 }
 
 internal spec fn may_finish(battery: Settings, reading: Reading) -> Bool {

@@ -30,7 +30,7 @@ pub type Job = waiting | following_plan | making_up
 pub type Scheduler {
   pub readonly plan: Plan,
   pub readonly job: Job = :waiting,
-  // For each of the plan's slots, whether it has today.
+  // Which of the plan's slots have fallen due today.
   pub readonly has_fallen_due: [Bool; max_waterings] = [false; max_waterings],
   // What's left of the watering that's under way, and of any that follow it.
   pub readonly due_steps: Size = 0,
@@ -40,6 +40,7 @@ pub type Scheduler {
 } where spare_steps <= make_up_delay and drain_steps < max_drain_steps
   claim @today.owed_before + @today.planned
     == @today.on_time + @today.made_up + @today.given_up + @today.still_owed
+  claim @today.on_time + @today.given_up <= @today.planned
   claim @today.owed_before <= @plan.steps() and @today.still_owed <= @plan.steps()
 
 pub fn Scheduler.new(daily: Plan) -> Scheduler { Scheduler { plan: daily } }
