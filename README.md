@@ -1,24 +1,32 @@
 # solar
 A charge controller for one solar panel, one lead-acid battery and a pump, as a Stet package.
 
-It nudges a step-down converter's switching ratio toward more power, and sweeps the whole range every five minutes, because shade makes false peaks. It takes the battery through fast, topping and maintenance charging at temperature-corrected voltages, disconnects the pump when the battery is low, and explains each day's harvest. A control step uses only integers and no heap, and took about 16 ns on a server's processor (bench/main.stet).
+It nudges a step-down converter's switching ratio toward more power, and sweeps the whole range every five minutes, because shade makes false peaks. It takes the battery through fast, topping and maintenance charging at temperature-corrected voltages, waters to a daily plan, disconnects the pump when the battery is low, and explains each day's harvest. A control step uses only integers and no heap, and took about 16 ns on a server's processor (bench/main.stet). A plan adds about 5 ns.
 
 ## Try it
     stet run demo/main.stet
 
-That runs three June days in a simulated shed, and prints a report for each. This is part of one:
+That runs three June days in a simulated shed, with 90 minutes of watering planned at 05:00 and at 20:00, and prints a report for each. This is part of one:
 
-    Day 2: 550.202 Wh from the panel
+    Day 2: 724.839 Wh from the panel
 
     Hour         Wh                        Mostly
-    09:00    56.079  ##########            taking all the panel gave
-    10:00    61.920  ###########           taking all the panel gave
-    11:00    85.629  ################      taking all the panel gave
-    12:00   104.584  ####################  held at the voltage limit
-    13:00    66.446  ############          held at the voltage limit
+    10:00    61.920  #########             taking all the panel gave
+    11:00    85.629  #############         taking all the panel gave
+    12:00   125.139  ####################  taking all the panel gave
+    13:00    83.827  #############         held at the voltage limit
+    14:00    77.045  ############          held at the voltage limit
 
-    Topping began at 12:29, and the charge finished at 16:53.
-    10 sweeps moved the panel off a false peak made by shade.
+    Watering:
+       119 min 13.2 s  owed from before
+        180 min 0.0 s  planned
+         90 min 0.0 s  watered on time
+        180 min 0.0 s  made up
+        29 min 13.2 s  given up
+          0 min 0.0 s  still owed
+
+    Topping began at 12:29, and the charge finished at 17:00.
+    9 sweeps moved the panel off a false peak made by shade.
     To protect the battery, the pump was off for 8 h 32 min, first at 00:00.
 
 ## Use it
@@ -48,12 +56,39 @@ To finish its charge, a full battery has to take at least 10 mA at its topping v
 
 | Call | What it does |
 |-|-|
-| `Controller(settings)` | Makes a controller, or fails with `BadSettings`, which says what to change. |
+| `Controller(settings)` | Makes a controller, or fails with `BadSettings`, which says what to change. It leaves the pump's switch on unless the battery is low. |
+| `Controller.with_plan(settings, waterings)` | Makes one whose switch is on only to water. It can also fail with `BadPlan`. |
 | `tick()` | Reads the `Board`, takes a step, and sets the ratio and the pump's switch. |
 | `step(time, reading)` | The same without a port. It returns the ratio, out of 10,000, and the switch. Set the ratio first. |
 | `stage()` | Returns `:fast`, `:topping` or `:maintenance`. |
 | `today()`, `take_finished_day()` | Return the record of the day so far, and of the day that has just ended. |
 | `solar.daily_report(day)` | Puts a record into words. |
+
+## Water to a plan
+```stet
+import shed/solar { Controller, Settings, Watering }
+import shed/solar/simulation { Shed }
+
+fn main() {
+  plan = [Watering { start: 6 * 60, minutes: 30 }, Watering { start: 20 * 60, minutes: 15 }]
+  var controller = Controller.with_plan(Settings { max_current: 10_000, tail_current: 1_500 }, plan)
+  var shed = Shed(battery_percent: 50)
+  shed.is_watering = true  // The pump runs whenever its switch is on.
+
+  for _ in 0..7 * 3_600 * solar.steps_per_second { shed.step(edit controller) }
+  Console.print(solar.daily_report(controller.today()))
+}
+```
+
+A plan has one to four daily waterings, in any order, and `start` is in minutes after midnight. Each lasts at least a minute, and they can't overlap or run past midnight. Take away any separate timer, since one that stops the pump in sunshine overloads the battery for a step.
+
+A watering falls due at the day's first step whose clock shows its starting minute. So setting the clock back doesn't repeat it that day, and **it's skipped if the controller never sees that minute**. A skipped one is neither planned nor owed. Any change of the day's number begins a new day, so setting the clock back across midnight can repeat one. Once it's due, a watering lasts its whole length whatever the clock does, after any that's under way.
+
+The battery's protection always wins. What it prevents is owed, up to the length of one day's plan, and the rest is given up. A restart forgets what's owed.
+
+Making up begins after five unbroken minutes of spare sun with the pump off. Sun is spare when the battery is within its temperatures and no more than 50 mV under its stage's corrected voltage, and the panel is over 2 V above it. A try stops when nothing is owed, a planned watering begins, the protection disconnects the pump, or 60 seconds in all of its readings have failed or shown the battery discharging. So sun that's too weak for the pump makes up a minute at a time.
+
+The day's record has the report's six times in `watering_steps`, in tenths of a second.
 
 ## What a current limit costs
 The controller aims 3% or 128 mA under `max_current`, whichever is more, and sweeps more slowly the nearer it is to that. So a small limit costs more of the harvest. This is a first quarter of an hour in steady shade, with each section at 2% to 120% of full sun, as a share of the most that the panel and the limit allow:
@@ -93,10 +128,13 @@ These hold for all readings, and all settings that are accepted. They're about w
 - **The battery comes first.** The converter is switched off in any step that finds the battery unreadable, outside its temperatures, over `max_current` or `max_voltage`, or more than 200 mV over its stage's corrected voltage. Its ratio is already being lowered once the battery is over that voltage, or within 3% of `max_current`.
 - **A cloud doesn't finish a charge.** A step counts towards one only if the battery is within its temperatures and no more than 50 mV under its topping voltage. One such step with the converter on and 10 mA from the panel begins topping, and five unbroken minutes of those at no more than the tail current finish the charge. Otherwise it takes `max_topping_minutes` at that voltage since topping began, whatever the panel and the converter were doing, and a last step there with the converter on and 10 mA from the panel or into the battery. Either is enough, if the battery hasn't been under its recharge voltage on the way.
 - **The converter stays off in the dark.** It's off whenever the panel's voltage isn't above the battery's, and stops after ten seconds without current, or five minutes in a sweep, whatever the voltage. In any hour with no reading of 10 mA, and the idle panel steady to within 200 mV, at most 15 minutes of readings find it on. It rests for at most a minute of readings. Otherwise it does start when the panel is over 2 V above a battery that has room.
-- **A sweep comes every five minutes.** The way back from one takes at most 15 minutes and 50 seconds. The converter is switched off for the next within five minutes and three steps of getting back, which is under 21 minutes in all, or as soon after that as the battery has been clear of its limits for ten seconds. Every start is a sweep. It rises by at most about 3% a step, and only a limit, a failed reading, want of light or disconnecting the pump ends it short of the highest ratio. It begins no lower than the idle panel's voltage. Once the converter has run for three seconds, its ratio never leaps more than about 3% above its highest of the last three. Which ratio a sweep goes back to is only tested.
+- **A sweep comes every five minutes.** The way back from one takes at most 15 minutes and 50 seconds. The converter is switched off for the next within five minutes and three steps of getting back, which is under 21 minutes in all, or as soon after that as the battery has been clear of its limits for ten seconds. Every start is a sweep. It rises by at most about 3% a step, and only a limit, a failed reading, want of light or switching the pump off ends it short of the highest ratio. It begins no lower than the idle panel's voltage. Once the converter has run for three seconds, its ratio never leaps more than about 3% above its highest of the last three. Which ratio a sweep goes back to is only tested.
 - **A counted false peak had a ledge, and a real gain.** The day's count rises at most once for each sweep, and only if that sweep's own readings show a ledge. Errors of up to 8 mV and 8 mA can't make one in a curve whose current rises ever more slowly as its voltage falls. The count also rises only in a step whose panel power is above the step before's, with any such errors in both readings. That it ever rises is only tested.
 - **The hours add up exactly to the day.** Each step's energy goes to the hour that the clock shows, and a fraction of a milliwatt-hour is carried on and not lost.
-- **The pump is disconnected** after five seconds of a low or unreadable battery, or once such readings are five seconds ahead of the others, and only ever on such a reading. A running converter is switched off in the same step. The pump then stays off until an unbroken minute at `pump_on_voltage`, which does connect it.
+- **The protection disconnects the pump** after five seconds of a low or unreadable battery, or once such readings are five seconds ahead of the others, and only ever on such a reading. The pump then stays off until an unbroken minute at `pump_on_voltage`, which does allow it again. No plan overrides that, and without a plan the switch is on whenever it's allowed.
+- **The pump's share isn't left to the battery.** Any step that switches the pump off switches a running converter off too.
+- **The watering adds up.** At every step, the record's owed from before plus planned is exactly its watered on time, made up, given up and still owed together. The switch has been on for exactly the time watered on time and made up, and each day begins owing what the last still owed.
+- **Making up draws on the battery for at most a minute a try.** No more than 60 seconds of a try's readings fail or show it discharging, and every try follows five unbroken minutes of spare sun with the pump off. That a try ever begins is only tested.
 - **A step always ends,** and never panics or allocates. `tick` takes one step on the board's time and reading, and gives the board exactly the outputs that the controller chose. The report and the simulated shed never panic either.
 
 The rules about runs of steps are in [proved.stet](proved.stet).
@@ -112,7 +150,9 @@ The rules about runs of steps are in [proved.stet](proved.stet).
 - That a false peak is still left when a pump or passing shade brings the battery to its limit every few minutes.
 - That a simulated battery that's called charged is at least 97% full, in drawn cloud at 25 °C.
 - That a minute under the recharge voltage begins a new fast charge, and nothing less does.
+- When a watering falls due and how long it lasts, what's owed or given up, and when making up begins and ends. These are compared with a [plain model](watering_model.tests), on drawn plans, readings and clock changes.
+- That the controller's own starting and stopping of the pump never takes the simulated battery over its current limit. The simulated pump draws a steady 4 A, with no surge as it starts.
 - That the pump rides through its motor's start.
-- The report's text, including that its printed figures add up, and which settings are refused.
+- The report's text, including that its printed figures add up, and which settings and plans are refused.
 
 It has never driven real hardware. [NOTES.md](NOTES.md) has the finer rules.
