@@ -1,6 +1,5 @@
 // A controller that has a plan, on readings that the tests choose.
 
-import arrays
 import ./control/samples { usual, watering }
 import ./solar { Controller, Day, Reading, Settings, Time, Watering }
 
@@ -59,22 +58,20 @@ fn Plot.until(edit self, end: Duration, sensed: Reading?) {
 }
 
 // Owed from before, planned, watered on time, made up, given up and still owed.
-fn times_of(day: Day) -> [Duration; 6] {
+fn times_of(day: Day) -> List<Duration> {
   steps = day.watering_steps else panic("the day has no plan")
-  arrays.map(
-    [
-      steps.owed_before,
-      steps.planned,
-      steps.on_time,
-      steps.made_up,
-      steps.given_up,
-      steps.still_owed,
-    ],
-    count => count * 100ms,
-  )
+  counts = [
+    steps.owed_before,
+    steps.planned,
+    steps.on_time,
+    steps.made_up,
+    steps.given_up,
+    steps.still_owed,
+  ]
+  counts.map(count => count * 100ms)
 }
 
-fn Plot.times(self) -> [Duration; 6] { times_of(@controller.today()) }
+fn Plot.times(self) -> List<Duration> { times_of(@controller.today()) }
 
 test "a controller refuses a bad plan, and bad settings beside a good one" {
   expect Controller.with_plan(usual, [watering(6, 0, 0)]) fails :too_short
