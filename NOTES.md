@@ -12,6 +12,8 @@
 9. Real shade that costs several watts is reported, on dull days too. But rule 8 wins over counting faint shade, and a gain under a sixteenth isn't counted. Nor is one that rule 1 leaves no safe way to measure.
 10. With a plan, at every step, the day's owed from before plus planned is exactly its watered on time, made up, given up and still owed together. The switch has been on for exactly the time watered on time and made up, and each day begins owing what the last still owed.
 11. No try at making up discharges the battery for over a minute.
+12. The pump's switch is off at every step of a rain delay.
+13. A rain delay that isn't replaced lasts exactly its hours, counted in steps, whatever the clock does.
 
 ## Other rules
 - Light changes slowly if it moves the panel's current by no more than 20 mA a minute. A sweep allows for that much, so one that a battery limit slows down needs deeper shade to count.
@@ -32,7 +34,7 @@
 - The light has grown when the idle panel is over 200 mV above its lowest since the last long sweep or the last such rise.
 - Switching the pump off, to protect the battery or because watering is over, switches a running converter off for that step, so it sweeps again.
 - A good battery reading takes back only one low one, so a battery that's mostly low loses the pump too.
-- A new controller begins in fast charging with the protection allowing the pump. Nothing is saved across a restart, not even the watering that's owed.
+- A new controller begins in fast charging with the protection allowing the pump. Nothing is saved across a restart, not even the watering that's owed or a rain delay.
 - The report blames the current limit only if the battery is near it, and the converter has had to back off in the last ten seconds.
 - The harvest is measured at the panel, before the converter's losses, and only while the converter runs.
 - Setting the clock changes only which hour gets the energy, and when waterings fall due. A day ends when the clock's day number changes, or after 48 hours of steps if the clock has stopped.
@@ -41,6 +43,12 @@
 - A plan has one to four daily waterings, each at least a minute long, that don't overlap or run past midnight. An empty one is refused, since taking it for no plan would leave the pump on.
 - A watering falls due at the day's first step whose clock shows its starting minute, lasts its whole length in steps, and follows any that's under way. Its day is the record's, so it can fall due again after any change of the day number, or 48 hours of a stopped clock.
 - A step of it that the protection prevents is owed, up to the length of one day's plan, and beyond that is given up.
-- Making up begins when time is owed, the protection allows it, and there have just been five unbroken minutes of spare sun with the pump off. A failed reading breaks those minutes. They count while the protection has the pump off too.
+- Making up begins when time is owed, the protection allows it, and there have just been five unbroken minutes of spare sun with the pump off. A failed reading breaks those minutes. They count while the protection or a rain delay has the pump off too.
 - It stops when nothing is owed, a planned watering begins, the protection disconnects the pump, or 60 seconds of the try's readings have failed or shown the battery discharging. A try's readings are those taken with its pump on, and even 1 mA out is discharging.
-- The time that the pump was off to protect the battery is all the time that the protection wouldn't allow it, whether or not a watering was due.
+- The time that the pump was off to protect the battery is all the time that the protection wouldn't allow it, whether or not a watering was due, and in a rain delay too.
+
+## Rules for a rain delay
+- A delay is 0 to 72 whole hours, and needs a plan. Without a plan, even 0 is refused, and the refusal names the plan whatever the length. A refusal changes nothing, so it doesn't count as the last delay asked for.
+- Asking does nothing until the next step, when the last delay asked for replaces what's left of any other. So one that's taken back with 0 before that step drops nothing.
+- Its first step drops the rest of any watering that's under way or waiting, which isn't counted as planned. What was owed is counted as given up, on that step's day, so that rule 10 holds.
+- A watering that falls due in a delay is neither planned nor owed. It's skipped for that day, even if the delay ends within its starting minute or the clock is set back.
