@@ -34,6 +34,7 @@ pub type Settings = settings.Settings
 pub type BadSettings = settings.BadSettings
 pub type Watering = plan.Watering
 pub type BadPlan = plan.BadPlan
+pub type BadRainDelay = scheduler.BadRainDelay
 pub type WateringSteps = scheduler.WateringSteps
 pub type Stage = stages.Stage
 pub type MilliwattHours = meter.MilliwattHours
@@ -95,6 +96,12 @@ pub fn Controller.with_plan(battery: Settings, waterings: [Watering]) -> Control
   var record = Meter.new()
   record.record_watering(schedule.today)
   Controller { settings: battery, scheduler: schedule, is_pump_on: false, meter: record }
+}
+
+// Puts off watering for 0 to 72 hours from the next step, in place of any earlier delay.
+pub fn Controller.delay_for_rain(edit self, hours: Int) fails BadRainDelay {
+  edit schedule = @scheduler else fail :no_plan
+  schedule.delay_for_rain(hours)
 }
 
 pub fn Controller.stage(self) -> Stage { @charge.stage }

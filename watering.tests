@@ -1,7 +1,7 @@
 // A controller that has a plan, on readings that the tests choose.
 
 import ./control/samples { usual, watering }
-import ./solar { Controller, Day, Reading, Settings, Time, Watering }
+import ./solar { BadRainDelay, Controller, Day, Reading, Settings, Time, Watering }
 
 const night = Reading {
   panel_voltage: 0,
@@ -282,4 +282,128 @@ test "on maintenance, sun is spare at the maintenance voltage" {
   plot.until(11m, none)
   plot.until(20m, Reading { ..spare, battery_voltage: 13_550 })
   expect plot.controller.stage() == :maintenance and plot.runs == [(16m - early, 17m - early)]
+}
+
+// Asks for a rain delay just before the step at `time`.
+fn Plot.rain_at(edit self, time: Duration, hours: Int) {
+  @until(time, night)
+  @controller.delay_for_rain(hours)
+}
+
+test "a rain delay skips the waterings in it, across midnight, and a refusal changes nothing" {
+  var plot = Plot()
+  plot.rain_at(7h, hours: 24)
+  if each(false, true) {
+    for hours in [-1, 73, Int.min_value(), Int.max_value()] {
+      expect plot.rain_at(8h, hours) fails :out_of_range
+    }
+  }
+
+  plot.until(24h, night)
+  expect plot.times() == [0s, 30m, 30m, 0s, 0s, 0s]
+  plot.until(48h, night)
+  expect plot.times() == [0s, 15m, 15m, 0s, 0s, 0s]
+  plot.until(72h, night)
+  expect plot.times() == [0s, 45m, 45m, 0s, 0s, 0s]
+  expect plot.runs == [(6h, 6h + 30m), (44h, 44h + 15m), (54h, 54h + 30m), (68h, 68h + 15m)]
+}
+
+test "a controller without a plan refuses a rain delay, and its switch stays on" {
+  var controller = Controller(usual)
+  expect controller.delay_for_rain(each(1, 0, 73)) fails :no_plan
+  expect controller.step(Time { day: 1, minute: 0 }, night).is_pump_connected
+}
+
+test "a refused rain delay says what to change" {
+  expect "{BadRainDelay.out_of_range}" == "a rain delay must be from 0 to 72 hours"
+  expect "{BadRainDelay.no_plan}" == "a rain delay needs a plan, so use Controller.with_plan"
+}
+
+test "a rain delay drops the rest of a watering, which isn't counted as planned" {
+  var plot = Plot()
+  plot.rain_at(6h + 10m, hours: 1)
+  plot.until(24h, night)
+  expect plot.runs == [(6h, 6h + 10m), (20h, 20h + 15m)]
+  expect plot.times() == [0s, 25m, 25m, 0s, 0s, 0s]
+}
+
+test "one step of a rain delay drops a watering that's waiting its turn too" {
+  var plot = Plot()
+  plot.until(6h + 10m, night)
+  plot.clock = 20h
+  plot.rain_at(20h + 1s, hours: 1)
+  plot.rain_at(20h + 1.1s, hours: 0)
+  plot.until(24h, night)
+  expect plot.runs == [(6h, 6h + 10m + 1s)]
+  expect plot.times() == [0s, 10m + 1s, 10m + 1s, 0s, 0s, 0s]
+}
+
+test "a watering that falls due in a rain delay is skipped whole, even at the delay's last step" {
+  var plot = Plot()
+  plot.rain_at(5h + each(10m, 100ms), hours: 1)
+  plot.until(7h, night)
+  plot.clock = each(7h, 5h)  // Setting the clock back doesn't give it another chance.
+  plot.until(24h, night)
+  expect plot.runs == [(plot.elapsed - 4h, plot.elapsed - 4h + 15m)]
+  expect plot.times() == [0s, 15m, 15m, 0s, 0s, 0s]
+}
+
+test "a watering that falls due as a rain delay ends is on time" {
+  var plot = Plot()
+  plot.rain_at(5h, hours: 1)
+  plot.until(24h, night)
+  expect plot.times() == [0s, 45m, 45m, 0s, 0s, 0s]
+}
+
+test "a new rain delay replaces what's left of the old, and 0 ends it" {
+  var plot = Plot()
+  plot.rain_at(1h, hours: 72)
+  plot.rain_at(1h + 20m, each(0, 2))
+  plot.until(24h, night)
+  expect plot.times() == [0s, 45m, 45m, 0s, 0s, 0s]
+}
+
+test "a rain delay of 0 drops nothing, even straight after asking for a longer one" {
+  var plot = Plot.owing()
+  plot.until(20h + 5m, low)
+  plot.controller.delay_for_rain(each(0, 72))
+  plot.controller.delay_for_rain(0)
+  plot.until(24h, low)
+  expect plot.times() == [0s, 45m, 10m + 4.9s, 0s, 0s, 34m + 55.1s]
+}
+
+test "setting the clock on doesn't shorten a rain delay" {
+  var plot = Plot()
+  plot.rain_at(3h, hours: 2)
+  plot.until(4h, night)
+  plot.clock = 5h + 30m
+  plot.until(24h, night)
+  expect plot.times() == [0s, 15m, 15m, 0s, 0s, 0s]
+}
+
+test "the protection carries on through a rain delay, and what the delay skips isn't owed" {
+  var plot = Plot(), dry = Plot()
+  plot.controller.delay_for_rain(12)
+  plot.until(24h, low)
+  dry.until(24h, low)
+  expect plot.times() == [0s, 15m, 0s, 0s, 0s, 15m]
+  expect plot.controller.today().pump_off_steps == dry.controller.today().pump_off_steps
+}
+
+test "a rain delay ends a try at making up, and what was owed is given up for good" {
+  var plot = Plot.owing()
+  plot.until(9h + 10m - early, spare)
+  plot.controller.delay_for_rain(1)
+  plot.until(12h, spare)
+  expect plot.runs == [(9h + 5m - early, 9h + 10m - early)]
+  expect plot.times() == [0s, 30m, 10m + 4.9s, 5m, 14m + 55.1s, 0s]
+}
+
+test "a rain delay that begins at midnight gives up what's owed on the new day" {
+  var plot = Plot()
+  plot.until(24h, low)
+  plot.controller.delay_for_rain(1)
+  plot.until(26h, spare)
+  expect plot.controller.take_finished_day().map(times_of) == [0s, 45m, 0s, 0s, 0s, 45m]
+  expect plot.times() == [45m, 0s, 0s, 0s, 45m, 0s]
 }

@@ -1,10 +1,10 @@
 // Decides when the pump waters, and makes up from spare sun what a low battery prevented.
 //
-// The clock only says when a watering falls due. Its length is counted in steps, so setting the
-// clock can't stretch it or cut it short.
+// The clock only says when a watering falls due. Its length is counted in steps, as a rain delay's
+// is, so setting the clock can't stretch either or cut it short.
 
 import ./plan { Plan, max_waterings }
-import ./units { MinuteOfDay, SignedMilliamps, max_day_steps, steps_per_minute }
+import ./units { MinuteOfDay, SignedMilliamps, max_day_steps, steps_per_hour, steps_per_minute }
 
 const make_up_delay = 5 * steps_per_minute
 
@@ -15,13 +15,24 @@ const max_drain_steps = steps_per_minute
 // It takes a clock whose day changes at every step, for centuries, to have this much due.
 const max_due_steps = 1 << 56
 
+const max_delay_hours = 72
+
+pub table BadRainDelay | advice: Str {
+  no_plan              | "a rain delay needs a plan, so use Controller.with_plan"
+  out_of_range         | "a rain delay must be from 0 to 72 hours"
+}
+
+pub BadRainDelay is Shown {
+  fn text(self) -> Text { @advice }
+}
+
 // A day's watering, in steps. The first two add up to the other four.
 pub data WateringSteps {
   owed_before: Size = 0,
   planned: Size = 0,
   on_time: Size = 0,
   made_up: Size = 0,
-  given_up: Size = 0,
+  given_up: Size = 0,  // Missed beyond what may be owed, or owed when a rain delay began.
   still_owed: Size = 0,
 }
 
@@ -35,12 +46,13 @@ pub type Scheduler {
   // What's left of the watering that's under way, and of any that follow it.
   pub readonly due_steps: Size = 0,
   pub readonly today: WateringSteps = WateringSteps {},
-  pub readonly spare_steps: Size = 0,  // Unbroken spare sun with the pump off.
-  pub readonly drain_steps: Size = 0,  // This try's readings that failed or showed a discharge.
+  pub readonly spare_steps: Size = 0,      // Unbroken spare sun with the pump off.
+  pub readonly drain_steps: Size = 0,      // This try's readings that failed or showed a discharge.
+  pub readonly rain_delay_left: Size = 0,  // In steps, counting from the next.
 } where spare_steps <= make_up_delay and drain_steps < max_drain_steps
   claim @today.owed_before + @today.planned
     == @today.on_time + @today.made_up + @today.given_up + @today.still_owed
-  claim @today.on_time + @today.given_up <= @today.planned
+  claim @today.on_time <= @today.planned
   claim @today.owed_before <= @plan.steps() and @today.still_owed <= @plan.steps()
 
 pub fn Scheduler.new(daily: Plan) -> Scheduler { Scheduler { plan: daily } }
@@ -48,6 +60,15 @@ pub fn Scheduler.new(daily: Plan) -> Scheduler { Scheduler { plan: daily } }
 pub fn Scheduler.is_watering(self) -> Bool { @job != :waiting }
 
 pub spec fn Scheduler.steps_counted(self) -> Int { @today.planned + @today.made_up }
+
+// Whether the next step is under a rain delay.
+pub fn Scheduler.is_rain_delayed(self) -> Bool { @rain_delay_left > 0 }
+
+// Nothing is dropped until the next step, since another call may replace this one before then.
+pub fn Scheduler.delay_for_rain(edit self, hours: Int) fails BadRainDelay {
+  if not (0 <= hours <= max_delay_hours) { fail :out_of_range }
+  @rain_delay_left = hours * steps_per_hour
+}
 
 pub fn Scheduler.begin_day(edit self) {
   @has_fallen_due = [false; max_waterings]
@@ -68,7 +89,9 @@ pub fn Scheduler.step(
   @watch_clock(minute)
   @watch_battery(is_sun_spare, battery_current)
   has_sun = @job == :making_up or @spare_steps == make_up_delay
-  if @due_steps > 0 {
+  if @is_rain_delayed() {
+    @leave_to_rain()
+  } else if @due_steps > 0 {
     @follow_plan(is_allowed)
   } else if @today.still_owed > 0 and is_allowed and has_sun {
     @job = :making_up
@@ -98,6 +121,17 @@ fn Scheduler.watch_battery(edit self, is_sun_spare: Bool, battery_current: Signe
   } else if not (battery_current is some(current) and current >= 0) {
     if @drain_steps + 1 < max_drain_steps { @drain_steps += 1 } else { @job = :waiting }
   }
+}
+
+// The rain has done the watering, both what's due and what's owed.
+fn Scheduler.leave_to_rain(edit self) {
+  proved require @is_rain_delayed() and @steps_counted() < max_day_steps
+
+  @job = :waiting
+  @rain_delay_left -= 1
+  @due_steps = 0
+  @today.given_up += @today.still_owed  // Or the day's times wouldn't add up.
+  @today.still_owed = 0
 }
 
 fn Scheduler.follow_plan(edit self, is_allowed: Bool) {
