@@ -220,6 +220,7 @@ pub fn Controller.step(edit self, time: Time, sensed: Reading?) -> Drive {
   }
 
   entry.stage = @charge.stage
+  entry.is_rain_delayed = @scheduler is some(schedule) and schedule.is_rain_delayed()
   @meter.record(time, entry)
 
   @is_pump_on = @pump.is_connected

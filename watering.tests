@@ -290,6 +290,8 @@ fn Plot.rain_at(edit self, time: Duration, hours: Int) {
   @controller.delay_for_rain(hours)
 }
 
+fn Plot.last_line(self) -> Text? { solar.daily_report(@controller.today()).lines().last() }
+
 test "a rain delay skips the waterings in it, across midnight, and a refusal changes nothing" {
   var plot = Plot()
   plot.rain_at(7h, hours: 24)
@@ -301,10 +303,13 @@ test "a rain delay skips the waterings in it, across midnight, and a refusal cha
 
   plot.until(24h, night)
   expect plot.times() == [0s, 30m, 30m, 0s, 0s, 0s]
+  expect plot.last_line() == "Rain put off watering for 17 h 00 min, first at 07:00."
   plot.until(48h, night)
   expect plot.times() == [0s, 15m, 15m, 0s, 0s, 0s]
+  expect plot.last_line() == "Rain put off watering for 7 h 00 min, first at 00:00."
   plot.until(72h, night)
   expect plot.times() == [0s, 45m, 45m, 0s, 0s, 0s]
+  expect plot.last_line() == "The pump was never off to protect the battery."
   expect plot.runs == [(6h, 6h + 30m), (44h, 44h + 15m), (54h, 54h + 30m), (68h, 68h + 15m)]
 }
 
@@ -356,11 +361,13 @@ test "a watering that falls due as a rain delay ends is on time" {
 }
 
 test "a new rain delay replaces what's left of the old, and 0 ends it" {
+  (hours, length) = each((0, "20 min"), (2, "2 h 20 min"))
   var plot = Plot()
   plot.rain_at(1h, hours: 72)
-  plot.rain_at(1h + 20m, each(0, 2))
+  plot.rain_at(1h + 20m, hours)
   plot.until(24h, night)
   expect plot.times() == [0s, 45m, 45m, 0s, 0s, 0s]
+  expect plot.last_line() == "Rain put off watering for {length}, first at 01:00."
 }
 
 test "a rain delay of 0 drops nothing, even straight after asking for a longer one" {
@@ -370,6 +377,7 @@ test "a rain delay of 0 drops nothing, even straight after asking for a longer o
   plot.controller.delay_for_rain(0)
   plot.until(24h, low)
   expect plot.times() == [0s, 45m, 10m + 4.9s, 0s, 0s, 34m + 55.1s]
+  expect plot.controller.today().rain_delay_from is none
 }
 
 test "setting the clock on doesn't shorten a rain delay" {
@@ -379,6 +387,31 @@ test "setting the clock on doesn't shorten a rain delay" {
   plot.clock = 5h + 30m
   plot.until(24h, night)
   expect plot.times() == [0s, 15m, 15m, 0s, 0s, 0s]
+  expect plot.last_line() == "Rain put off watering for 2 h 00 min, first at 03:00."
+}
+
+test "the longest rain delay lasts its 72 hours on a stopped clock" {
+  var controller = Controller.with_plan(usual, twice_daily)
+  controller.delay_for_rain(72)
+  for _ in 0..73h / 100ms {
+    expect not controller.step(Time { day: 1, minute: 360 }, night).is_pump_connected
+  }
+
+  expect controller.take_finished_day()?.rain_delay_steps == 48h / 100ms
+  expect controller.today().rain_delay_steps == 24h / 100ms
+}
+
+test "a rain delay between waterings adds a line to the report, and changes nothing else" {
+  var plot = Plot(), dry = Plot()
+  plot.rain_at(9h, hours: 1)
+  dry.until(9h, night)
+  sensed = each(some(spare), some(low), none)
+  plot.until(11h, sensed)
+  dry.until(11h, sensed)
+  expect solar.daily_report(plot.controller.today()) == """
+    {solar.daily_report(dry.controller.today())}
+    Rain put off watering for 1 h 00 min, first at 09:00.
+    """
 }
 
 test "the protection carries on through a rain delay, and what the delay skips isn't owed" {

@@ -26,6 +26,7 @@ pub data Entry {
   activity: Activity,
   stage: Stage = :fast,
   is_pump_connected: Bool = true,  // By the battery's protection, even if it's waiting to water.
+  is_rain_delayed: Bool = false,
   left_false_peak: Bool = false,
 }
 
@@ -39,17 +40,19 @@ pub type Day {
   pub readonly stage: Stage = :fast,  // After the latest step.
   pub readonly false_peaks: Size = 0,
   pub readonly pump_off_steps: Size = 0,
+  pub readonly rain_delay_steps: Size = 0,
   pub readonly watering_steps: WateringSteps? = none,  // None without a plan.
   // When each of these first happened.
   pub readonly topping_began: MinuteOfDay? = none,
   pub readonly charge_finished: MinuteOfDay? = none,
   pub readonly pump_off_from: MinuteOfDay? = none,
+  pub readonly rain_delay_from: MinuteOfDay? = none,
   // Whether a charge finished before topping began. The times can't say, if the clock was set.
   pub readonly finished_before_topping: Bool = false,
 }
   claim @energy == @hourly_energy.sum()
   claim @steps <= max_day_steps and @energy <= @steps * max_units_per_step
-  claim @false_peaks <= @steps and @pump_off_steps <= @steps
+  claim @false_peaks <= @steps and @pump_off_steps <= @steps and @rain_delay_steps <= @steps
   claim every counts in @hourly_steps {
     every count in counts { count <= @steps }
   }
@@ -114,5 +117,10 @@ fn Day.add(edit self, minute: MinuteOfDay, energy: MilliwattHours, entry: Entry)
   if not entry.is_pump_connected {
     @pump_off_steps += 1
     @pump_off_from = @pump_off_from else minute
+  }
+
+  if entry.is_rain_delayed {
+    @rain_delay_steps += 1
+    @rain_delay_from = @rain_delay_from else minute
   }
 }

@@ -30,7 +30,9 @@ pub fn of(day: Day) -> Text {
   }
 
   if day.watering_steps is some(steps) { text.add(watering_table(steps)) }
-  "{text}\n{charge_summary(day)}\n{shade_summary(day)}\n{pump_summary(day)}"
+  text.add("\n{charge_summary(day)}\n{shade_summary(day)}\n{pump_summary(day)}")
+  if rain_summary(day) is some(line) { text.add("\n{line}") }
+  text
 }
 
 fn hour_row(day: Day, hour: Size) -> Text {
@@ -98,6 +100,11 @@ fn pump_summary(day: Day) -> Text {
 
   length = time_span(day.pump_off_steps)
   "To protect the battery, the pump was off for {length}, first at {clock_time(from)}."
+}
+
+fn rain_summary(day: Day) -> Text? {
+  from = try day.rain_delay_from
+  "Rain put off watering for {time_span(day.rain_delay_steps)}, first at {clock_time(from)}."
 }
 
 // Shows every digit that the meter keeps, since rounded hours wouldn't add up to the rounded day.
