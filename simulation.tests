@@ -619,6 +619,28 @@ test "nor does any start or stop of the pump, at any point of a sweep, in any st
   rig.expect_no_overshoot(4m)
 }
 
+test "nor does a rain delay, even one so short that the next watering starts at once" (
+  battery_percent: Percent,
+  max_current: MaxCurrent,
+  seed: u32,
+) {
+  var rng = random.new(seed)
+  var rig = Rig(battery_percent, [0.0; 3], Settings { max_current, tail_current: 100 })
+  rig.follow([watering(0, 1, 1), watering(0, 2, 1)])
+
+  // The light comes, and then the rain, just before the first watering would end.
+  (sun, rain) = (rng.below(200) * 100ms, rng.between(1, 20) * 100ms)
+  rig.run(2m - 100ms - sun - rain)
+  open = 1.2 * rng.float()
+  rig.shed.light = [open, open, open * min(2.0 * rng.float(), 1.0)]
+  rig.expect_no_overshoot(sun)
+  rig.controller.delay_for_rain(1)
+  rig.expect_no_overshoot(rain)
+  expect not rig.shed.is_pump_connected
+  rig.controller.delay_for_rain(0)
+  rig.expect_no_overshoot(2m)
+}
+
 // A rig with a nearly full battery, whose sensors were out for all of yesterday's ten minutes.
 fn Rig.owing(max_current: Milliamps, light: Light) -> Rig {
   var rig = Rig(100, light, Settings { max_current, tail_current: 200 })

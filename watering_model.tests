@@ -13,19 +13,37 @@ type Model {
   is_on: Bool = false,
   spare_readings: Int = 0,
   bad_readings: Int? = none,  // None unless it's making up.
+  elapsed: Duration = 0s,
+  asked_hours: Int? = none,  // The last rain delay that was asked for since the last step.
+  rain_ends: Duration = 0s,
+  rain_minutes: List<Int> = [],  // What the clock showed at each of today's steps under a delay.
+}
+
+fn Model.begin_asked_delay(edit self) {
+  hours = @asked_hours.take() else return
+  @rain_ends = @elapsed + hours * 1h
+  if hours == 0 { return }
+  @queue.clear()
+  @times.given_up += replace(edit @times.still_owed, 0)
 }
 
 fn Model.read_clock(edit self, time: Time) {
   if time.day != @day {
     @day = time.day
     @seen_minutes = Set()
+    @rain_minutes.clear()
     @times = WateringSteps { owed_before: @times.still_owed, still_owed: @times.still_owed }
   }
+
+  @begin_asked_delay()
+  is_delayed = @elapsed < @rain_ends
+  if is_delayed { @rain_minutes.push(time.minute) }
+  @elapsed += 100ms
 
   if @seen_minutes.has(time.minute) { return }
   @seen_minutes.add(time.minute)
   for watering in @plan {
-    if watering.start == time.minute { @queue.push(watering.minutes * 600) }
+    if watering.start == time.minute and not is_delayed { @queue.push(watering.minutes * 600) }
   }
 }
 
@@ -84,15 +102,27 @@ fn draw_reading(edit rng: Rng) -> Reading? {
   }
 }
 
-test "the switch and the six times follow the rules, whatever the readings and the clock do" (
-  seed: u32,
-) {
-  set_time_limit(120s)
+// Most are 0, or a run would spend nearly all of its time under a delay.
+fn ask_for_drawn_delay(edit rng: Rng, edit controller: Controller, edit model: Model) {
+  hours = [0, 0, 0, 0, 0, 0, 1, 72, -1, 73][rng.below(10)]
+  if 0 <= hours <= 72 {
+    controller.delay_for_rain(hours)
+    model.asked_hours = hours
+  } else {
+    expect controller.delay_for_rain(hours) fails :out_of_range
+  }
+}
+
+fn compare_with_model(seed: u32, has_rain: Bool) {
   var rng = random.new(seed), model = Model { plan: draw_plan(edit rng) }, clock = 0s
   var controller = Controller.with_plan(usual, model.plan)
   var unplanned = Controller(usual)  // Its switch shows what the battery's protection allows.
   for _ in 0..25 {
     if rng.below(4) == 0 { clock = rng.below(2 * day_length / 100ms) * 100ms }
+    while has_rain and rng.below(2) == 0 {
+      ask_for_drawn_delay(edit rng, edit controller, edit model)
+    }
+
     sensed = draw_reading(edit rng)
     for _ in 0..rng.below([100, 4_000, 4_000][rng.below(3)]) {
       time = Time { day: clock / day_length, minute: clock % day_length / 1m }
@@ -103,7 +133,23 @@ test "the switch and the six times follow the rules, whatever the readings and t
       expect drive.is_pump_connected == model.is_on
       expect controller.today().watering_steps == model.times
       expect controller.today().pump_off_steps == unplanned.today().pump_off_steps
+      expect controller.today().rain_delay_steps == model.rain_minutes.size
+      expect controller.today().rain_delay_from == model.rain_minutes.first()
       clock += 100ms
     }
   }
+}
+
+test "the switch and the six times follow the rules, whatever the readings and the clock do" (
+  seed: u32,
+) {
+  set_time_limit(120s)
+  compare_with_model(seed, has_rain: false)
+}
+
+test "so do they, and the day's time under a delay, whatever rain delays are asked for" (
+  seed: u32,
+) {
+  set_time_limit(120s)
+  compare_with_model(seed, has_rain: true)
 }
