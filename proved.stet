@@ -8,7 +8,16 @@ import ./solar {
   Controller, Drive, Millivolts, Ratio, Reading, Settings, Stage, Time, WateringSteps,
 }
 
-pub data Input { time: Time, sensed: Reading? }
+// A rain delay may be asked for before any step, so every rule here holds through them.
+pub data Input { rain_delay_hours: Int?, time: Time, sensed: Reading? }
+
+fn apply(edit controller: Controller, input: Input) -> Drive {
+  if input.rain_delay_hours is some(hours) {
+    controller.delay_for_rain(hours) catch _ {}  // The rules have to hold after a refusal too.
+  }
+
+  controller.step(input.time, input.sensed)
+}
 
 // One step: the outputs, the stage and the battery's protection that were in force, what the
 // sensors showed, and the stage that this led to.
@@ -24,7 +33,7 @@ fn take_step(edit controller: Controller, input: Input) -> Step {
   drive = controller.drive()
   stage_before = controller.stage()
   was_pump_allowed = controller.pump.is_connected
-  _ = controller.step(input.time, input.sensed)
+  _ = apply(edit controller, input)
   Step { drive, stage_before, was_pump_allowed, sensed: input.sensed, stage: controller.stage() }
 }
 
@@ -130,7 +139,7 @@ pub fn run_on_low_battery(edit controller: Controller, inputs: [Input]) {
   for done, input in inputs {
     invariant controller.pump.is_off_or_low_for(done)
 
-    _ = controller.step(input.time, input.sensed)
+    _ = apply(edit controller, input)
   }
 }
 
@@ -145,7 +154,7 @@ pub fn run_on_good_battery(edit controller: Controller, inputs: [Input]) {
   for done, input in inputs {
     invariant controller.pump.is_on_or_recovered_for(done)
 
-    _ = controller.step(input.time, input.sensed)
+    _ = apply(edit controller, input)
   }
 }
 
@@ -236,7 +245,7 @@ pub fn run_planned_step(edit controller: Controller, input: Input) -> WateringSt
   claim result.on_time + result.made_up
     == (if is_same_day { before.on_time + before.made_up } else { 0 }) + Int(is_pump_on(controller))
 
-  _ = controller.step(input.time, input.sensed)
+  _ = apply(edit controller, input)
   watering(controller)
 }
 
@@ -257,7 +266,7 @@ pub fn run_making_up(edit controller: Controller, inputs: [Input]) -> Int {
 
     if done > 0 and (input.sensed?.battery_current else -1) < 0 { drained += 1 }
     made_up = watering(controller).made_up
-    _ = controller.step(input.time, input.sensed)
+    _ = apply(edit controller, input)
     if not has_made_up_more(controller, made_up) { break }
   }
 
@@ -289,6 +298,43 @@ pub fn run_to_making_up(edit controller: Controller, from: Int, inputs: [Input])
   }
 
   none
+}
+
+// From any moment, asks for a rain delay that isn't replaced, and takes the steps of `inputs` and
+// then `last`. Returns what `last` added to the day's time under a delay.
+pub fn run_rain_delay(
+  edit controller: Controller,
+  hours: Int,
+  inputs: [Input],
+  last: Input,
+) -> Int {
+  proved require has_plan(controller) and 0 <= hours <= 72
+  proved require every input in inputs { input.rain_delay_hours is none }
+  proved require last.rain_delay_hours is none
+
+  spec is_in_delay = inputs.size < hours * 36_000
+
+  // It lasts exactly its hours, whatever the clock does.
+  claim succeeds and result == Int(is_in_delay)
+
+  // At each of its steps the pump is off, and no watering is kept for afterwards.
+  claim if is_in_delay {
+    not is_pump_on(controller)
+      and watering(controller).still_owed == 0
+      and controller.scheduler?.due_steps == 0
+  }
+
+  controller.delay_for_rain(hours)
+  for done, input in inputs {
+    invariant controller.scheduler?.rain_delay_left == max(hours * 36_000 - done, 0)
+
+    _ = apply(edit controller, input)
+  }
+
+  before = controller.today().rain_delay_steps
+  _ = apply(edit controller, last)
+  is_new_day = controller.today().steps == 1
+  controller.today().rain_delay_steps - if is_new_day { 0 } else { before }
 }
 
 spec fn has_plan(controller: Controller) -> Bool { controller.today().watering_steps is not none }
@@ -326,7 +372,7 @@ pub fn run_without_current(edit controller: Controller, inputs: [Input]) -> Bool
     invariant controller.drive().ratio > 0 and controller.daylight.fruitless_steps >= done
     invariant was_sweeping or not controller.tracker.is_sweeping()
 
-    if controller.step(input.time, input.sensed).ratio == 0 { return true }
+    if apply(edit controller, input).ratio == 0 { return true }
   }
 
   false
@@ -369,7 +415,7 @@ pub fn run_in_twilight(edit controller: Controller, low: Millivolts, inputs: [In
       spec overtime += if is_on and this_try == 100 { 1 } else { 0 }
     }
 
-    _ = controller.step(input.time, input.sensed)
+    _ = apply(edit controller, input)
   }
 
   on
@@ -423,7 +469,7 @@ pub fn run_back_from_sweep(edit controller: Controller, inputs: [Input]) -> Int 
     invariant if controller.tracker.is_returning() { controller.drive().ratio <= 9_500 - done }
 
     if not controller.tracker.is_returning() { return done }
-    _ = controller.step(input.time, input.sensed)
+    _ = apply(edit controller, input)
   }
 
   inputs.size
@@ -489,7 +535,7 @@ pub fn run_sweep(edit controller: Controller, first: Input, inputs: [Input]) -> 
   claim every at in 1..result.size { is_small_rise(result[at - 1].drive, result[at].drive) }
 
   var steps = List<Step>()
-  start = controller.step(first.time, first.sensed)
+  start = apply(edit controller, first)
   if start.ratio == 0 { return steps }
   for input in inputs {
     invariant controller.tracker.is_sweeping() and controller.settings == battery
@@ -519,7 +565,7 @@ pub fn run_under(edit controller: Controller, ceiling: Ratio, inputs: [Input]) -
     invariant done < 28 or controller.drive().ratio <= ceiling + ceiling / 32 + 1
 
     if not (0 < controller.drive().ratio <= ceiling) { return done }
-    _ = controller.step(input.time, input.sensed)
+    _ = apply(edit controller, input)
   }
 
   inputs.size
@@ -574,7 +620,7 @@ pub fn run_to_next_sweep(edit controller: Controller, first: Input, inputs: [Inp
 // Takes a step, and returns what it added to the day's count of false peaks.
 fn count_step(edit controller: Controller, input: Input) -> Int {
   before = controller.today().false_peaks
-  _ = controller.step(input.time, input.sensed)
+  _ = apply(edit controller, input)
   is_new_day = controller.today().steps == 1
   controller.today().false_peaks - if is_new_day { 0 } else { before }
 }
@@ -583,29 +629,41 @@ fn count_step(edit controller: Controller, input: Input) -> Int {
 pub fn run_to_false_peak(edit controller: Controller, first: Input, second: Input) -> Bool {
   // It does so only if the panel's power really rose, whichever way the sensors were out.
   claim if result {
-    first.sensed is some(before)
-      and second.sensed is some(after)
-      and every low: Truth, high: Truth {
-        if could_show(low, before) and could_show(high, after) {
-          high.millivolts * high.milliamps > low.millivolts * low.milliamps
-        }
-      }
+    first.sensed is some(before) and second.sensed is some(after) and really_rose(before, after)
   }
 
-  _ = controller.step(first.time, first.sensed)
+  _ = apply(edit controller, first)
   var count = controller.today().false_peaks
-  _ = controller.step(second.time, second.sensed)
+  _ = apply(edit controller, second)
   if controller.today().steps == 1 { count = 0 }  // A new day has begun.
 
-  // The worst case is a first reading that's too low, and a second that's too high.
   prove if controller.today().false_peaks > count {
-    first.sensed is some(before)
-      and second.sensed is some(after)
-      and max(after.panel_voltage - 8, 0) * max(after.panel_current - 8, 0)
-        > (before.panel_voltage + 8) * (before.panel_current + 8)
+    first.sensed is some(before) and second.sensed is some(after) and rose_at_worst(before, after)
+  }
+
+  if first.sensed is some(before) and second.sensed is some(after) {
+    proof worst_case_is_enough(before, after)
   }
 
   controller.today().false_peaks > count
+}
+
+proof fn worst_case_is_enough(before: Reading, after: Reading) {
+  claim if rose_at_worst(before, after) { really_rose(before, after) }
+}
+
+// The worst case is a first reading that's too low, and a second that's too high.
+spec fn rose_at_worst(before: Reading, after: Reading) -> Bool {
+  max(after.panel_voltage - 8, 0) * max(after.panel_current - 8, 0)
+    > (before.panel_voltage + 8) * (before.panel_current + 8)
+}
+
+spec fn really_rose(before: Reading, after: Reading) -> Bool {
+  every low: Truth, high: Truth {
+    if could_show(low, before) and could_show(high, after) {
+      high.millivolts * high.milliamps > low.millivolts * low.milliamps
+    }
+  }
 }
 
 // What the panel is really giving.

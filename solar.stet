@@ -72,6 +72,10 @@ pub type Controller {
   claim if @scheduler is some(schedule) {
     schedule.is_watering() == @is_pump_on and schedule.steps_counted() <= @meter.today.steps
   }
+  // Only a rain delay gives up more than the day has missed.
+  claim if @meter.today.watering_steps is some(steps) and @meter.today.rain_delay_steps == 0 {
+    steps.on_time + steps.given_up <= steps.planned
+  }
 
 // A controller that leaves the pump's switch on, unless the battery is low.
 pub fn Controller.new(battery: Settings) -> Controller fails BadSettings {
@@ -100,6 +104,16 @@ pub fn Controller.with_plan(battery: Settings, waterings: [Watering]) -> Control
 
 // Puts off watering for 0 to 72 hours from the next step, in place of any earlier delay.
 pub fn Controller.delay_for_rain(edit self, hours: Int) fails BadRainDelay {
+  claim succeeds == (old @scheduler is not none and 0 <= hours <= 72)
+  claim if fails { identical(self, old self) }
+
+  // It sets the time that's left and nothing else, so of several calls only the last counts.
+  claim if succeeds and old @scheduler is some(before) {
+    identical(self, Controller { ..old self, scheduler: @scheduler })
+      and @scheduler is some(after)
+      and scheduler.is_delayed_by(before, after, hours * 36_000)
+  }
+
   edit schedule = @scheduler else fail :no_plan
   schedule.delay_for_rain(hours)
 }

@@ -61,6 +61,12 @@ pub fn Scheduler.is_watering(self) -> Bool { @job != :waiting }
 
 pub spec fn Scheduler.steps_counted(self) -> Int { @today.planned + @today.made_up }
 
+// Whether `after` is `before` with this much rain delay left, and no other change.
+pub spec fn is_delayed_by(before: Scheduler, after: Scheduler, steps: Int) -> Bool {
+  after.rain_delay_left == steps
+    and identical(after, Scheduler { ..before, rain_delay_left: after.rain_delay_left })
+}
+
 // Whether the next step is under a rain delay.
 pub fn Scheduler.is_rain_delayed(self) -> Bool { @rain_delay_left > 0 }
 
