@@ -1,7 +1,7 @@
 # solar
 A charge controller for one solar panel, one lead-acid battery and a pump, as a Stet package.
 
-It nudges a step-down converter's switching ratio toward more power, and sweeps the whole range every five minutes, because shade makes false peaks. It takes the battery through fast, topping and maintenance charging at temperature-corrected voltages, waters to a daily plan, disconnects the pump when the battery is low, and explains each day's harvest. A control step uses only integers and no heap, and took about 16 ns on a server's processor (bench/main.stet). A plan adds about 5 ns.
+It nudges a step-down converter's switching ratio toward more power, and sweeps the whole range every five minutes, because shade makes false peaks. It takes the battery through fast, topping and maintenance charging at temperature-corrected voltages, waters to a daily plan that can be put off after rain, disconnects the pump when the battery is low, and explains each day's harvest. A control step uses only integers and no heap, and took about 16 ns on a server's processor (bench/main.stet). A plan adds about 5 ns.
 
 ## Try it
     stet run demo/main.stet
@@ -58,6 +58,7 @@ To finish its charge, a full battery has to take at least 10 mA at its topping v
 |-|-|
 | `Controller(settings)` | Makes a controller, or fails with `BadSettings`, which says what to change. It leaves the pump's switch on unless the battery is low. |
 | `Controller.with_plan(settings, waterings)` | Makes one whose switch is on only to water. It can also fail with `BadPlan`. |
+| `delay_for_rain(hours)` | Puts off watering for 0 to 72 whole hours. Any other length, or a controller without a plan, fails with `BadRainDelay` and changes nothing. |
 | `tick()` | Reads the `Board`, takes a step, and sets the ratio and the pump's switch. |
 | `step(time, reading)` | The same without a port. It returns the ratio, out of 10,000, and the switch. Set the ratio first. |
 | `stage()` | Returns `:fast`, `:topping` or `:maintenance`. |
@@ -89,6 +90,24 @@ The battery's protection always wins. What it prevents is owed, up to the length
 Making up begins after five unbroken minutes of spare sun with the pump off. Sun is spare when the battery is within its temperatures and no more than 50 mV under its stage's corrected voltage, and the panel is over 2 V above it. A try stops when nothing is owed, a planned watering begins, the protection disconnects the pump, or 60 seconds in all of its readings have failed or shown the battery discharging. So sun that's too weak for the pump makes up a minute at a time.
 
 The day's record has the report's six times in `watering_steps`, in tenths of a second.
+
+## Put off watering after rain
+Add this after the loop above, where the shed's clock shows 07:00:
+
+```stet
+controller.delay_for_rain(hours: 24)
+for _ in 0..14 * 3_600 * solar.steps_per_second { shed.step(edit controller) }
+```
+
+The pump doesn't run at 20:00, and the report of the day so far ends:
+
+    Rain put off watering for 14 h 00 min, first at 07:00.
+
+A delay begins at the next step, and lasts its hours in steps, across midnight and whatever the clock does. A new one replaces what's left of the old, so 0 ends it. Of several asked for between two steps, only the last that's accepted counts. A restart forgets it.
+
+When it begins, the pump stops, and the rest of any watering that's under way or waiting is dropped, without counting as planned. **What was owed is counted as given up,** and ending the delay early doesn't bring it back. A watering that falls due in a delay is skipped whole for that day, and is neither planned nor owed. Charging and the battery's protection carry on.
+
+The day's record has its time under a delay in `rain_delay_steps`, in tenths of a second, and the first minute of that in `rain_delay_from`.
 
 ## What a current limit costs
 The controller aims 3% or 128 mA under `max_current`, whichever is more, and sweeps more slowly the nearer it is to that. So a small limit costs more of the harvest. This is a first quarter of an hour in steady shade, with each section at 2% to 120% of full sun, as a share of the most that the panel and the limit allow:
@@ -124,7 +143,7 @@ With worse sensors, don't trust:
 The battery's limits and the pump's voltages are only ever as exact as the readings.
 
 ## What's proved
-These hold for all readings, and all settings that are accepted. They're about what the sensors show, so rising light or a pump that stops can take the battery over a limit until the next step sees it.
+These hold for all readings and rain delays, and all settings that are accepted. They're about what the sensors show, so rising light or a pump that stops can take the battery over a limit until the next step sees it.
 - **The battery comes first.** The converter is switched off in any step that finds the battery unreadable, outside its temperatures, over `max_current` or `max_voltage`, or more than 200 mV over its stage's corrected voltage. Its ratio is already being lowered once the battery is over that voltage, or within 3% of `max_current`.
 - **A cloud doesn't finish a charge.** A step counts towards one only if the battery is within its temperatures and no more than 50 mV under its topping voltage. One such step with the converter on and 10 mA from the panel begins topping, and five unbroken minutes of those at no more than the tail current finish the charge. Otherwise it takes `max_topping_minutes` at that voltage since topping began, whatever the panel and the converter were doing, and a last step there with the converter on and 10 mA from the panel or into the battery. Either is enough, if the battery hasn't been under its recharge voltage on the way.
 - **The converter stays off in the dark.** It's off whenever the panel's voltage isn't above the battery's, and stops after ten seconds without current, or five minutes in a sweep, whatever the voltage. In any hour with no reading of 10 mA, and the idle panel steady to within 200 mV, at most 15 minutes of readings find it on. It rests for at most a minute of readings. Otherwise it does start when the panel is over 2 V above a battery that has room.
@@ -135,6 +154,7 @@ These hold for all readings, and all settings that are accepted. They're about w
 - **The pump's share isn't left to the battery.** Any step that switches the pump off switches a running converter off too.
 - **The watering adds up.** At every step, the record's owed from before plus planned is exactly its watered on time, made up, given up and still owed together. The switch has been on for exactly the time watered on time and made up, and each day begins owing what the last still owed.
 - **Making up draws on the battery for at most a minute a try.** No more than 60 seconds of a try's readings fail or show it discharging, and every try follows five unbroken minutes of spare sun with the pump off. That a try ever begins is only tested.
+- **The pump's switch is off at every step of a rain delay,** and no watering is left owed or waiting. One that isn't replaced is recorded for exactly its hours from the next step, whatever the clock does. A delay is accepted just when there's a plan and it's 0 to 72 hours. Asking changes only the time that's left, and a refusal changes nothing. That watering resumes afterwards is only tested.
 - **A step always ends,** and never panics or allocates. `tick` takes one step on the board's time and reading, and gives the board exactly the outputs that the controller chose. The report and the simulated shed never panic either.
 
 The rules about runs of steps are in [proved.stet](proved.stet).
@@ -150,8 +170,8 @@ The rules about runs of steps are in [proved.stet](proved.stet).
 - That a false peak is still left when a pump or passing shade brings the battery to its limit every few minutes.
 - That a simulated battery that's called charged is at least 97% full, in drawn cloud at 25 °C.
 - That a minute under the recharge voltage begins a new fast charge, and nothing less does.
-- When a watering falls due and how long it lasts, what's owed or given up, and when making up begins and ends. These are compared with a [plain model](watering_model.tests), on drawn plans, readings and clock changes.
-- That the controller's own starting and stopping of the pump never takes the simulated battery over its current limit. The simulated pump draws a steady 4 A, with no surge as it starts.
+- When a watering falls due and how long it lasts, what's owed or given up, what a rain delay skips, and when making up begins and ends. These are compared with a [plain model](watering_model.tests), on drawn plans, readings and clock changes, with and without delays.
+- That the controller's own starting and stopping of the pump, for rain too, never takes the simulated battery over its current limit. The simulated pump draws a steady 4 A, with no surge as it starts.
 - That the pump rides through its motor's start.
 - The report's text, including that its printed figures add up, and which settings and plans are refused.
 

@@ -716,6 +716,18 @@ test "the README's example reports an hour on a shaded panel" {
   expect solar.daily_report(controller.today()).starts_with("Day 1: 124.")
 }
 
+test "the README's rain delay skips the evening's watering" {
+  var controller = Controller.with_plan(usual, [watering(6, 0, 30), watering(20, 0, 15)])
+  var shed = Shed(battery_percent: 50)
+  shed.is_watering = true
+  for _ in 0..7 * 3_600 * solar.steps_per_second { shed.step(edit controller) }
+  controller.delay_for_rain(hours: 24)
+  for _ in 0..14 * 3_600 * solar.steps_per_second { shed.step(edit controller) }
+  expect controller.today().watering_steps?.on_time == 30m / 100ms
+  expect solar.daily_report(controller.today()).lines().last()
+    == "Rain put off watering for 14 h 00 min, first at 07:00."
+}
+
 test "the shed's clock passes midnight, whatever the day's number" {
   var controller = Controller(usual), shed = Shed(battery_percent: 50)
   (today, tomorrow) = each((1, 2), (Int.max_value(), Int.min_value()))
