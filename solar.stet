@@ -234,12 +234,12 @@ pub fn Controller.step(edit self, time: Time, sensed: Reading?) -> Drive {
   }
 
   entry.stage = @charge.stage
-  entry.is_rain_delayed = @scheduler is some(schedule) and schedule.is_rain_delayed()
   @meter.record(time, entry)
 
   @is_pump_on = @pump.is_connected
   if edit @scheduler is some(schedule) {
     if @meter.today.steps == 1 { schedule.begin_day() }
+    if schedule.is_rain_delayed() { @meter.record_rain_delay(time.minute) }
     is_sun_spare = shows_spare_sun(@settings, @charge, sensed)
     schedule.step(time.minute, @pump.is_connected, is_sun_spare, sensed?.battery_current)
     @is_pump_on = schedule.is_watering()

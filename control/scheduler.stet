@@ -83,7 +83,7 @@ pub fn Scheduler.begin_day(edit self) {
 
 // `is_allowed` is whether the battery's protection lets the pump run. `battery_current` is none if
 // the reading failed.
-pub fn Scheduler.step(
+pub inline fn Scheduler.step(
   edit self,
   minute: MinuteOfDay,
   is_allowed: Bool,

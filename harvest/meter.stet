@@ -26,7 +26,6 @@ pub data Entry {
   activity: Activity,
   stage: Stage = :fast,
   is_pump_connected: Bool = true,  // By the battery's protection, even if it's waiting to water.
-  is_rain_delayed: Bool = false,
   left_false_peak: Bool = false,
 }
 
@@ -96,6 +95,14 @@ pub fn Meter.record(edit self, time: Time, entry: Entry) {
 // Sets the day's watering so far. It follows `record`, which may have begun a new day.
 pub fn Meter.record_watering(edit self, steps: WateringSteps) { @today.watering_steps = steps }
 
+// Counts the step that was just recorded as under a rain delay.
+pub fn Meter.record_rain_delay(edit self, minute: MinuteOfDay) {
+  proved require @today.rain_delay_steps < @today.steps
+
+  @today.rain_delay_steps += 1
+  @today.rain_delay_from = @today.rain_delay_from else minute
+}
+
 pub fn Meter.take_finished(edit self) -> Day? { @finished.take() }
 
 fn Day.add(edit self, minute: MinuteOfDay, energy: MilliwattHours, entry: Entry) {
@@ -117,10 +124,5 @@ fn Day.add(edit self, minute: MinuteOfDay, energy: MilliwattHours, entry: Entry)
   if not entry.is_pump_connected {
     @pump_off_steps += 1
     @pump_off_from = @pump_off_from else minute
-  }
-
-  if entry.is_rain_delayed {
-    @rain_delay_steps += 1
-    @rain_delay_from = @rain_delay_from else minute
   }
 }
