@@ -143,19 +143,38 @@ With worse sensors, don't trust:
 The battery's limits and the pump's voltages are only ever as exact as the readings.
 
 ## What's proved
-These hold for all readings and rain delays, and all settings that are accepted. They're about what the sensors show, so rising light or a pump that stops can take the battery over a limit until the next step sees it.
+These hold for all readings, clock changes and rain delays, and all settings and plans that are accepted. They share three limits:
+- They go by what the sensors show. So the battery can be over a limit until the next step sees it, as when the light rises or a separate timer stops the pump.
+- They count time in steps, and don't hold across a restart. A new controller has no rain delay, owes nothing, begins a new charge, and allows the pump again.
+- With a plan, they say when the pump has to be off, and that its record adds up. **That a plan waters at all is only tested,** whether on time, to make up, or after rain.
+
+### Charging
 - **The battery comes first.** The converter is switched off in any step that finds the battery unreadable, outside its temperatures, over `max_current` or `max_voltage`, or more than 200 mV over its stage's corrected voltage. Its ratio is already being lowered once the battery is over that voltage, or within 3% of `max_current`.
-- **A cloud doesn't finish a charge.** A step counts towards one only if the battery is within its temperatures and no more than 50 mV under its topping voltage. One such step with the converter on and 10 mA from the panel begins topping, and five unbroken minutes of those at no more than the tail current finish the charge. Otherwise it takes `max_topping_minutes` at that voltage since topping began, whatever the panel and the converter were doing, and a last step there with the converter on and 10 mA from the panel or into the battery. Either is enough, if the battery hasn't been under its recharge voltage on the way.
-- **The converter stays off in the dark.** It's off whenever the panel's voltage isn't above the battery's, and stops after ten seconds without current, or five minutes in a sweep, whatever the voltage. In any hour with no reading of 10 mA, and the idle panel steady to within 200 mV, at most 15 minutes of readings find it on. It rests for at most a minute of readings. Otherwise it does start when the panel is over 2 V above a battery that has room.
-- **A sweep comes every five minutes.** The way back from one takes at most 15 minutes and 50 seconds. The converter is switched off for the next within five minutes and three steps of getting back, which is under 21 minutes in all, or as soon after that as the battery has been clear of its limits for ten seconds. Every start is a sweep. It rises by at most about 3% a step, and only a limit, a failed reading, want of light or switching the pump off ends it short of the highest ratio. It begins no lower than the idle panel's voltage. Once the converter has run for three seconds, its ratio never leaps more than about 3% above its highest of the last three. Which ratio a sweep goes back to is only tested.
-- **A counted false peak had a ledge, and a real gain.** The day's count rises at most once for each sweep, and only if that sweep's own readings show a ledge. Errors of up to 8 mV and 8 mA can't make one in a curve whose current rises ever more slowly as its voltage falls. The count also rises only in a step whose panel power is above the step before's, with any such errors in both readings. That it ever rises is only tested.
-- **The hours add up exactly to the day.** Each step's energy goes to the hour that the clock shows, and a fraction of a milliwatt-hour is carried on and not lost.
-- **The protection disconnects the pump** after five seconds of a low or unreadable battery, or once such readings are five seconds ahead of the others, and only ever on such a reading. The pump then stays off until an unbroken minute at `pump_on_voltage`, which does allow it again. No plan overrides that, and without a plan the switch is on whenever it's allowed.
-- **The pump's share isn't left to the battery.** Any step that switches the pump off switches a running converter off too.
+- **A cloud doesn't finish a charge.** A step counts towards one only if the battery is within its temperatures and no more than 50 mV under its topping voltage. One such step with the converter on and 10 mA from the panel begins topping. Only two things finish the charge, and either does, unless the battery has been under its recharge voltage on the way:
+  - Five unbroken minutes of such steps, with the converter on, 10 mA from the panel, and no more than the tail current.
+  - `max_topping_minutes` of such steps since topping began, once one finds the converter on and 10 mA from the panel or into the battery.
+- **The converter stays off in the dark.** It's off whenever the panel's voltage isn't above the battery's. It also stops after ten seconds with under 10 mA from the panel, or five minutes in a sweep. In an hour with no reading of 10 mA, and the idle panel steady to within 200 mV, at most 15 minutes of readings find it on.
+- **It starts in the light,** when the panel is over 2 V above a battery that's clear of its limits. A rest puts that off for at most a minute of readings.
+
+### Sweeps
+Which ratio a sweep goes back to is only tested. Staying on the highest peak isn't proved, and [REVIEWS.md](REVIEWS.md) has a case where the controller leaves it, and so doesn't finish a charge.
+- **Sweeps keep coming.** The way back from one takes under 16 minutes. Within five minutes and three steps of getting back, the converter is switched off for the next. A battery at a limit can put that off, but only until it has been clear for ten seconds.
+- **Every start is a sweep of the whole range.** It begins with the panel no lower than its idle voltage, and its ratio rises by at most about 3% a step. Only a limit, a failed reading, want of light or switching the pump off ends it early.
+- **The ratio doesn't leap.** Once the converter has run for three seconds, its ratio is never more than about 3% above its highest of the last three.
+- **A counted false peak had a ledge, and a real gain.** The day's count rises at most once for each sweep, and only if that sweep's readings show a ledge, and the panel's power has just risen. Errors of up to 8 mV and 8 mA can't fake that rise, or put a ledge in a curve that has none. Changing light can do both. That the count ever rises is only tested.
+
+### The pump
+- **The protection disconnects the pump** after five seconds of a low or unreadable battery, or once such readings are five seconds ahead of the others, and only ever on such a reading. It allows the pump again after an unbroken minute at `pump_on_voltage`, and no sooner. No plan overrides that, and without a plan the switch is on whenever it's allowed.
+- **The pump's current isn't left to the battery.** Any step that switches the pump off switches a running converter off too. `tick` sets the converter first, but that order is neither proved nor tested.
 - **The watering adds up.** At every step, the record's owed from before plus planned is exactly its watered on time, made up, given up and still owed together. The switch has been on for exactly the time watered on time and made up, and each day begins owing what the last still owed.
-- **Making up draws on the battery for at most a minute a try.** No more than 60 seconds of a try's readings fail or show it discharging, and every try follows five unbroken minutes of spare sun with the pump off. That a try ever begins is only tested.
-- **The pump's switch is off at every step of a rain delay,** and no watering is left owed or waiting. One that isn't replaced is recorded for exactly its hours from the next step, whatever the clock does. A delay is accepted just when there's a plan and it's 0 to 72 hours. Asking changes only the time that's left, and a refusal changes nothing. That watering resumes afterwards is only tested.
-- **A step always ends,** and never panics or allocates. `tick` takes one step on the board's time and reading, and gives the board exactly the outputs that the controller chose. The report and the simulated shed never panic either.
+- **Making up draws on the battery for at most a minute a try.** No more than 60 seconds of a try's readings fail or show it discharging, and every try follows five unbroken minutes of spare sun with the pump off.
+- **The pump's switch is off at every step of a rain delay,** and no watering is left owed or waiting. A delay that isn't replaced is recorded for exactly its hours from the next step, whatever the clock does.
+- **A rain delay is accepted just when there's a plan and it's 0 to 72 hours.** Until the next step, asking changes only how much delay is left. A refusal changes nothing.
+
+### Every step
+- **The hours add up exactly to the day.** Each step's energy goes to the hour that the clock shows, and a fraction of a milliwatt-hour is carried on and not lost.
+- **A step always ends,** and never panics or allocates. The report and the simulated shed never panic either.
+- **`tick` takes one step** on the board's time and reading, and gives the board exactly the outputs that the controller chose. Your own `Board` isn't covered: if it panics or hangs, the converter and the pump stay as they were.
 
 The rules about runs of steps are in [proved.stet](proved.stet).
 
