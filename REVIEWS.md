@@ -39,3 +39,45 @@ README.md or NOTES.md allows each of these, but each could hurt. The plan is 06:
 10. **A full battery that takes under 10 mA is topped without end.** At 9 mA, it was still at 14.4 V after 12 hours.
 11. **A lifting cloud can be called shade.** At 40% with noise of 8, even light that goes from 0.002 to 0.02 at 5 min 10 s counts a false peak. None of 40,000 clouds that only arrived did.
 12. **Shade that keeps lifting can cost over half of the harvest.** Light of 0.6, 0.6, 0.05 gives 75 Wh in an hour, but 30 if the shade lifts for ten seconds in every two minutes.
+
+## 2027-01-08, at eee75c9
+A second review of the same code, which looked where the first didn't. It found one more bug, which is smaller. The first review's is still open. The defaults for a case are as above.
+
+### What was tried
+All of it was through a separate project that added this package, and isn't committed. README.md's examples run there as written.
+- Other hardware, through a `Board` of its own: 24 V batteries, batteries of 7 to 200 Ah, pumps of up to 8 A, sensors that are biased or read in steps of 16, and up to twice full sun. 24,000 drawn runs had steady light, and 40,000 had ramps of light, jumps in temperature and failed readings. No step was over the current limit from three seconds after a change.
+- 2,000 drawn June days in the simulated shed, with other charging voltages, a plan and creeping shade. None went over the current limit, or blamed shade on a clear roof.
+- 15,000 drawn runs of dim, even light that changes at just under the rate that rule 8 allows. None counted a false peak. Another 15,000 had real shade arrive.
+- A pump that surges as it starts, which found the bug. Also moonlight, a cover put on a charged battery's panel, small full batteries, and a clock that slips.
+
+### The bug: starting a pump that surges takes the battery over its current limit
+**Input.** The simulated shed with one change: its pump draws 12 A for its first second, and then the usual 4 A. Use a 3 A limit, a tail current of 400 mA, the battery at 50%, steady light of 1, 1, 1, and a plan of 00:02 for 1 minute.
+
+**The right answer.** The battery never takes over 3 A. Rule 1 in NOTES.md says that the controller's own starting of the pump never takes it over its limit. With no surge, it takes at most 2.91 A. README.md says that the rule is tested only without a surge, but it also expects the pump to ride through its motor's start, and control/pump.tests gives that start two seconds.
+
+**What it did.** The battery took 4.54 A for one step, at step 1,211, just as the surge ended.
+
+**Other inputs that show it.** Each is over the limit for one step.
+
+| Limit | Surge | The battery took |
+|-|-|-|
+| 1 A | 12 A for 1 s | 3.14 A |
+| 1 A | 12 A for 2 s | 6.56 A |
+| 1 A | 12 A, fading evenly to 4 A over 1 s | 1.45 A |
+| 3 A | 8 A for 1 s | 4.43 A |
+| 3 A | 12 A for 2 s | 7.66 A |
+| 10 A | 20 A for 2 s | 10.02 A |
+
+No surge of half a second or less showed it, up to 20 A.
+
+### More on the first review's bug
+A shaded panel also drops to its false peak in maintenance, and in milder shade than was seen before. Start at 100% on a June day whose light peaks at 0.15, with the third section at 8% of the other two. In light of over 0.05, the battery spends 20 minutes more than 50 mV under its 13.6 V, and the report counts 5 false peaks. A June day's light is its peak × sin²(π × (hour − 4.75) / 16.5), from hour 4.75 to 21.25.
+
+### For the owner to decide
+README.md, NOTES.md or a comment on the call allows each of these, but each could hurt. They're numbered on from the list above, and use its plan.
+
+13. **A small limit can stop the watering for days of clear sun, and never make it up.** With a 500 mA limit, a tail current of 200 mA and the battery at 25%, June days that peak at 1 get no more than 7 seconds of watering until the evening of day 10. The battery is at 89% by the end of day 9. On day 20 it's at 99% and "still needs a fast charge", and 45 minutes are still owed, after nearly 14 hours held at the current limit. With a 1 A limit, three days go unwatered.
+14. **One step with a wrong day number loses the day's record so far.** A caller that took the finished day every second, with one such step at 15:00, got a day of one step, and then a day of the last nine hours. The first 15 hours were never handed over. README.md doesn't say that a day that isn't taken at once can be replaced.
+15. **Fast-moving cloud costs a clear roof nearly a third of its harvest.** At 30%, even light that slides from 0.1 to 0.5 and back every 20 seconds gives 38.8 Wh of the panel's 56.6 in an hour, all reported as "taking all the panel gave". Every 46 seconds, it gives 41.0, and counts 2 false peaks. README.md warns of such a cost only for shade and the pump.
+16. **Under a small limit, most real shade isn't reported.** With a 1 A limit, a tail current of 400 mA and the battery at 45%, let light of 0.15 fall to 0.015 on one section after 90 seconds. A sweep takes the battery from 0.23 A to 0.87 A, and the report says "No sweep found the panel on a false peak." Of the drawn runs that regained over 2 W and a tenth, all said that at 500 mA, 68% at 1 A, 24% at 3 A and 1% at 10 A.
+17. **Moonlight runs the converter.** In eight hours of 0.0000025 of full sun, which is about a full moon, it's on for 68 minutes, and the report calls that time "taking all the panel gave". It's within the rule for twilight, but SPEC.md says that the converter stays off in the dark.
