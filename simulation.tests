@@ -324,12 +324,17 @@ test "and within five minutes of a thick cloud's lifting, whenever that came" {
 
 const no_shade = "No sweep found the panel on a false peak."
 
-// Runs from midnight to midnight with no shade. `noon` is the light when the sun is highest.
+// `noon` is the light when the sun is highest, and `second` counts from midnight.
+fn june_light(noon: Brightness, second: Int) -> Brightness {
+  hour = F64(second) / 3_600.0
+  height = if 4.75 < hour < 21.25 { (pi * (hour - 4.75) / 16.5).sin() } else { 0.0 }
+  noon * height * height
+}
+
+// Runs from midnight to midnight with no shade.
 fn Rig.run_june_day(edit self, noon: Brightness) {
   for second in 0..24 * 3_600 {
-    hour = F64(second) / 3_600.0
-    height = if 4.75 < hour < 21.25 { (pi * (hour - 4.75) / 16.5).sin() } else { 0.0 }
-    @shed.light = [noon * height * height; 3]
+    @shed.light = [june_light(noon, second); 3]
     @run(1s)
   }
 }
@@ -504,6 +509,48 @@ test "a battery is filled, and then kept at its corrected maintenance voltage" {
   rig.run(4h)
   expect rig.controller.stage() == :maintenance and rig.shed.battery_percent() > 95.0
   expect (rig.shed.battery_volts() - volts).abs() < 0.02
+}
+
+// How long the battery is more than 50 mV from this voltage.
+fn Rig.time_away_from(edit self, volts: F64, length: Duration) -> Duration {
+  var away = 0s
+  for _ in 0..length / 100ms {
+    @run(100ms)
+    if (@shed.battery_volts() - volts).abs() > 0.05 { away += 100ms }
+  }
+
+  away
+}
+
+test "a full battery's charge finishes under shade" {
+  (noise, battery_percent, light): (u8, Percent, Light) =
+    each((0, 99, [0.5, 0.5, 0.01]), (0, 100, [0.5, 0.5, 0.02]), (8, 100, [0.2, 0.2, 0.02]))
+  var rig = Rig.with_noise(noise, battery_percent, light)
+  rig.run(15m)
+  expect rig.controller.stage() == :maintenance
+}
+
+test "it's then kept at its maintenance voltage, and off the false peak" {
+  set_time_limit(120s)
+  var rig = Rig.with_noise(0, 99, [0.5, 0.5, 0.01])
+  rig.run(30m)
+  expect rig.time_away_from(13.6, 690m) <= 690m / 20 and rig.controller.today().false_peaks <= 1
+}
+
+test "it doesn't sag in maintenance on a dull June day with one section in shade" {
+  set_time_limit(120s)
+  var rig = Rig.with_noise(0, 100, [0.0; 3]), maintained = 0s, sagged = 0s
+  for step in 0..24h / 100ms {
+    open = june_light(0.15, step / 10)
+    rig.shed.light = [open, open, 0.08 * open]
+    rig.run(100ms)
+    if rig.controller.stage() == :maintenance and open > 0.05 {
+      maintained += 100ms
+      if rig.shed.battery_volts() < 13.55 { sagged += 100ms }
+    }
+  }
+
+  expect maintained > 6h and sagged <= 2m
 }
 
 test "a cloud that brings the current under the tail current doesn't finish the charge" {
