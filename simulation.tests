@@ -553,6 +553,57 @@ test "it doesn't sag in maintenance on a dull June day with one section in shade
   expect maintained > 6h and sagged <= 2m
 }
 
+// Draws steady shade, down to a covered section, in which the panel's best gives 14.4 V at least
+// this current.
+fn draw_shade(seed: u32, least_amps: F64) -> Light {
+  var rng = random.new(seed)
+  loop {
+    open = 1.2 * (-3.0 * rng.float()).exp()
+    second = if rng.below(2) == 0 { open } else { open * (-6.0 * rng.float()).exp() }
+    light: Light = [open, second, open * (-6.0 * rng.float()).exp()]
+    if best_watts(light) * 0.96 / 14.4 >= least_amps { return light }
+  }
+}
+
+// Runs for half an hour from the start of topping.
+fn Rig.expect_to_be_held(edit self) {
+  var waited = 0s, sagged = 0s
+  while @controller.stage() == :fast {
+    @run(1s)
+    waited += 1s
+    expect waited < 30m
+  }
+
+  for _ in 0..30m / 100ms {
+    @run(100ms)
+    volts = if @controller.stage() == :maintenance { 13.6 } else { 14.4 }
+    if @shed.battery_volts() < volts - 0.05 { sagged += 100ms }
+  }
+
+  expect sagged <= 1m and @controller.stage() == :maintenance
+}
+
+test "in any steady shade that can hold a full battery at its voltage, it's held and finishes" (
+  seed: u32,
+  has_noise: Bool,
+  has_small_limit: Bool,
+) {
+  set_time_limit(120s)
+
+  // This is the current that each takes at its topping voltage. A sweep needs some to spare.
+  (battery_percent, amps) = each((99, 1.04), (100, 0.53))
+  settings = Settings { ..usual, max_current: if has_small_limit { 3_000 } else { 10_000 } }
+  light = draw_shade(seed, 1.25 * amps)
+  var rig = Rig.with_noise(if has_noise { 8 } else { 0 }, battery_percent, light, settings)
+  rig.expect_to_be_held()
+}
+
+test "so it is in weak light, where a covered section gives too little current to ease off on" {
+  (noise, light): (u8, Light) = each((8, [0.121, 0.121, 0.0004]), (0, [0.132, 0.132, 0.0006]))
+  var rig = Rig.with_noise(noise, 100, light)
+  rig.expect_to_be_held()
+}
+
 test "a cloud that brings the current under the tail current doesn't finish the charge" {
   var rig = Rig(88, [1.0; 3])
   rig.run(5m)
