@@ -6,7 +6,7 @@
 3. The converter stays off in the dark, and never runs for more than five minutes without current. In an hour of steady twilight, with no reading of 10 mA, it's on for at most 15 minutes.
 4. The hourly energy totals add up exactly to the daily figure.
 5. The pump is disconnected when the battery is low, and no plan overrides that.
-6. Shade doesn't leave the panel stuck on a false peak.
+6. Shade doesn't leave the panel stuck on a false peak. In steady shade, a battery that the panel can hold at its stage's voltage is held there, apart from brief dips.
 7. A control step is a few integer operations, and never crashes with the converter left running.
 8. With sensors within 8 mV and 8 mA, an evenly lit panel in steady or slowly changing light is never reported as shaded. A sweep counts only when its gain is more than those errors could explain.
 9. Real shade that costs several watts is reported, on dull days too. But rule 8 wins over counting faint shade, and a gain under a sixteenth isn't counted. Nor is one that rule 1 leaves no safe way to measure.
@@ -25,6 +25,7 @@
 - The charging voltages are corrected for temperature. The recharge voltage and the pump's aren't.
 - The current limit is on what goes into the battery, so the panel can supply the pump as well.
 - The converter is switched off 16 mA or 0.4% short of the current limit, whichever is more, or sooner if easing off could take the battery over it.
+- Once a limit has lowered the ratio, the converter uses any room that the battery has to go back up to where it was, before it follows the power again.
 - After a sweep, the converter goes back towards the peak in moves that the battery has room for. If it takes over 2.5 seconds to get between the peak and where it was before, it sweeps again in place of comparing the two, and counts no false peak.
 - The converter sweeps each time it starts. Reaching a limit ends a sweep.
 - A sweep is due after five minutes of running between sweeps, and then waits until the battery has been clear of its limits for ten seconds. The five minutes begin again when it sets out, or when any sweep reaches the highest ratio.

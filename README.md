@@ -126,6 +126,8 @@ A long sweep that finds nothing is taken for twilight. The next waits until the 
 ## What five minutes between sweeps cost
 Shade or a pump that changes faster than that can cost much of the harvest, sometimes over half. It puts the panel back on a false peak sooner than the sweeps can leave it.
 
+The sweeps themselves take the power away for a while, so a nearly full battery dips. If the panel's best is less than about a tenth over what holds the battery at its voltage, it can take minutes to recover from each, and the charge may have to finish by `max_topping_minutes`.
+
 ## How good the sensors have to be
 Each reading has to be within **8 mV and 8 mA** of the truth.
 
@@ -157,7 +159,7 @@ These hold for all readings, clock changes and rain delays, and all settings and
 - **It starts in the light,** when the panel is over 2 V above a battery that's clear of its limits. A rest puts that off for at most a minute of readings.
 
 ### Sweeps
-Which ratio a sweep goes back to is only tested. Staying on the highest peak isn't proved, and [REVIEWS.md](REVIEWS.md) has a case where the controller leaves it, and so doesn't finish a charge.
+Which ratio a sweep goes back to is only tested, and so is staying on the highest peak.
 - **Sweeps keep coming.** The way back from one takes under 16 minutes. Within five minutes and three steps of getting back, the converter is switched off for the next. A battery at a limit can put that off, but only until it has been clear for ten seconds.
 - **Every start is a sweep of the whole range.** It begins with the panel no lower than its idle voltage, and its ratio rises by at most about 3% a step. Only a limit, a failed reading, want of light or switching the pump off ends it early.
 - **The ratio doesn't leap.** Once the converter has run for three seconds, its ratio is never more than about 3% above its highest of the last three.
@@ -185,6 +187,7 @@ The rules about runs of steps are in [proved.stet](proved.stet).
 - That a cloud which arrives once a sweep is past the peak isn't reported as shade.
 - That real shade is left and counted, on dull days too, and that sensors inside their limit tell dusk from daylight.
 - That the simulated battery is held at its limits, is never over its current limit in steady light, and is never over a limit for two steps running.
+- That in drawn steady shade, with a quarter more power than a full battery needs, its charge finishes. In the half hour from the start of topping, it's over 50 mV under its stage's voltage for at most a minute.
 - That three seconds after the light or the watering changes, none of the controller's own moves takes the battery over its current limit, with covered sections and a nearly full battery too.
 - That a false peak is still left when a pump or passing shade brings the battery to its limit every few minutes.
 - That a simulated battery that's called charged is at least 97% full, in drawn cloud at 25 °C.

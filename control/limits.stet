@@ -35,7 +35,7 @@ pub fn judge(settings: Settings, target: Millivolts, reading: Reading) -> Verdic
 
   voltage_room = target - reading.battery_voltage
   current_room = settings.max_current - current_margin(settings) - reading.battery_current
-  room = min(voltage_room / millivolts_per_unit, current_room / milliamps_per_unit)
+  room = min(units_for(voltage_room, reading), current_room / milliamps_per_unit)
   if voltage_room >= 0 and current_room >= 0 { return :seek(1 + room) }
 
   // Under the current that's aimed for, the margin has room for any easing.
@@ -44,6 +44,18 @@ pub fn judge(settings: Settings, target: Millivolts, reading: Reading) -> Verdic
   } else {
     :ease(1 - room)
   }
+}
+
+// The units of ratio for this distance from the battery's target. A unit does less when the panel's
+// voltage is low, as it is with shaded sections bypassed. Moves that didn't grow to match would lag
+// behind a full battery, and swing it from over its target to well under.
+fn units_for(millivolts: Int, reading: Reading) -> Int {
+  (panel, battery) = (reading.panel_voltage, reading.battery_voltage)
+  if 4 * panel >= 9 * battery { return millivolts / millivolts_per_unit }
+  units = if 4 * panel >= 7 * battery { millivolts / 4 } else { millivolts / 2 }
+
+  // Any more easing than this could add more current than the margin has room for.
+  max(units, -voltage_margin / millivolts_per_unit)
 }
 
 // Whether lowering the ratio by `stride` could take the battery over its current limit. At worst,

@@ -22,6 +22,20 @@ test verdict_at {
   14_600, 9_953  => :stop  // Easing could add over 39 mA, and the reading could be 8 too low.
 }
 
+fn verdict_with_panel_at(panel_voltage: Millivolts, voltage: Millivolts) -> Verdict {
+  judge(usual, 14_400, Reading { ..sunny(voltage, 0), panel_voltage })
+}
+
+// Near the battery's target, moves are larger when the panel's voltage is low.
+test verdict_with_panel_at {
+  33_000, 14_376 => :seek(4)
+  30_000, 14_376 => :seek(7)
+  30_000, 14_424 => :ease(7)
+  24_000, 14_376 => :seek(13)
+  24_000, 14_600 => :ease(26)
+  16_000, 12_400 => :seek(76)
+}
+
 fn limit_at(voltage: Millivolts, current: SignedMilliamps) -> Limit? {
   reached(usual, 14_400, sunny(voltage, current))
 }

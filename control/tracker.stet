@@ -32,8 +32,12 @@ data Point { ratio: RunningRatio, sample: Sample }
 // `home` is where the tracker was before the sweep, if the converter was running.
 data Sweep { home: RunningRatio?, best: Point, curve: Curve }
 
-data Climb { is_rising: Bool = true, last_power: Microwatts = 0, hold_left: Size = 0 }
-  where hold_left <= hold_length
+data Climb {
+  is_rising: Bool = true,
+  last_power: Microwatts = 0,
+  hold_left: Size = 0,
+  eased_from: Ratio = 0,  // The highest ratio that met a limit, until the tracker is back there.
+} where hold_left <= hold_length
 
 // The light or the pump can change during a sweep, so what it found may now be too much for the
 // battery, or no longer the best. So the tracker feels its way back past home and the best ratio,
@@ -112,8 +116,9 @@ pub fn Tracker.step(edit self, verdict: Verdict, reading: Reading) -> Bool {
     :seek(max_stride) => return @seek(max_stride, reading)
     // There's power to spare, so this ends any sweep, and one that's due can wait.
     :ease(stride) if stride < @ratio and reading.has_panel_current() => {
+      eased_from = if @phase is :nudging(climb) { max(climb.eased_from, @ratio) } else { @ratio }
       @ratio -= stride
-      @phase = :nudging(Climb { hold_left: hold_length })
+      @phase = :nudging(Climb { hold_left: hold_length, eased_from })
       @steps_left = count_down(@steps_left)
     }
     :ease(_) | :stop => @stop()
@@ -221,10 +226,13 @@ fn Tracker.nudge(edit self, climb: Climb, reading: Reading, max_stride: Stride) 
   }
 
   power = reading.panel_power()
+  eased_from = if @ratio < climb.eased_from { climb.eased_from } else { 0 }
   is_rising = if @ratio == max_ratio {
     false
   } else if not reading.has_panel_current() {
     true
+  } else if eased_from > 0 {
+    true  // Easing may have gone down onto a ledge, where the slope leads to a false peak.
   } else if climb.hold_left > 0 and max_stride == 1 {
     true  // So small a nudge is lost in the readings, but the limit was only just above here.
   } else {
@@ -237,7 +245,8 @@ fn Tracker.nudge(edit self, climb: Climb, reading: Reading, max_stride: Stride) 
   // The end of the range can be the best point and yet on a steep slope, so leave it gently.
   stride = if @ratio == max_ratio { 1 } else { min(1 + @ratio / divisor, max_stride) }
   @ratio = if is_rising { min(@ratio + stride, max_ratio) } else { max(@ratio - stride, 1) }
-  @phase = :nudging(Climb { is_rising, last_power: power, hold_left: count_down(climb.hold_left) })
+  hold_left = count_down(climb.hold_left)
+  @phase = :nudging(Climb { is_rising, last_power: power, hold_left, eased_from })
   @steps_left = count_down(@steps_left)
 }
 
