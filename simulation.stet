@@ -23,16 +23,22 @@ pub type Brightness = panel.Brightness
 pub type Light = panel.Light
 pub type Percent = Int where 0 <= it <= 100
 
+// What the pump draws for some steps each time it starts, in place of its usual 4 A. If `fades`,
+// the current falls evenly to that.
+pub data Surge { amps: F64, steps: Size, fades: Bool = false }
+
 // Set the public fields between steps, to make the weather and do the watering. The pump runs while
 // `is_watering` and its switch are both on, so leave that true for a controller that has a plan.
 pub type Shed {
   pub light: Light = [0.0; 3],
   pub battery_temperature: Celsius = 25,
   pub is_watering: Bool = false,
+  pub pump_surge: Surge? = none,
   pub sensor_noise: u8 = 0,  // Each reading is out by up to this many millivolts or milliamps.
   battery: Battery,
   ratio: Ratio = 0,
   is_pump_connected: Bool = true,
+  surged_steps: Size = 0,  // Since the pump last started.
   panel_volts: F64 = 0.0,
   panel_amps: F64 = 0.0,
   day: Int = 1,
@@ -62,7 +68,7 @@ fn Shed.advance(edit self) {
   @step_of_day = (@step_of_day + 1) % steps_per_day
   if @step_of_day == 0 { @day = @day +% 1 }  // A day's number only has to change at midnight.
 
-  used = if @is_watering and @is_pump_connected { pump_amps } else { 0.0 }
+  used = @run_pump()
   var supplied = 0.0
   @panel_volts = panel.volts_at(@light, 0.0)
   @panel_amps = 0.0
@@ -82,6 +88,20 @@ fn Shed.advance(edit self) {
   }
 
   @battery.pass(supplied - used, 1.0 / F64(solar.steps_per_second), F64(@battery_temperature))
+}
+
+// Returns the amps that the pump draws in this step.
+fn Shed.run_pump(edit self) -> F64 {
+  if not (@is_watering and @is_pump_connected) {
+    @surged_steps = 0
+    return 0.0
+  }
+
+  surge = @pump_surge else return pump_amps
+  if @surged_steps >= surge.steps { return pump_amps }
+  faded = if surge.fades { F64(@surged_steps) / F64(surge.steps) } else { 0.0 }
+  @surged_steps += 1
+  surge.amps + (pump_amps - surge.amps) * faded
 }
 
 pub Shed is Board {

@@ -739,6 +739,21 @@ test "nor does a rain delay, even one so short that the next watering starts at 
   rig.expect_no_overshoot(2m)
 }
 
+test "the shed's pump surges each time it starts, if it's given a surge" {
+  (surge, drawn): (Surge?, List<F64>) = each(
+    (none, [4.0, 4.0, 4.0]),
+    (Surge { amps: 12.0, steps: 2 }, [12.0, 12.0, 4.0]),
+    (Surge { amps: 12.0, steps: 2, fades: true }, [12.0, 8.0, 4.0]),
+  )
+  var rig = Rig.quiet(10_000, [0.0; 3])
+  rig.shed.pump_surge = surge
+  for amps in drawn + [0.0] + drawn {
+    rig.shed.is_watering = amps > 0.0
+    rig.run(100ms)
+    expect rig.shed.battery_amps() == -amps
+  }
+}
+
 // A rig with a nearly full battery, whose sensors were out for all of yesterday's ten minutes.
 fn Rig.owing(max_current: Milliamps, light: Light) -> Rig {
   var rig = Rig(100, light, Settings { max_current, tail_current: 200 })
