@@ -754,6 +754,24 @@ test "the shed's pump surges each time it starts, if it's given a surge" {
   }
 }
 
+test "a pump that surges as it starts doesn't overload the battery, or lose any watering" {
+  (max_current, surge) = each(
+    (3_000, Surge { amps: 12.0, steps: 20 }),
+    (1_000, Surge { amps: 12.0, steps: 10 }),
+    (1_000, Surge { amps: 12.0, steps: 10, fades: true }),
+    (10_000, Surge { amps: 20.0, steps: 20 }),
+  )
+  var rig = Rig.with_noise(0, 50, [1.0; 3], Settings { max_current, tail_current: 400 })
+  rig.shed.pump_surge = surge
+  rig.follow([watering(0, 2, 1)])
+  for step in 1..=3_000 {
+    rig.expect_no_overshoot(100ms)
+    expect rig.shed.is_pump_connected == (1_200 <= step < 1_800)
+  }
+
+  if max_current == 3_000 { expect rig.controller.today().energy >= 3_700 }
+}
+
 // A rig with a nearly full battery, whose sensors were out for all of yesterday's ten minutes.
 fn Rig.owing(max_current: Milliamps, light: Light) -> Rig {
   var rig = Rig(100, light, Settings { max_current, tail_current: 200 })
