@@ -772,6 +772,51 @@ test "a pump that surges as it starts doesn't overload the battery, or lose any 
   if max_current == 3_000 { expect rig.controller.today().energy >= 3_700 }
 }
 
+// The ways in which a controller switches its pump on.
+type PumpStart = first_step | reconnected | planned | making_up
+
+test "nor does any surge of up to two seconds, however the controller starts the pump" (
+  max_current: MaxCurrent,
+  seed: u32,
+) {
+  set_time_limit(120s)
+  var rng = random.new(seed)
+  settings = Settings { max_current, tail_current: 200 }
+  open = 0.2 + rng.float()
+  light: Light = [open, open, open * min(2.0 * rng.float(), 1.0)]
+  var rig = Rig.with_noise(u8(8 * rng.below(2)), rng.between(40, 100), light, settings)
+  match each(PumpStart.all) {
+    :first_step => {}
+    :reconnected => {
+      rig = Rig.with_noise(0, 100, light, settings)
+      for _ in 0..50 { _ = rig.controller.step(Time { day: 1, minute: 0 }, none) }
+    }
+    :planned => {
+      // The light comes, and a sweep begins, at any time before the pump starts.
+      rig.follow([watering(0, 1, 1)])
+      rig.shed.light = [0.0; 3]
+      rig.run(1m - rng.between(1, [30, 150, 600][rng.below(3)]) * 100ms)
+      rig.shed.light = light
+    }
+    :making_up => rig = Rig.owing(max(max_current, 1_000), light)
+  }
+
+  rig.shed.is_watering = true
+  rig.shed.pump_surge = Surge {
+    amps: 4.0 + 56.0 * rng.float(),
+    steps: rng.between(1, 20),
+    fades: rng.below(2) == 0,
+  }
+
+  for _ in 0..20m / 100ms {
+    if rig.controller.drive().is_pump_connected { break }
+    rig.expect_no_overshoot(100ms)
+  }
+
+  expect rig.controller.drive().is_pump_connected
+  rig.expect_no_overshoot(20s)
+}
+
 // A rig with a nearly full battery, whose sensors were out for all of yesterday's ten minutes.
 fn Rig.owing(max_current: Milliamps, light: Light) -> Rig {
   var rig = Rig(100, light, Settings { max_current, tail_current: 200 })
