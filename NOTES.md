@@ -1,7 +1,7 @@
 # Notes
 
 ## Rules that always hold
-1. The battery's voltage and current limits always come before more power. Once the light and the watering have been steady for three seconds, nothing that the controller does takes the battery over its current limit. Its own starting or stopping of the pump never does.
+1. The battery's voltage and current limits always come before more power. Once the light and the watering have been steady for three seconds, nothing that the controller does takes the battery over its current limit. Its own stopping of the pump never does, and nor does its starting of one whose surge is over within two seconds.
 2. A passing cloud never finishes a charge, and time that the battery spends more than 50 mV under its topping voltage never counts towards one.
 3. The converter stays off in the dark, and never runs for more than five minutes without current. In an hour of steady twilight, with no reading of 10 mA, it's on for at most 15 minutes.
 4. The hourly energy totals add up exactly to the daily figure.
@@ -34,6 +34,7 @@
 - After a long sweep that found nothing, sweeps get only ten seconds for a while: 24 times as long as it ran beyond its own ten, and at most an hour. That wait ends early at a reading of 10 mA, or when the light has grown.
 - The light has grown when the idle panel is over 200 mV above its lowest since the last long sweep or the last such rise.
 - Switching the pump off, to protect the battery or because watering is over, switches a running converter off for that step, so it sweeps again.
+- For 2.1 seconds after the pump is switched on, the converter rises only by its smallest moves. It's switched off for a step, and so sweeps again, whenever the panel's whole power is more than the battery's current limit has room for. Without a plan, a new controller's first step counts as switching it on.
 - A good battery reading takes back only one low one, so a battery that's mostly low loses the pump too.
 - A new controller begins in fast charging with the protection allowing the pump. Nothing is saved across a restart, not even the watering that's owed or a rain delay.
 - The report blames the current limit only if the battery is near it, and the converter has had to back off in the last ten seconds.

@@ -52,6 +52,8 @@ Numbers are in millivolts, milliamps, °C and milliwatt-hours. The other [settin
 
 To drive your own hardware, provide the `Board` port, as [simulation.stet](simulation.stet) does. Take **ten steps a second**, since delays and energy are counted in steps. The battery's current and the idle panel's voltage have to settle within a step, and one unit of ratio has to change it by well under 128 mA, or it can overshoot a small limit and trip the converter. The simulated 200 W panel gives about 60.
 
+**The pump's starting surge has to be over within two seconds.** The converter holds back for that long whenever the controller switches the pump on. A longer surge, or one that a separate timer starts, can take the battery over its current limit for a step as it ends. The simulated pump has none unless you set one, as in `shed.pump_surge = simulation.Surge { amps: 12.0, steps: 20 }`.
+
 To finish its charge, a full battery has to take at least 10 mA at its topping voltage. One that takes less, and draws under 10 mA from the panel, stays in topping past `max_topping_minutes` for as long as that lasts.
 
 | Call | What it does |
@@ -161,13 +163,14 @@ These hold for all readings, clock changes and rain delays, and all settings and
 ### Sweeps
 Which ratio a sweep goes back to is only tested, and so is staying on the highest peak.
 - **Sweeps keep coming.** The way back from one takes under 16 minutes. Within five minutes and three steps of getting back, the converter is switched off for the next. A battery at a limit can put that off, but only until it has been clear for ten seconds.
-- **Every start is a sweep of the whole range.** It begins with the panel no lower than its idle voltage, and its ratio rises by at most about 3% a step. Only a limit, a failed reading, want of light or switching the pump off ends it early.
+- **Every start is a sweep of the whole range.** It begins with the panel no lower than its idle voltage, and its ratio rises by at most about 3% a step. Only a limit, a failed reading, want of light, switching the pump off or the allowance for its surge ends it early.
 - **The ratio doesn't leap.** Once the converter has run for three seconds, its ratio is never more than about 3% above its highest of the last three.
 - **A counted false peak had a ledge, and a real gain.** The day's count rises at most once for each sweep, and only if that sweep's readings show a ledge, and the panel's power has just risen. Errors of up to 8 mV and 8 mA can't fake that rise, or put a ledge in a curve that has none. Changing light can do both. That the count ever rises is only tested.
 
 ### The pump
 - **The protection disconnects the pump** after five seconds of a low or unreadable battery, or once such readings are five seconds ahead of the others, and only ever on such a reading. It allows the pump again after an unbroken minute at `pump_on_voltage`, and no sooner. No plan overrides that, and without a plan the switch is on whenever it's allowed.
 - **The pump's current isn't left to the battery.** Any step that switches the pump off switches a running converter off too. `tick` sets the converter first, but that order is neither proved nor tested.
+- **The converter doesn't feed a surge.** For at least two seconds after the controller switches the pump on, and at most three, a running converter is switched off in any step that finds the panel giving more power than the battery alone has room for. That this keeps the battery under its limit is only tested.
 - **The watering adds up.** At every step, the record's owed from before plus planned is exactly its watered on time, made up, given up and still owed together. The switch has been on for exactly the time watered on time and made up, and each day begins owing what the last still owed.
 - **Making up draws on the battery for at most a minute a try.** No more than 60 seconds of a try's readings fail or show it discharging, and every try follows five unbroken minutes of spare sun with the pump off.
 - **The pump's switch is off at every step of a rain delay,** and no watering is left owed or waiting. A delay that isn't replaced is recorded for exactly its hours from the next step, whatever the clock does.
@@ -193,7 +196,7 @@ The rules about runs of steps are in [proved.stet](proved.stet).
 - That a simulated battery that's called charged is at least 97% full, in drawn cloud at 25 °C.
 - That a minute under the recharge voltage begins a new fast charge, and nothing less does.
 - When a watering falls due and how long it lasts, what's owed or given up, what a rain delay skips, and when making up begins and ends. These are compared with a [plain model](watering_model.tests), on drawn plans, readings and clock changes, with and without delays.
-- That the controller's own starting and stopping of the pump, for rain too, never takes the simulated battery over its current limit. The simulated pump draws a steady 4 A, with no surge as it starts.
+- That the controller's own starting and stopping of the pump, for rain too, never takes the simulated battery over its current limit. The simulated pump draws 4 A, and its starts are tried with drawn surges of up to 60 A and two seconds.
 - That the pump rides through its motor's start.
 - The report's text, including that its printed figures add up, and which settings and plans are refused.
 

@@ -19,12 +19,13 @@ fn apply(edit controller: Controller, input: Input) -> Drive {
   controller.step(input.time, input.sensed)
 }
 
-// One step: the outputs, the stage and the battery's protection that were in force, what the
-// sensors showed, and the stage that this led to.
+// One step: the outputs, the stage, the battery's protection and any allowance for a surge that
+// were in force, what the sensors showed, and the stage that this led to.
 pub data Step {
   drive: Drive,
   stage_before: Stage,
   was_pump_allowed: Bool,
+  was_pump_starting: Bool,
   sensed: Reading?,
   stage: Stage,
 }
@@ -33,8 +34,10 @@ fn take_step(edit controller: Controller, input: Input) -> Step {
   drive = controller.drive()
   stage_before = controller.stage()
   was_pump_allowed = controller.pump.is_connected
+  was_pump_starting = controller.surge_left > 0
   _ = apply(edit controller, input)
-  Step { drive, stage_before, was_pump_allowed, sensed: input.sensed, stage: controller.stage() }
+  stage = controller.stage()
+  Step { drive, stage_before, was_pump_allowed, was_pump_starting, sensed: input.sensed, stage }
 }
 
 // How many of the latest steps pass a test, without a break.
@@ -512,13 +515,14 @@ pub fn run_sweep(edit controller: Controller, first: Input, inputs: [Input]) -> 
   spec battery = old controller.settings
 
   // Every start is a sweep, and it goes on for as long as there's light and room in the battery,
-  // right up to the highest ratio. Only switching the pump off ends it sooner.
+  // right up to the highest ratio. Only starting or stopping the pump ends it sooner.
   claim if result.last() is some(last) {
     if controller.tracker.is_sweeping() {
       result.size == inputs.size
     } else {
       last.drive.ratio == 9_500
         or not has_light_and_room(battery, last)
+        or may_feed_surge(battery, last)
         or (last.drive.is_pump_connected and not is_pump_on(controller))
     }
   } else {
@@ -544,6 +548,7 @@ pub fn run_sweep(edit controller: Controller, first: Input, inputs: [Input]) -> 
     step = take_step(edit controller, input)
     prove if step.drive.ratio < 9_500 and has_light_and_room(battery, step) {
       controller.tracker.is_sweeping()
+        or may_feed_surge(battery, step)
         or (step.drive.is_pump_connected and not is_pump_on(controller))
     }
 
@@ -580,6 +585,10 @@ spec fn has_light_and_room(battery: Settings, step: Step) -> Bool {
     and reading.panel_current >= 10
     and solar.may_run(battery, step.stage, reading)
     and not is_at_limit(battery, step)
+}
+
+spec fn may_feed_surge(battery: Settings, step: Step) -> Bool {
+  step.was_pump_starting and step.sensed is some(reading) and solar.needs_pump(battery, reading)
 }
 
 spec fn is_small_rise(before: Drive, after: Drive) -> Bool {

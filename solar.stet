@@ -23,6 +23,9 @@ import ./harvest/report
 pub const steps_per_second = units.steps_per_second
 pub const ratio_scale = units.ratio_scale
 
+// A motor's starting surge may last two seconds, and the readings may lag it by a step.
+const surge_length = 2 * steps_per_second + 1
+
 pub type Millivolts = units.Millivolts
 pub type Milliamps = units.Milliamps
 pub type SignedMilliamps = units.SignedMilliamps
@@ -62,8 +65,11 @@ pub type Controller {
   internal readonly pump: PumpSwitch = PumpSwitch.new(),  // The battery's protection.
   internal readonly scheduler: Scheduler? = none,
   is_pump_on: Bool = true,
+  // The readings that may still show the pump's surge. Without a plan, the first step starts it.
+  internal readonly surge_left: Size = surge_length,
   meter: Meter = Meter.new(),
 }
+  claim @settings.max_current >= 500
   claim @settings.max_voltage >= settings.voltage_margin
   claim @settings.pump_off_voltage < @settings.pump_on_voltage
   claim @settings.max_topping_minutes > 0
@@ -83,6 +89,8 @@ pub fn Controller.new(battery: Settings) -> Controller fails BadSettings {
     result.scheduler is none and result.drive().is_pump_connected
   }
 
+  claim if succeeds { 20 < result.surge_left <= 30 }
+
   battery.validate()
   Controller { settings: battery }
 }
@@ -99,7 +107,13 @@ pub fn Controller.with_plan(battery: Settings, waterings: [Watering]) -> Control
   schedule = Scheduler(Plan(waterings))
   var record = Meter.new()
   record.record_watering(schedule.today)
-  Controller { settings: battery, scheduler: schedule, is_pump_on: false, meter: record }
+  Controller {
+    settings: battery,
+    scheduler: schedule,
+    is_pump_on: false,
+    surge_left: 0,
+    meter: record,
+  }
 }
 
 // Puts off watering for 0 to 72 hours from the next step, in place of any earlier delay.
@@ -188,6 +202,18 @@ pub fn Controller.step(edit self, time: Time, sensed: Reading?) -> Drive {
     (old self).drive().ratio == 0 or result.ratio == 0
   }
 
+  // Switching the pump on, and nothing else, allows for a surge in the next two to three seconds.
+  claim if result.is_pump_connected and not (old self).drive().is_pump_connected {
+    20 <= @surge_left <= 30
+  } else {
+    @surge_left == max(old @surge_left - 1, 0)
+  }
+
+  // In that time, the converter runs on only if the battery could take all of its power.
+  claim if old @surge_left > 0 and (old self).drive().ratio > 0 and result.ratio > 0 {
+    sensed is some(reading) and not needs_pump(@settings, reading)
+  }
+
   // Topping begins only when the panel brings the battery up to its voltage.
   claim if @stage() == :topping and (old self).stage() != :topping {
     (old self).drive().ratio > 0 and sensed is some(reading) and is_topping_up(@settings, reading)
@@ -209,13 +235,14 @@ pub fn Controller.step(edit self, time: Time, sensed: Reading?) -> Drive {
     result.ratio > 0
   }
 
-  // With those and some current, a sweep goes on, unless this step switches the pump off.
+  // With those and some current, a sweep goes on, unless the pump's start or stop ends it.
   claim if sensed is some(reading)
       and (old self).is_mid_sweep()
       and reading.panel_current >= 10
       and may_run(@settings, @stage(), reading)
       and not is_over_target(@settings, @stage(), reading) {
     @tracker.is_sweeping()
+      or (old @surge_left > 0 and needs_pump(@settings, reading))
       or ((old self).drive().is_pump_connected and not result.is_pump_connected)
   }
 
@@ -223,7 +250,8 @@ pub fn Controller.step(edit self, time: Time, sensed: Reading?) -> Drive {
   // shows.
   claim meter.is_recorded(old @meter, @meter, time, drawn_power((old self).drive(), sensed))
 
-  was_feeding_pump = @tracker.ratio > 0 and @is_pump_on
+  was_pump_on = @is_pump_on
+  was_feeding_pump = @tracker.ratio > 0 and was_pump_on
   @pump.step(@settings, sensed?.battery_voltage)
   var entry = Entry { power: 0, activity: :no_reading, is_pump_connected: @pump.is_connected }
   if sensed is some(reading) {
@@ -248,6 +276,7 @@ pub fn Controller.step(edit self, time: Time, sensed: Reading?) -> Drive {
 
   // The pump's share could be too much for the battery, so the converter starts again from nothing.
   if was_feeding_pump and not @is_pump_on { @tracker.stop() }
+  @surge_left = if @is_pump_on and not was_pump_on { surge_length } else { max(@surge_left - 1, 0) }
   @drive()
 }
 
@@ -267,7 +296,12 @@ fn Controller.charge_battery(edit self, reading: Reading, edit entry: Entry) {
     return
   }
 
-  verdict = limits.judge(@settings, target, reading)
+  verdict = if @surge_left > 0 {
+    limits.judge_in_surge(@settings, target, reading, entry.power)
+  } else {
+    limits.judge(@settings, target, reading)
+  }
+
   entry.left_false_peak = @tracker.step(verdict, reading)
   is_held_back = verdict is not :seek(_) or @tracker.has_eased_lately()
   entry.activity = activity_at(limits.reached(@settings, target, reading), is_held_back)
@@ -307,8 +341,16 @@ internal spec fn may_run(battery: Settings, stage: Stage, reading: Reading) -> B
 
 internal spec fn is_over_target(battery: Settings, stage: Stage, reading: Reading) -> Bool {
   reading.battery_voltage > target_voltage(battery, stage, reading)
-    or reading.battery_current
-      > min((battery.max_current * 31).ceil_div(32), battery.max_current - 128)
+    or reading.battery_current > aimed_current(battery)
+}
+
+spec fn aimed_current(battery: Settings) -> Int {
+  min((battery.max_current * 31).ceil_div(32), battery.max_current - 128)
+}
+
+// Whether the panel is giving more power than the battery alone is meant to take.
+internal spec fn needs_pump(battery: Settings, reading: Reading) -> Bool {
+  reading.panel_voltage * reading.panel_current > aimed_current(battery) * reading.battery_voltage
 }
 
 internal spec fn is_at_topping_voltage(battery: Settings, reading: Reading) -> Bool {

@@ -5,7 +5,7 @@
 // above the second, the converter is switched off.
 
 import ./settings { Settings, voltage_margin }
-import ./units { Milliamps, Millivolts, Reading, max_error, ratio_scale }
+import ./units { Microwatts, Milliamps, Millivolts, Reading, max_error, ratio_scale }
 
 // One unit of ratio for this much distance from a limit. Where its curve is steepest, a 200 W panel
 // gives a 12 V battery about 60 mA more for each unit, so one move doesn't use up all the headroom.
@@ -34,7 +34,7 @@ pub fn judge(settings: Settings, target: Millivolts, reading: Reading) -> Verdic
   }
 
   voltage_room = target - reading.battery_voltage
-  current_room = settings.max_current - current_margin(settings) - reading.battery_current
+  current_room = aimed_current(settings) - reading.battery_current
   room = min(units_for(voltage_room, reading), current_room / milliamps_per_unit)
   if voltage_room >= 0 and current_room >= 0 { return :seek(1 + room) }
 
@@ -44,6 +44,22 @@ pub fn judge(settings: Settings, target: Millivolts, reading: Reading) -> Verdic
   } else {
     :ease(1 - room)
   }
+}
+
+// The verdict while the pump's motor may be surging. The room that a surge makes can be gone by the
+// next step, so the battery has to be able to take all the power that's `drawn` from the panel.
+pub fn judge_in_surge(
+  settings: Settings,
+  target: Millivolts,
+  reading: Reading,
+  drawn: Microwatts,
+) -> Verdict {
+  // Easing would end a sweep at a limit that the pump is about to lift, perhaps on a false peak.
+  if drawn > aimed_current(settings) * reading.battery_voltage { return :stop }
+
+  // The surge pulls the battery's voltage down too, so that can't say how far to move.
+  verdict = judge(settings, target, reading)
+  if verdict is :seek(_) { :seek(1) } else { verdict }
 }
 
 // The units of ratio for this distance from the battery's target. A unit does less when the panel's
@@ -81,6 +97,8 @@ pub fn reached(settings: Settings, target: Millivolts, reading: Reading) -> Limi
 
   none
 }
+
+fn aimed_current(settings: Settings) -> Int { settings.max_current - current_margin(settings) }
 
 // How far under the limit to aim, so that neither ripple nor the smallest nudge switches the
 // converter off.
