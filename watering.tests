@@ -138,6 +138,64 @@ test "a watering falls due again each day, even at midnight" {
   expect plot.runs == [(0s, 1m), (23h + 50m, 24h + 1m)]
 }
 
+// Takes one step whose clock shows the next day's number.
+fn Plot.slip_a_day(edit self) {
+  @clock += 24h
+  @until(@clock + 100ms, night)
+  @clock -= 24h
+}
+
+test "a wrong or flickering day number doesn't repeat a watering" {
+  (from, slips) = each((6h + 10s, 1), (6h, 10))
+  var plot = Plot()
+  plot.until(from, night)
+  for _ in 0..slips {
+    plot.slip_a_day()
+    plot.until(plot.clock + 100ms, night)
+  }
+
+  plot.until(48h, night)
+  expect plot.runs == [(6h, 6h + 30m), (20h, 20h + 15m), (30h, 30h + 30m), (44h, 44h + 15m)]
+  expect plot.times() == [0s, 45m, 45m, 0s, 0s, 0s]
+}
+
+test "a watering can fall due again after exactly 12 hours" {
+  var plot = Plot()
+  plot.until(18h, night)
+  plot.clock = 30h
+  plot.until(31h, night)
+  expect plot.runs == [(6h, 6h + 30m), (18h, 18h + 30m)]
+}
+
+test "any sooner, it's skipped for that day, and is neither planned nor owed" {
+  set_at = each(17h, 18h - 100ms)
+  var plot = Plot()
+  plot.until(set_at, night)
+  plot.clock = 30h
+  plot.until(48h, night)
+  expect plot.runs == [(6h, 6h + 30m), (set_at + 14h, set_at + 14h + 15m)]
+  expect plot.times() == [0s, 15m, 15m, 0s, 0s, 0s]
+}
+
+test "a watering that's skipped as too soon doesn't restart the 12 hours" {
+  var plot = Plot()
+  plot.until(17h, night)
+  plot.clock = 30h
+  plot.until(31h, night)
+  plot.clock = 54h
+  plot.until(55h, night)
+  expect plot.runs == [(6h, 6h + 30m), (18h, 18h + 30m)]
+}
+
+test "one that falls due in a rain delay does start them" {
+  var plot = Plot()
+  plot.rain_at(5h + 30m, hours: 1)
+  plot.until(17h, night)
+  plot.clock = 30h
+  plot.until(31h, night)
+  expect plot.runs.is_empty() and plot.times() == [0s; 6]
+}
+
 test "the converter is stopped when the pump is, but not when an idle pump is forbidden" {
   var plot = Plot([watering(0, 0, 1)])
   plot.until(1m, spare)
