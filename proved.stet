@@ -4,6 +4,7 @@
 must not panic
 
 import ./control/curve { Sample }
+import ./control/plan { Slot }
 import ./solar {
   Controller, Drive, Millivolts, Ratio, Reading, Settings, Stage, Time, WateringSteps,
 }
@@ -250,6 +251,30 @@ pub fn run_planned_step(edit controller: Controller, input: Input) -> WateringSt
 
   _ = apply(edit controller, input)
   watering(controller)
+}
+
+// Runs from any moment for up to 12 hours. Returns the steps that were recorded as planned, which
+// are all that's watered on time or comes to be owed.
+pub fn run_half_a_day(edit controller: Controller, inputs: [Input]) -> Int {
+  proved require has_plan(controller) and inputs.size <= 12 * 36_000
+
+  // Beyond what was already due, each watering whose minute the clock shows comes at most once.
+  claim old controller.scheduler is some(before)
+    and result <= before.due_steps + before.plan.slots.sum(slot => steps_if_shown(slot, inputs))
+
+  var planned = 0
+  for input in inputs {
+    before = watering(controller).planned
+    _ = apply(edit controller, input)
+    is_new_day = controller.today().steps == 1
+    planned += watering(controller).planned - if is_new_day { 0 } else { before }
+  }
+
+  planned
+}
+
+spec fn steps_if_shown(slot: Slot, inputs: [Input]) -> Int {
+  if inputs.any(input => input.time.minute == slot.start) { slot.steps } else { 0 }
 }
 
 // Runs from any moment for as long as each step is made up. Returns how many of the readings that
