@@ -14,6 +14,7 @@
 11. No try at making up discharges the battery for over a minute.
 12. The pump's switch is off at every step of a rain delay.
 13. A rain delay that isn't replaced lasts exactly its hours, counted in steps, whatever the clock does.
+14. No watering falls due twice within 12 hours, counted in steps, whatever the clock does.
 
 ## Other rules
 - Light changes slowly if it moves the panel's current by no more than 20 mA a minute. A sweep allows for that much, so one that a battery limit slows down needs deeper shade to count.
@@ -43,7 +44,7 @@
 
 ## Rules for a plan
 - A plan has one to four daily waterings, each at least a minute long, that don't overlap or run past midnight. An empty one is refused, since taking it for no plan would leave the pump on.
-- A watering falls due at the day's first step whose clock shows its starting minute, lasts its whole length in steps, and follows any that's under way. Its day is the record's, so it can fall due again after any change of the day number, or 48 hours of a stopped clock.
+- A watering falls due at the day's first step whose clock shows its starting minute, lasts its whole length in steps, and follows any that's under way. Its day is the record's, so once its 12 hours are up, it can fall due again after any change of the day number, or 48 hours of a stopped clock. Each of a plan's waterings has its own 12 hours.
 - A step of it that the protection prevents is owed, up to the length of one day's plan, and beyond that is given up.
 - Making up begins when time is owed, the protection allows it, and there have just been five unbroken minutes of spare sun with the pump off. A failed reading breaks those minutes. They count while the protection or a rain delay has the pump off too.
 - It stops when nothing is owed, a planned watering begins, the protection disconnects the pump, or 60 seconds of the try's readings have failed or shown the battery discharging. A try's readings are those taken with its pump on, and even 1 mA out is discharging.

@@ -64,7 +64,7 @@ To finish its charge, a full battery has to take at least 10 mA at its topping v
 | `tick()` | Reads the `Board`, takes a step, and sets the ratio and the pump's switch. |
 | `step(time, reading)` | The same without a port. It returns the ratio, out of 10,000, and the switch. Set the ratio first. |
 | `stage()` | Returns `:fast`, `:topping` or `:maintenance`. |
-| `today()`, `take_finished_day()` | Return the record of the day so far, and of the day that has just ended. |
+| `today()`, `take_finished_day()` | Return the record of the day so far, and of the day that has just ended. **A finished day is lost if another ends before it's taken,** which one wrong day number can do in two steps. |
 | `solar.daily_report(day)` | Puts a record into words. |
 
 ## Water to a plan
@@ -85,7 +85,9 @@ fn main() {
 
 A plan has one to four daily waterings, in any order, and `start` is in minutes after midnight. Each lasts at least a minute, and they can't overlap or run past midnight. Take away any separate timer, since one that stops the pump in sunshine overloads the battery for a step.
 
-A watering falls due at the day's first step whose clock shows its starting minute. So setting the clock back doesn't repeat it that day, and **it's skipped if the controller never sees that minute**. A skipped one is neither planned nor owed. Any change of the day's number begins a new day, so setting the clock back across midnight can repeat one. Once it's due, a watering lasts its whole length whatever the clock does, after any that's under way.
+A watering falls due at the day's first step whose clock shows its starting minute. So setting the clock back doesn't repeat it that day, and **it's skipped if the controller never sees that minute**. A skipped one is neither planned nor owed. Once it's due, a watering lasts its whole length whatever the clock does, after any that's under way.
+
+Any change of the day's number begins a new day, even a wrong one. But **a watering never falls due within 12 hours of when it last did,** counted in steps, in a rain delay or not. One that would is skipped for that day, is neither planned nor owed, and doesn't restart the 12 hours. A restart forgets them.
 
 The battery's protection always wins. What it prevents is owed, up to the length of one day's plan, and the rest is given up. A restart forgets what's owed.
 
@@ -172,6 +174,7 @@ Which ratio a sweep goes back to is only tested, and so is staying on the highes
 - **The pump's current isn't left to the battery.** Any step that switches the pump off switches a running converter off too. `tick` sets the converter first, but that order is neither proved nor tested.
 - **The converter doesn't feed a surge.** For at least two seconds after the controller switches the pump on, and at most three, a running converter is switched off in any step that finds the panel giving more power than the battery alone has room for. That this keeps the battery under its limit is only tested.
 - **The watering adds up.** At every step, the record's owed from before plus planned is exactly its watered on time, made up, given up and still owed together. The switch has been on for exactly the time watered on time and made up, and each day begins owing what the last still owed.
+- **A wrong clock can't flood the plot.** In any 12 hours of steps, no more is recorded as planned than what was already due, and one of each watering whose starting minute the clock showed.
 - **Making up draws on the battery for at most a minute a try.** No more than 60 seconds of a try's readings fail or show it discharging, and every try follows five unbroken minutes of spare sun with the pump off.
 - **The pump's switch is off at every step of a rain delay,** and no watering is left owed or waiting. A delay that isn't replaced is recorded for exactly its hours from the next step, whatever the clock does.
 - **A rain delay is accepted just when there's a plan and it's 0 to 72 hours.** Until the next step, asking changes only how much delay is left. A refusal changes nothing.
@@ -195,7 +198,7 @@ The rules about runs of steps are in [proved.stet](proved.stet).
 - That a false peak is still left when a pump or passing shade brings the battery to its limit every few minutes.
 - That a simulated battery that's called charged is at least 97% full, in drawn cloud at 25 °C.
 - That a minute under the recharge voltage begins a new fast charge, and nothing less does.
-- When a watering falls due and how long it lasts, what's owed or given up, what a rain delay skips, and when making up begins and ends. These are compared with a [plain model](watering_model.tests), on drawn plans, readings and clock changes, with and without delays.
+- When a watering falls due and how long it lasts, what's owed or given up, what a rain delay or the 12 hours skip, and when making up begins and ends. These are compared with a [plain model](watering_model.tests), on drawn plans, readings and clock changes, with and without delays.
 - That the controller's own starting and stopping of the pump, for rain too, never takes the simulated battery over its current limit. The simulated pump draws 4 A, and its starts are tried with drawn surges of up to 60 A and two seconds.
 - That the pump rides through its motor's start.
 - The report's text, including that its printed figures add up, and which settings and plans are refused.

@@ -263,7 +263,20 @@ pub fn run_half_a_day(edit controller: Controller, inputs: [Input]) -> Int {
     and result <= before.due_steps + before.plan.slots.sum(slot => steps_if_shown(slot, inputs))
 
   var planned = 0
-  for input in inputs {
+  for done, input in inputs {
+    // Each watering that has fallen due in the run can't do so again before its end.
+    invariant old controller.scheduler is some(first)
+      and controller.scheduler is some(now)
+      and now.plan == first.plan
+      and planned + now.due_steps
+        <= first.due_steps + [0, 1, 2, 3].sum(at => {
+          if now.gaps_left[at] > 432_000 - done {
+            steps_if_shown(now.plan.slots[at], inputs)
+          } else {
+            0
+          }
+        })
+
     before = watering(controller).planned
     _ = apply(edit controller, input)
     is_new_day = controller.today().steps == 1

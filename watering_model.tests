@@ -8,7 +8,8 @@ type Model {
   plan: List<Watering>,
   day: Int = 0,
   seen_minutes: Set<Int> = Set(),
-  queue: List<Int> = [],  // The steps left of each watering that has fallen due.
+  last_due: Map<Int, Duration> = Map(),  // By the watering's start.
+  queue: List<Int> = [],                 // The steps left of each watering that has fallen due.
   times: WateringSteps = WateringSteps {},
   is_on: Bool = false,
   spare_readings: Int = 0,
@@ -43,7 +44,10 @@ fn Model.read_clock(edit self, time: Time) {
   if @seen_minutes.has(time.minute) { return }
   @seen_minutes.add(time.minute)
   for watering in @plan {
-    if watering.start == time.minute and not is_delayed { @queue.push(watering.minutes * 600) }
+    if watering.start != time.minute { continue }
+    if @last_due.get(watering.start) is some(last) and @elapsed - last < 12h { continue }
+    @last_due[watering.start] = @elapsed
+    if not is_delayed { @queue.push(watering.minutes * 600) }
   }
 }
 
@@ -113,28 +117,52 @@ fn ask_for_drawn_delay(edit rng: Rng, edit controller: Controller, edit model: M
   }
 }
 
+// The switch of `unplanned` shows what the battery's protection allows.
+type Trial { controller: Controller, unplanned: Controller, model: Model }
+
+fn Trial.step(edit self, time: Time, sensed: Reading?) {
+  drive = @controller.step(time, sensed)
+  @model.read_clock(time)
+  @model.read_sensors(sensed, if @controller.stage() == :maintenance { 13_600 } else { 14_400 })
+  @model.switch_pump(@unplanned.step(time, sensed).is_pump_connected)
+  expect drive.is_pump_connected == @model.is_on
+  expect @controller.today().watering_steps == @model.times
+  expect @controller.today().pump_off_steps == @unplanned.today().pump_off_steps
+  expect @controller.today().rain_delay_steps == @model.rain_minutes.size
+  expect @controller.today().rain_delay_from == @model.rain_minutes.first()
+}
+
+// Passes a night, on a day of its own and at a minute when no watering starts. Once the pump and
+// its protection have settled, only time passes, so the slow comparison is left out.
+fn Trial.pass_night(edit self, length: Duration) {
+  time = Time { day: -1, minute: 100 }
+  dark = Reading { ..samples.sunny(13_000, -1), panel_voltage: 0, panel_current: 0 }
+  (start, end) = (@model.elapsed, @model.elapsed + length)
+  while @model.elapsed <= start + 1m or @model.is_on { @step(time, dark) }
+  for _ in 0..(end - @model.elapsed) / 100ms { _ = @controller.step(time, dark) }
+  @model.elapsed = end
+  @step(Time { ..time, day: -2 }, dark)
+}
+
 fn compare_with_model(seed: u32, has_rain: Bool) {
-  var rng = random.new(seed), model = Model { plan: draw_plan(edit rng) }, clock = 0s
-  var controller = Controller.with_plan(usual, model.plan)
-  var unplanned = Controller(usual)  // Its switch shows what the battery's protection allows.
+  var rng = random.new(seed), clock = 0s
+  model = Model { plan: draw_plan(edit rng) }
+  controller = Controller.with_plan(usual, model.plan)
+  var trial = Trial { controller, unplanned: Controller(usual), model }
   for _ in 0..25 {
     if rng.below(4) == 0 { clock = rng.below(2 * day_length / 100ms) * 100ms }
+    if rng.below(8) == 0 {
+      trial.pass_night(12h - rng.below(20m / 100ms) * 100ms)  // So the next may just be too soon.
+      clock = 0s
+    }
+
     while has_rain and rng.below(2) == 0 {
-      ask_for_drawn_delay(edit rng, edit controller, edit model)
+      ask_for_drawn_delay(edit rng, edit trial.controller, edit trial.model)
     }
 
     sensed = draw_reading(edit rng)
     for _ in 0..rng.below([100, 4_000, 4_000][rng.below(3)]) {
-      time = Time { day: clock / day_length, minute: clock % day_length / 1m }
-      drive = controller.step(time, sensed)
-      model.read_clock(time)
-      model.read_sensors(sensed, if controller.stage() == :maintenance { 13_600 } else { 14_400 })
-      model.switch_pump(unplanned.step(time, sensed).is_pump_connected)
-      expect drive.is_pump_connected == model.is_on
-      expect controller.today().watering_steps == model.times
-      expect controller.today().pump_off_steps == unplanned.today().pump_off_steps
-      expect controller.today().rain_delay_steps == model.rain_minutes.size
-      expect controller.today().rain_delay_from == model.rain_minutes.first()
+      trial.step(Time { day: clock / day_length, minute: clock % day_length / 1m }, sensed)
       clock += 100ms
     }
   }

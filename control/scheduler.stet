@@ -12,7 +12,10 @@ const make_up_delay = 5 * steps_per_minute
 // draw on the battery, which also sees it through the sweeps.
 const max_drain_steps = steps_per_minute
 
-// It takes a clock whose day changes at every step, for centuries, to have this much due.
+// A wrong day number can't be told from a new day, so this is what keeps a watering from repeating.
+const min_gap = 12 * steps_per_hour
+
+// It takes a clock that runs at twice its speed, for millions of years, to have this much due.
 const max_due_steps = 1 << 56
 
 const max_delay_hours = 72
@@ -41,8 +44,10 @@ pub type Job = waiting | following_plan | making_up
 pub type Scheduler {
   pub readonly plan: Plan,
   pub readonly job: Job = :waiting,
-  // Which of the plan's slots have fallen due today.
-  pub readonly has_fallen_due: [Bool; max_waterings] = [false; max_waterings],
+  // Which of the plan's slots have fallen due today, or been skipped as too soon.
+  pub readonly has_had_turn: [Bool; max_waterings] = [false; max_waterings],
+  // The steps until each may fall due again.
+  pub readonly gaps_left: [Size; max_waterings] = [0; max_waterings],
   // What's left of the watering that's under way, and of any that follow it.
   pub readonly due_steps: Size = 0,
   pub readonly today: WateringSteps = WateringSteps {},
@@ -77,7 +82,7 @@ pub fn Scheduler.delay_for_rain(edit self, hours: Int) fails BadRainDelay {
 }
 
 pub fn Scheduler.begin_day(edit self) {
-  @has_fallen_due = [false; max_waterings]
+  @has_had_turn = [false; max_waterings]
   @today = WateringSteps { owed_before: @today.still_owed, still_owed: @today.still_owed }
 }
 
@@ -110,9 +115,13 @@ pub inline fn Scheduler.step(
 
 fn Scheduler.watch_clock(edit self, minute: MinuteOfDay) {
   for at in 0..max_waterings {
-    if @plan.slots[at].start == minute and not @has_fallen_due[at] {
-      @has_fallen_due[at] = true
-      @due_steps = min(@due_steps + @plan.slots[at].steps, max_due_steps)
+    @gaps_left[at] = max(@gaps_left[at] - 1, 0)
+    if @plan.slots[at].start == minute and not @has_had_turn[at] {
+      @has_had_turn[at] = true
+      if @gaps_left[at] == 0 {
+        @gaps_left[at] = min_gap
+        @due_steps = min(@due_steps + @plan.slots[at].steps, max_due_steps)
+      }
     }
   }
 }
