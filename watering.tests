@@ -107,6 +107,29 @@ test "the protection works while the pump is waiting, and a watering resumes whe
   expect plot.controller.today().pump_off_steps * 100ms == 15m + 55s
 }
 
+fn Plot.last_line(self) -> Text? { solar.daily_report(@controller.today()).lines().last() }
+
+test "five seconds of failed readings at night keep the pump off for only a minute" {
+  var plot = Plot()
+  plot.until(2h, night)
+  plot.until(2h + 5s, none)
+  plot.until(24h, night)
+  expect plot.controller.today().pump_off_steps == 600
+  expect plot.times() == [0s, 45m, 45m, 0s, 0s, 0s]
+  expect plot.last_line() == "To protect the battery, the pump was off for 1 min, first at 02:00."
+}
+
+test "a low reading among them or soon after keeps it off until the battery has had some charge" {
+  (failing_ends, low_begins, low_ends) = each((2.5s, 2.5s, 5s), (5s, 5.9s, 6s))
+  var plot = Plot()
+  plot.until(2h, night)
+  plot.until(2h + failing_ends, none)
+  plot.until(2h + low_begins, night)
+  plot.until(2h + low_ends, low)
+  plot.until(24h, night)
+  expect plot.runs.is_empty() and plot.times() == [0s, 45m, 0s, 0s, 0s, 45m]
+}
+
 test "setting the clock back doesn't repeat a watering, and setting it on can skip one" {
   var plot = Plot()
   plot.until(6h + 10m, night)
@@ -347,8 +370,6 @@ fn Plot.rain_at(edit self, time: Duration, hours: Int) {
   @until(time, night)
   @controller.delay_for_rain(hours)
 }
-
-fn Plot.last_line(self) -> Text? { solar.daily_report(@controller.today()).lines().last() }
 
 test "a rain delay skips the waterings in it, across midnight, and a refusal changes nothing" {
   var plot = Plot()
