@@ -167,6 +167,7 @@ pub fn run_pump(edit controller: Controller, inputs: [Input]) -> List<Step> {
   proved require is_pump_allowed(controller)
 
   spec battery = old controller.settings
+  spec was_clear = not (old controller).pump.is_off_or_low_for(1)  // No earlier reading counts.
 
   claim result.size == inputs.size
 
@@ -175,6 +176,11 @@ pub fn run_pump(edit controller: Controller, inputs: [Input]) -> List<Step> {
       and not last.was_pump_allowed
       and is_pump_allowed(controller) {
     streak(result, step => has_recovered(battery, step)) >= 600
+  }
+
+  // Nor is it kept off for more than a healthy minute, unless a reading has shown a low battery.
+  claim if was_clear and not is_pump_allowed(controller) and not has_shown_low(battery, result) {
+    streak(result, step => not is_low(battery, step)) < 600
   }
 
   // It's never taken away from a battery that isn't low.
@@ -228,6 +234,24 @@ spec fn is_low(battery: Settings, step: Step) -> Bool {
   } else {
     true
   }
+}
+
+// How many low or failed readings count towards disconnecting the pump. A good one takes one back.
+spec fn low_count(battery: Settings, steps: [Step]) -> Int {
+  claim result >= 0
+
+  last = steps.last() else return 0
+  if not last.was_pump_allowed { return 0 }
+  max(low_count(battery, steps[..steps.size - 1]) + if is_low(battery, last) { 1 } else { -1 }, 0)
+}
+
+// Whether a reading has shown a low battery, since that count was last at 0 with the pump allowed.
+spec fn has_shown_low(battery: Settings, steps: [Step]) -> Bool {
+  last = steps.last() else return false
+  earlier = steps[..steps.size - 1]
+  (last.sensed is not none and is_low(battery, last))
+    or ((not last.was_pump_allowed or low_count(battery, earlier) > 0)
+      and has_shown_low(battery, earlier))
 }
 
 // Takes any step of a controller that has a plan, and returns the day's watering after it.
