@@ -1,5 +1,8 @@
 # Notes
 
+## Open question
+- Which reading does a good one take back, when both low and failed ones count towards disconnecting the pump? The controller takes the side that's safer for the battery: a low reading counts until good ones have taken back all of them.
+
 ## Rules that always hold
 1. The battery's voltage and current limits always come before more power. Once the light and the watering have been steady for three seconds, nothing that the controller does takes the battery over its current limit. Its own stopping of the pump never does, and nor does its starting of one whose surge is over within two seconds.
 2. A passing cloud never finishes a charge, and time that the battery spends more than 50 mV under its topping voltage never counts towards one.

@@ -170,7 +170,7 @@ Which ratio a sweep goes back to is only tested, and so is staying on the highes
 - **A counted false peak had a ledge, and a real gain.** The day's count rises at most once for each sweep, and only if that sweep's readings show a ledge, and the panel's power has just risen. Errors of up to 8 mV and 8 mA can't fake that rise, or put a ledge in a curve that has none. Changing light can do both. That the count ever rises is only tested.
 
 ### The pump
-- **The protection disconnects the pump** after five seconds of a low or unreadable battery, or once such readings are five seconds ahead of the others, and only ever on such a reading. It allows the pump again after an unbroken minute at `pump_on_voltage`, and no sooner. No plan overrides that, and without a plan the switch is on whenever it's allowed.
+- **The protection disconnects the pump** after five seconds of a low or unreadable battery, or once such readings are five seconds ahead of the others, and only ever on such a reading. It allows the pump again after an unbroken minute at `pump_on_voltage`. If no reading showed a low battery, among those that counted towards disconnecting it or any since, a minute at `pump_off_voltage` is enough. Nothing less is. No plan overrides that, and without a plan the switch is on whenever it's allowed.
 - **The pump's current isn't left to the battery.** Any step that switches the pump off switches a running converter off too. `tick` sets the converter first, but that order is neither proved nor tested.
 - **The converter doesn't feed a surge.** For at least two seconds after the controller switches the pump on, and at most three, a running converter is switched off in any step that finds the panel giving more power than the battery alone has room for. That this keeps the battery under its limit is only tested.
 - **The watering adds up.** At every step, the record's owed from before plus planned is exactly its watered on time, made up, given up and still owed together. The switch has been on for exactly the time watered on time and made up, and each day begins owing what the last still owed.

@@ -171,11 +171,12 @@ pub fn run_pump(edit controller: Controller, inputs: [Input]) -> List<Step> {
 
   claim result.size == inputs.size
 
-  // Once it's disconnected, nothing but an unbroken minute of a recovered battery brings it back.
+  // Once it's disconnected, nothing but an unbroken minute of a recovered battery brings it back,
+  // or of a healthy one if no reading has shown it low.
   claim if result.last() is some(last)
       and not last.was_pump_allowed
       and is_pump_allowed(controller) {
-    streak(result, step => has_recovered(battery, step)) >= 600
+    may_reconnect(battery, result)
   }
 
   // Nor is it kept off for more than a healthy minute, unless a reading has shown a low battery.
@@ -198,13 +199,30 @@ pub fn run_pump(edit controller: Controller, inputs: [Input]) -> List<Step> {
 
   var steps = List<Step>()
   for done, input in inputs {
+    spec pump = controller.pump
     spec recovered = streak(steps, step => has_recovered(battery, step))
+    spec healthy = streak(steps, step => not is_low(battery, step))
+    spec count = low_count(battery, steps)
+    spec does_low_count = has_shown_low(battery, steps) and (count > 0 or not pump.is_connected)
 
     invariant steps.size == done and controller.settings == battery
-    invariant controller.pump.has_recovered_for_at_most(recovered)
+    invariant pump.has_recovered_for_at_most(if pump.has_seen_low { recovered } else { healthy })
+    invariant pump.has_seen_low or pump.is_on_or_recovered_for(healthy)
+
+    // It may also remember readings from before the run.
+    invariant pump.is_off_or_low_for(count) and (pump.has_seen_low or not does_low_count)
+    invariant if was_clear {
+      pump.has_seen_low == does_low_count
+        and not (pump.is_connected and pump.is_off_or_low_for(count + 1))
+    }
+
     invariant if steps.last() is some(last)
         and last.was_pump_allowed != is_pump_allowed(controller) {
-      if is_pump_allowed(controller) { recovered >= 600 } else { is_low(battery, last) }
+      if is_pump_allowed(controller) {
+        may_reconnect(battery, steps)
+      } else {
+        is_low(battery, last)
+      }
     }
 
     invariant if steps.all(step => step.was_pump_allowed) {
@@ -234,6 +252,12 @@ spec fn is_low(battery: Settings, step: Step) -> Bool {
   } else {
     true
   }
+}
+
+spec fn may_reconnect(battery: Settings, steps: [Step]) -> Bool {
+  streak(steps, step => has_recovered(battery, step)) >= 600
+    or (streak(steps, step => not is_low(battery, step)) >= 600
+      and not has_shown_low(battery, steps))
 }
 
 // How many low or failed readings count towards disconnecting the pump. A good one takes one back.

@@ -99,9 +99,10 @@ test "the battery's protection cuts a watering short, and the rest is owed" {
 }
 
 test "the protection works while the pump is waiting, and a watering resumes when it lifts" {
+  (sensed, meanwhile): (Reading?, Reading?) = each((low, night), (none, none))
   var plot = Plot([watering(0, 10, 10)])
-  plot.until(5s, each(some(low), none))
-  plot.until(15m, night)
+  plot.until(5s, sensed)
+  plot.until(15m, meanwhile)
   plot.until(20m, spare)
   expect plot.runs == [(15m + 59.9s, 20m)]
   expect plot.controller.today().pump_off_steps * 100ms == 15m + 55s

@@ -38,3 +38,26 @@ test "a battery that can't be read counts as low" {
   expect pump.hold_at(none, 49)
   expect not pump.hold_at(none, each(1, 601))
 }
+
+test "after failed readings alone, an unbroken minute at the off voltage brings it back" {
+  var pump = PumpSwitch.new()
+  for _ in 0..2 {
+    expect not pump.hold_at(none, 50)
+    expect not pump.hold_at(11_800, 599)
+    expect not pump.hold_at(none, 1)
+    expect not pump.hold_at(11_800, 599)
+    expect pump.hold_at(11_800, 1)
+
+    // Low readings that are over and done with don't count against it the second time.
+    expect not pump.hold_at(11_799, 50) and pump.hold_at(12_800, 600)
+    expect pump.hold_at(11_799, each(0, 20)) and pump.hold_at(11_800, 20)
+  }
+}
+
+test "one low reading that still counts means that it needs the on voltage" {
+  var pump = PumpSwitch.new()
+  expect pump.hold_at(11_799, 1) and pump.hold_at(none, 10) and pump.hold_at(11_800, 10)
+  expect not pump.hold_at(none, 49)
+  expect not pump.hold_at(12_799, 9_000)
+  expect pump.hold_at(12_800, 600)
+}
