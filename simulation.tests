@@ -322,6 +322,22 @@ test "and within five minutes of a thick cloud's lifting, whenever that came" {
   expect rig.shed.battery_amps() > 0.3
 }
 
+// Takes a step whose reading fails.
+fn Rig.fail_reading(edit self) {
+  @shed.advance()
+  with Board = edit @shed { Board.set_ratio(@controller.step(Board.time(), none).ratio) }
+}
+
+test "one failed reading doesn't turn an hour's sun on a covered panel into darkness" {
+  set_time_limit(120s)
+  fails_at = each(150s, 0s, 5s, 1m, 2m, 170s, 3m, 4m, 5m)
+  var rig = Rig.quiet(500, covered)
+  rig.run(fails_at)
+  rig.fail_reading()
+  rig.run(1h - fails_at - 100ms)
+  expect rig.controller.today().energy >= 3_500 and rig.dark_steps() <= 5m / 100ms
+}
+
 const no_shade = "No sweep found the panel on a false peak."
 
 // `noon` is the light when the sun is highest, and `second` counts from midnight.
