@@ -338,6 +338,30 @@ test "one failed reading doesn't turn an hour's sun on a covered panel into dark
   expect rig.controller.today().energy >= 3_500 and rig.dark_steps() <= 5m / 100ms
 }
 
+test "under any cover and any limit, a failed reading costs no more than starting again" (
+  charger: Charger,
+  seed: u32,
+) {
+  set_time_limit(120s)
+  var rng = random.new(seed)
+  open = 0.6 + 0.6 * rng.float()
+  (second, third) = (0.002 * (-3.0 * rng.float()).exp(), 0.002 * (-3.0 * rng.float()).exp())
+  var rig = charger.rig([open, open * second, open * third])
+
+  // They come in the first five minutes, and again once it has got across.
+  for _ in 0..2 {
+    failures = rng.between(1, 3)
+    for _ in 0..failures {
+      rig.run(rng.below(2_900 / failures) * 100ms)
+      rig.fail_reading()
+    }
+
+    rig.run(4m)
+    expect rig.mean(10s).amps > 0.25 and rig.dark_steps() == 0
+    rig.fail_reading()
+  }
+}
+
 const no_shade = "No sweep found the panel on a false peak."
 
 // `noon` is the light when the sun is highest, and `second` counts from midnight.
