@@ -6,7 +6,7 @@
 ## Rules that always hold
 1. The battery's voltage and current limits always come before more power. Once the light and the watering have been steady for three seconds, nothing that the controller does takes the battery over its current limit. Its own stopping of the pump never does, and nor does its starting of one whose surge is over within two seconds.
 2. A passing cloud never finishes a charge, and time that the battery spends more than 50 mV under its topping voltage never counts towards one.
-3. The converter stays off in the dark, and never runs for more than five minutes without current. In an hour of steady twilight, with no reading of 10 mA, it's on for at most 15 minutes.
+3. The converter stays off in the dark, and never runs for more than five minutes without current. In an hour of steady twilight, with no reading of 10 mA, it's on for at most 15 minutes, or 20 if a reading fails in that hour.
 4. The hourly energy totals add up exactly to the daily figure.
 5. The pump is disconnected when the battery is low, and no plan overrides that.
 6. Shade doesn't leave the panel stuck on a false peak. In steady shade, a battery that the panel can hold at its stage's voltage is held there, apart from brief dips.
@@ -33,9 +33,9 @@
 - After a sweep, the converter goes back towards the peak in moves that the battery has room for. If it takes over 2.5 seconds to get between the peak and where it was before, it sweeps again in place of comparing the two, and counts no false peak.
 - The converter sweeps each time it starts. Reaching a limit ends a sweep.
 - A sweep is due after five minutes of running between sweeps, and then waits until the battery has been clear of its limits for ten seconds. The five minutes begin again when it sets out, or when any sweep reaches the highest ratio.
-- After ten seconds of running with under 10 mA from the panel, the converter rests for a minute of readings. A long sweep may go on for five minutes, or until it reaches the highest ratio. A stop for any other reason doesn't restart the count, unless the light has grown.
+- After ten seconds of running with under 10 mA from the panel, the converter rests for a minute of readings. A long sweep may go on for five minutes, or until it reaches the highest ratio. A failed reading gives it back the time that it has run, up to five minutes in all until there's current or a rest. A stop for any other reason doesn't restart the count, unless the light has grown.
 - The report counts a rest as too dark, unless the panel is over 2 V above a battery that's at its stage's voltage.
-- After a long sweep that found nothing, sweeps get only ten seconds for a while: 24 times as long as it ran beyond its own ten, and at most an hour. That wait ends early at a reading of 10 mA, or when the light has grown.
+- After a long sweep that found nothing, sweeps get only ten seconds for a while: 24 times as long as it ran beyond its own ten, counting any time given back, and at most an hour. That wait ends early at a reading of 10 mA, or when the light has grown.
 - The light has grown when the idle panel is over 200 mV above its lowest since the last long sweep or the last such rise.
 - Switching the pump off, to protect the battery or because watering is over, switches a running converter off for that step, so it sweeps again.
 - For 2.1 seconds after the pump is switched on, the converter rises only by its smallest moves. It's switched off for a step, and so sweeps again, whenever the panel's whole power is more than the battery's current limit has room for. Without a plan, a new controller's first step counts as switching it on.

@@ -123,7 +123,7 @@ The controller aims 3% or 128 mA under `max_current`, whichever is more, and swe
 | 1 A | 75% | 73% |
 | 500 mA | 62% | 58% |
 
-A section that's covered over gives under 10 mA, so a sweep may run for five minutes without current to get past it. With two sections covered, that takes about three minutes at 500 mA, and has to be done again whenever brightening light trips the converter. An hour of sun then gave 31 Wh at 10 A, 10.8 at 1 A and 4.5 at 500 mA. With thin cloud for three minutes in every six, it gave 23, 7.4 and 2.2. Between sweeps, a cloud can still leave such a panel ten seconds without current, which costs a minute's rest and another crossing.
+A section that's covered over gives under 10 mA, so a sweep may run for five minutes without current to get past it. With two sections covered, that takes about three minutes at 500 mA, and has to be done again whenever brightening light trips the converter or a reading fails. An hour of sun then gave 31 Wh at 10 A, 10.8 at 1 A and 4.5 at 500 mA. With thin cloud for three minutes in every six, it gave 23, 7.4 and 2.2. Between sweeps, a cloud can still leave such a panel ten seconds without current, which costs a minute's rest and another crossing.
 
 A long sweep that finds nothing is taken for twilight. The next waits until the idle panel's voltage rises by over 200 mV, or for up to an hour, and the report counts most of that wait as too dark.
 
@@ -159,7 +159,7 @@ These hold for all readings, clock changes and rain delays, and all settings and
 - **A cloud doesn't finish a charge.** A step counts towards one only if the battery is within its temperatures and no more than 50 mV under its topping voltage. One such step with the converter on and 10 mA from the panel begins topping. Only two things finish the charge, and either does, unless the battery has been under its recharge voltage on the way:
   - Five unbroken minutes of such steps, with the converter on, 10 mA from the panel, and no more than the tail current.
   - `max_topping_minutes` of such steps since topping began, once one finds the converter on and 10 mA from the panel or into the battery.
-- **The converter stays off in the dark.** It's off whenever the panel's voltage isn't above the battery's. It also stops after ten seconds with under 10 mA from the panel, or five minutes in a sweep. In an hour with no reading of 10 mA, and the idle panel steady to within 200 mV, at most 15 minutes of readings find it on.
+- **The converter stays off in the dark.** It's off whenever the panel's voltage isn't above the battery's. It also stops after ten seconds with under 10 mA from the panel, or five minutes in a sweep. In an hour with no reading of 10 mA, and the idle panel steady to within 200 mV, at most 15 minutes of readings find it on, or 20 if any of that hour's fail.
 - **It starts in the light,** when the panel is over 2 V above a battery that's clear of its limits. A rest puts that off for at most a minute of readings.
 
 ### Sweeps
@@ -188,7 +188,7 @@ The rules about runs of steps are in [proved.stet](proved.stet).
 
 ## What's only tested
 - Finding the highest peak. In the simulated shed, with a 10 A limit and four patterns of steady light, the harvest is at least 97% of the panel's best, counting the sweeps. Drawn shade gives the shares above, and from 1 A up its best minute is within 5% of what the controller aims for. With one section in 40% of full sun or more, and the others down to 0.01%, it gets within 10% of that inside an hour.
-- That a sweep does get past covered sections, in thin cloud and after twilight or thick cloud, and that the crossing isn't reported as too dark.
+- That a sweep does get past covered sections, in thin cloud, after twilight or thick cloud, and after failed readings in its first five minutes, and that the crossing isn't reported as too dark.
 - That an evenly lit panel is never reported as shaded, with sensors inside their limit, in light that's steady or changes by up to 0.003 of full sun a minute, as on a clear June morning. The proof stops at the shape of the curve, and doesn't cover light that changes.
 - That a cloud which arrives once a sweep is past the peak isn't reported as shade.
 - That real shade is left and counted, on dull days too, and that sensors inside their limit tell dusk from daylight.

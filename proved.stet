@@ -458,7 +458,8 @@ pub fn run_without_current(edit controller: Controller, inputs: [Input]) -> Bool
   claim if inputs.size >= 100 and not was_sweeping { result }
 
   for done, input in inputs {
-    invariant controller.drive().ratio > 0 and controller.daylight.fruitless_steps >= done
+    invariant controller.drive().ratio > 0
+    invariant controller.daylight.fruitless_steps - controller.daylight.undone_steps >= done
     invariant was_sweeping or not controller.tracker.is_sweeping()
 
     if apply(edit controller, input).ratio == 0 { return true }
@@ -472,8 +473,11 @@ pub fn run_without_current(edit controller: Controller, inputs: [Input]) -> Bool
 pub fn run_in_twilight(edit controller: Controller, low: Millivolts, inputs: [Input]) -> Int {
   proved require inputs.size <= 36_000
 
-  // That's at most 15 minutes of any hour, whatever the settings and the battery.
-  claim result <= 9_000
+  spec may_fail = inputs.any(input => input.sensed is none)
+
+  // That's at most 15 minutes of any hour, or 20 of one that has a failed reading, whatever the
+  // settings and the battery.
+  claim result <= if may_fail { 12_000 } else { 9_000 }
 
   var on = 0
   spec var overtime = 0  // Those of them that came after ten seconds without current.
@@ -494,7 +498,12 @@ pub fn run_in_twilight(edit controller: Controller, low: Millivolts, inputs: [In
     // Each step of overtime adds 24 to the wait, unless that outlasts the hour.
     invariant 25 * overtime <= done + daylight.wait_left + 24 * this_overtime
       or done + daylight.wait_left > 36_000
-    invariant 0 <= overtime <= 4_225 and 0 <= on <= done
+    invariant 0 <= overtime <= (if may_fail { 7_105 } else { 4_225 }) and 0 <= on <= done
+
+    // Time that was given back before the run can help only its first try.
+    invariant if not may_fail and daylight.undone_steps > 0 {
+      overtime <= daylight.fruitless_steps - daylight.undone_steps
+    }
 
     is_on = controller.drive().ratio > 0
     if input.sensed is some(reading) {

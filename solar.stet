@@ -258,6 +258,7 @@ pub fn Controller.step(edit self, time: Time, sensed: Reading?) -> Drive {
     @charge_battery(reading, edit entry)
   } else {
     @charge.interrupt()
+    @daylight.interrupt()
     @tracker.stop()
   }
 

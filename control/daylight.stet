@@ -17,7 +17,8 @@ const long_give_up_delay = 5 * steps_per_minute
 const rest_length = steps_per_minute
 
 // The next long sweep waits this many steps for each that was wasted after `give_up_delay`. With
-// the short tries between them, that keeps the converter under 15 minutes in an hour of twilight.
+// the short tries between them, that keeps the converter under 15 minutes in an hour of twilight,
+// or 20 if readings fail.
 const wait_per_step = 24
 const max_wait = steps_per_hour
 
@@ -27,10 +28,16 @@ const idle_tolerance = 200
 pub type Daylight {
   // Running without current. It outlasts a stop, or frequent stops would put off the rest for ever.
   pub readonly fruitless_steps: Size = 0,
+  // The part of that which failed readings undid, by sending a sweep back to its start.
+  pub readonly undone_steps: Size = 0,
   pub readonly rest_left: Size = 0,
   pub readonly wait_left: Size = 0,                      // Until a sweep may be a long one.
   pub readonly lowest_idle_voltage: Millivolts? = none,  // Since the last long sweep or rise.
-} where fruitless_steps < long_give_up_delay and rest_left < rest_length and wait_left <= max_wait
+}
+  where undone_steps <= long_give_up_delay
+    and undone_steps <= fruitless_steps < undone_steps + long_give_up_delay
+    and rest_left < rest_length
+    and wait_left <= max_wait
   claim @wait_left == 0 or @fruitless_steps < give_up_delay
 
 pub fn Daylight.new() -> Daylight { Daylight {} }
@@ -57,12 +64,15 @@ pub fn Daylight.step(edit self, reading: Reading, is_running: Bool, is_sweeping:
   if is_running { reading.panel_voltage > reading.battery_voltage } else { looks_lit(reading) }
 }
 
+// For a step whose reading failed. The next sweep needs its whole time to get any further, but only
+// one sweep's worth is given back, or frequent failures would put off the rest for ever.
+pub fn Daylight.interrupt(edit self) { @undone_steps = min(@fruitless_steps, long_give_up_delay) }
+
 // Whether the panel's voltage is high enough to be worth trying the converter.
 pub fn looks_lit(idle: Reading) -> Bool { idle.panel_voltage > idle.battery_voltage + wake_margin }
 
 fn Daylight.note_light(edit self) {
-  @fruitless_steps = 0
-  @wait_left = 0
+  self = Daylight { ..self, fruitless_steps: 0, undone_steps: 0, wait_left: 0 }
 }
 
 // Counts a step of running without current. Returns false if it's time to give up.
@@ -72,14 +82,15 @@ fn Daylight.keep_trying(edit self, is_sweeping: Bool) -> Bool {
   // A cloud may come during a long sweep, so it's the light at its end that has to be bettered.
   if steps > give_up_delay { @lowest_idle_voltage = none }
 
-  delay = if is_sweeping and @wait_left == 0 { long_give_up_delay } else { give_up_delay }
+  is_long = is_sweeping and @wait_left == 0
+  delay = if is_long { @undone_steps + long_give_up_delay } else { give_up_delay }
   if steps < delay {
     @fruitless_steps = steps
     return true
   }
 
-  @fruitless_steps = 0
-  @wait_left = min(@wait_left + (steps - give_up_delay) * wait_per_step, max_wait)
+  wait_left = min(@wait_left + (steps - give_up_delay) * wait_per_step, max_wait)
+  self = Daylight { ..self, fruitless_steps: 0, undone_steps: 0, wait_left }
   false
 }
 

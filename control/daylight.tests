@@ -54,3 +54,14 @@ test "current ends that wait, and so does a rise of over 200 mV in the idle pane
   _ = daylight.step(Reading { ..twilight, panel_current: 10 }, false, false)
   expect daylight.try_sweep(9_000, 40_000) == 3_000
 }
+
+test "failed readings give a long sweep its time back, but no more than five minutes of it" {
+  between = each(2_999, 1_000, 7)
+  var daylight = Daylight.new(), steps = 1
+  while daylight.step(twilight, true, true) {
+    if steps % between == 0 { daylight.interrupt() }
+    steps += 1
+  }
+
+  expect steps == 6_000 and daylight.try_sweep(9_000) == 100
+}
