@@ -297,12 +297,8 @@ fn Controller.charge_battery(edit self, reading: Reading, edit entry: Entry) {
     return
   }
 
-  verdict = if @surge_left > 0 {
-    limits.judge_in_surge(@settings, target, reading, entry.power)
-  } else {
-    limits.judge(@settings, target, reading)
-  }
-
+  var verdict = limits.judge(@settings, target, reading)
+  if @surge_left > 0 { verdict = verdict.in_surge(@settings, reading, entry.power) }
   entry.left_false_peak = @tracker.step(verdict, reading)
   is_held_back = verdict is not :seek(_) or @tracker.has_eased_lately()
   entry.activity = activity_at(limits.reached(@settings, target, reading), is_held_back)

@@ -48,18 +48,12 @@ pub fn judge(settings: Settings, target: Millivolts, reading: Reading) -> Verdic
 
 // The verdict while the pump's motor may be surging. The room that a surge makes can be gone by the
 // next step, so the battery has to be able to take all the power that's `drawn` from the panel.
-pub fn judge_in_surge(
-  settings: Settings,
-  target: Millivolts,
-  reading: Reading,
-  drawn: Microwatts,
-) -> Verdict {
+pub fn Verdict.in_surge(self, settings: Settings, reading: Reading, drawn: Microwatts) -> Verdict {
   // Easing would end a sweep at a limit that the pump is about to lift, perhaps on a false peak.
   if drawn > aimed_current(settings) * reading.battery_voltage { return :stop }
 
   // The surge pulls the battery's voltage down too, so that can't say how far to move.
-  verdict = judge(settings, target, reading)
-  if verdict is :seek(_) { :seek(1) } else { verdict }
+  if self is :seek(_) { :seek(1) } else { self }
 }
 
 // The units of ratio for this distance from the battery's target. A unit does less when the panel's

@@ -33,6 +33,8 @@ pub spec fn PumpSwitch.has_recovered_for_at_most(self, steps: Int) -> Bool {
 // A battery whose voltage couldn't be read counts as low, but it needs no charge to recover.
 pub fn PumpSwitch.step(edit self, settings: Settings, battery_voltage: Millivolts?) {
   is_healthy = battery_voltage is some(voltage) and voltage >= settings.pump_off_voltage
+  if is_healthy and @is_connected and @low_steps == 0 { return }  // Nearly every step is like this.
+
   has_seen_low = @has_seen_low or (battery_voltage is not none and not is_healthy)
   if @is_connected {
     // A good reading takes back only one low one, or a pulsing pump could run the battery flat.
