@@ -1,6 +1,7 @@
 # Notes
 
-## Open question
+## Open questions
+- Should sweeps wait for a battery that the panel can only just hold at its voltage? They don't, so with under about a tenth to spare, the dip after each can last minutes, which is more than rule 6 means by brief.
 - Which reading does a good one take back, when both low and failed ones count towards disconnecting the pump? The controller takes the side that's safer for the battery: a low reading counts until good ones have taken back all of them.
 
 ## Rules that always hold
@@ -38,7 +39,7 @@
 - After a long sweep that found nothing, sweeps get only ten seconds for a while: 24 times as long as it ran beyond its own ten, counting any time given back, and at most an hour. That wait ends early at a reading of 10 mA, or when the light has grown.
 - The light has grown when the idle panel is over 200 mV above its lowest since the last long sweep or the last such rise.
 - Switching the pump off, to protect the battery or because watering is over, switches a running converter off for that step, so it sweeps again.
-- For 2.1 seconds after the pump is switched on, the converter rises only by its smallest moves. It's switched off for a step, and so sweeps again, whenever the panel's whole power is more than the battery's current limit has room for. Without a plan, a new controller's first step counts as switching it on.
+- For 2.1 seconds after the pump is switched on, nudges and sweeps make only their smallest moves. The converter is switched off for a step, and so sweeps again, whenever the panel's whole power is more than the battery's current limit has room for. Without a plan, a new controller's first step counts as switching it on.
 - A good battery reading takes back only one low one, so a battery that's mostly low loses the pump too.
 - A new controller begins in fast charging with the protection allowing the pump. Nothing is saved across a restart, not even the watering that's owed or a rain delay.
 - The report blames the current limit only if the battery is near it, and the converter has had to back off in the last ten seconds.

@@ -8,14 +8,14 @@ It nudges a step-down converter's switching ratio toward more power, and sweeps 
 
 That runs three June days in a simulated shed, with 90 minutes of watering planned at 05:00 and at 20:00, and prints a report for each. This is part of one:
 
-    Day 2: 724.839 Wh from the panel
+    Day 2: 724.842 Wh from the panel
 
     Hour         Wh                        Mostly
     10:00    61.920  #########             taking all the panel gave
-    11:00    85.629  #############         taking all the panel gave
-    12:00   125.139  ####################  taking all the panel gave
-    13:00    83.827  #############         held at the voltage limit
-    14:00    77.045  ############          held at the voltage limit
+    11:00    85.628  #############         taking all the panel gave
+    12:00   125.092  ####################  taking all the panel gave
+    13:00    83.574  #############         held at the voltage limit
+    14:00    77.090  ############          held at the voltage limit
 
     Watering:
        119 min 13.2 s  owed from before
@@ -52,7 +52,7 @@ Numbers are in millivolts, milliamps, °C and milliwatt-hours. The other [settin
 
 To drive your own hardware, provide the `Board` port, as [simulation.stet](simulation.stet) does. Take **ten steps a second**, since delays and energy are counted in steps. The battery's current and the idle panel's voltage have to settle within a step, and one unit of ratio has to change it by well under 128 mA, or it can overshoot a small limit and trip the converter. The simulated 200 W panel gives about 60.
 
-**The pump's starting surge has to be over within two seconds.** The converter holds back for that long whenever the controller switches the pump on. A longer surge, or one that a separate timer starts, can take the battery over its current limit for a step as it ends. The simulated pump has none unless you set one, as in `shed.pump_surge = simulation.Surge { amps: 12.0, steps: 20 }`.
+**The pump's starting surge has to be over within two seconds.** The converter holds back for about that long whenever the controller switches the pump on, as it does at its first step if there's no plan. A longer surge, or one that a separate timer starts, can take the battery over its current limit for a step as it ends. The simulated pump has none unless you set one, as in `shed.pump_surge = simulation.Surge { amps: 12.0, steps: 20 }`.
 
 To finish its charge, a full battery has to take at least 10 mA at its topping voltage. One that takes less, and draws under 10 mA from the panel, stays in topping past `max_topping_minutes` for as long as that lasts.
 
@@ -151,7 +151,7 @@ The battery's limits and the pump's voltages are only ever as exact as the readi
 ## What's proved
 These hold for all readings, clock changes and rain delays, and all settings and plans that are accepted. They share three limits:
 - They go by what the sensors show. So the battery can be over a limit until the next step sees it, as when the light rises or a separate timer stops the pump.
-- They count time in steps, and don't hold across a restart. A new controller has no rain delay, owes nothing, begins a new charge, and allows the pump again.
+- They count time in steps, and don't hold across a restart. A new controller has no rain delay, owes nothing, remembers no watering, begins a new charge, and allows the pump again.
 - With a plan, they say when the pump has to be off, and that its record adds up. **That a plan waters at all is only tested,** whether on time, to make up, or after rain.
 
 ### Charging
@@ -172,9 +172,9 @@ Which ratio a sweep goes back to is only tested, and so is staying on the highes
 ### The pump
 - **The protection disconnects the pump** after five seconds of a low or unreadable battery, or once such readings are five seconds ahead of the others, and only ever on such a reading. It allows the pump again after an unbroken minute at `pump_on_voltage`. If no reading showed a low battery, among those that counted towards disconnecting it or any since, a minute at `pump_off_voltage` is enough. Nothing less is. No plan overrides that, and without a plan the switch is on whenever it's allowed.
 - **The pump's current isn't left to the battery.** Any step that switches the pump off switches a running converter off too. `tick` sets the converter first, but that order is neither proved nor tested.
-- **The converter doesn't feed a surge.** For at least two seconds after the controller switches the pump on, and at most three, a running converter is switched off in any step that finds the panel giving more power than the battery alone has room for. That this keeps the battery under its limit is only tested.
+- **The converter holds back while the pump may surge.** For at least two seconds after the controller switches the pump on, and at most three, a running converter is switched off in any step that finds the panel giving more power than the battery alone has room for. That this keeps the battery under its limit is only tested.
 - **The watering adds up.** At every step, the record's owed from before plus planned is exactly its watered on time, made up, given up and still owed together. The switch has been on for exactly the time watered on time and made up, and each day begins owing what the last still owed.
-- **A wrong clock can't flood the plot.** In any 12 hours of steps, no more is recorded as planned than what was already due, and one of each watering whose starting minute the clock showed.
+- **What a wrong clock can add is limited.** In any 12 hours of steps, no more is recorded as planned than what was already due, and one of each watering whose starting minute the clock showed.
 - **Making up draws on the battery for at most a minute a try.** No more than 60 seconds of a try's readings fail or show it discharging, and every try follows five unbroken minutes of spare sun with the pump off.
 - **The pump's switch is off at every step of a rain delay,** and no watering is left owed or waiting. A delay that isn't replaced is recorded for exactly its hours from the next step, whatever the clock does.
 - **A rain delay is accepted just when there's a plan and it's 0 to 72 hours.** Until the next step, asking changes only how much delay is left. A refusal changes nothing.

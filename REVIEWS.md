@@ -1,4 +1,5 @@
 # Reviews
+Each describes the code at its commit. Both bugs have since been fixed, as have gaps 1, 3 and 5, and README.md warns of 14.
 
 ## 2027-01-08, at 749283c
 It found one bug. Unless a case says otherwise, the controller and the simulated shed are new, with a 10 A limit, a tail current of 1.5 A, 25 °C and no noise. Light is given for the panel's three sections, as a share of full sun.
