@@ -1,7 +1,7 @@
 # solar
 A charge controller for one solar panel, one lead-acid battery and a pump, as a Stet package.
 
-It nudges a step-down converter's switching ratio toward more power, and sweeps the whole range every five minutes, because shade makes false peaks. It takes the battery through fast, topping and maintenance charging at temperature-corrected voltages, waters to a daily plan that can be put off after rain, disconnects the pump when the battery is low, and explains each day's harvest. A control step uses only integers and no heap, and took about 16 ns on a server's processor (bench/main.stet). A plan adds about 5 ns.
+It nudges a step-down converter's switching ratio toward more power, and sweeps the whole range every five minutes, because shade makes false peaks. It takes the battery through fast, topping and maintenance charging at temperature-corrected voltages, waters to a daily plan that can be put off after rain, disconnects the pump when the battery is low, and explains each day's harvest. A control step uses only integers and no heap, and took about 360 instructions, or 25 ns on a busy server (bench/main.stet). A plan adds about half as much again.
 
 ## Try it
     stet run demo/main.stet

@@ -741,6 +741,7 @@ pub fn run_to_false_peak(edit controller: Controller, first: Input, second: Inpu
   _ = apply(edit controller, second)
   if controller.today().steps == 1 { count = 0 }  // A new day has begun.
 
+  // The tracker compares the worst case, and the lemma shows that this covers every other.
   prove if controller.today().false_peaks > count {
     first.sensed is some(before) and second.sensed is some(after) and rose_at_worst(before, after)
   }

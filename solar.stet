@@ -299,6 +299,10 @@ fn Controller.charge_battery(edit self, reading: Reading, edit entry: Entry) {
 
   var verdict = limits.judge(@settings, target, reading)
   if @surge_left > 0 { verdict = verdict.in_surge(@settings, reading, entry.power) }
+
+  // Proving this product here keeps it out of the proof of the whole step.
+  prove if @surge_left > 0 and was_running and needs_pump(@settings, reading) { verdict == :stop }
+
   entry.left_false_peak = @tracker.step(verdict, reading)
   is_held_back = verdict is not :seek(_) or @tracker.has_eased_lately()
   entry.activity = activity_at(limits.reached(@settings, target, reading), is_held_back)
