@@ -1,19 +1,15 @@
 # Notes
 
-## Open questions
-- Should sweeps wait for a battery that the panel can only just hold at its voltage? They don't, so with under about a tenth to spare, the dip after each can last minutes, which is more than rule 6 means by brief.
-- Which reading does a good one take back, when both low and failed ones count towards disconnecting the pump? The controller takes the side that's safer for the battery: a low reading counts until good ones have taken back all of them.
-
 ## Rules that always hold
 1. The battery's voltage and current limits always come before more power. Once the light and the watering have been steady for three seconds, nothing that the controller does takes the battery over its current limit. Its own stopping of the pump never does, and nor does its starting of one whose surge is over within two seconds.
 2. A passing cloud never finishes a charge, and time that the battery spends more than 50 mV under its topping voltage never counts towards one.
 3. The converter stays off in the dark, and never runs for more than five minutes without current. In an hour of steady twilight, with no reading of 10 mA, it's on for at most 15 minutes, or 20 if a reading fails in that hour.
 4. The hourly energy totals add up exactly to the daily figure.
 5. The pump is disconnected when the battery is low, and no plan overrides that.
-6. Shade doesn't leave the panel stuck on a false peak. In steady shade, a battery that the panel can hold at its stage's voltage is held there, apart from brief dips.
+6. Shade doesn't leave the panel stuck on a false peak. In steady shade, a battery that the panel can hold at its stage's voltage is held there, apart from dips. Those are brief, unless the panel has under about a tenth to spare. Sweeps don't wait for such a battery, so its dip after each can last minutes.
 7. A control step is a few integer operations, and never crashes with the converter left running.
 8. With sensors within 8 mV and 8 mA, an evenly lit panel in steady or slowly changing light is never reported as shaded. A sweep counts only when its gain is more than those errors could explain.
-9. Real shade that costs several watts is reported, on dull days too. But rule 8 wins over counting faint shade, and a gain under a sixteenth isn't counted. Nor is one that rule 1 leaves no safe way to measure.
+9. Real shade that costs several watts is reported, on dull days too. But rule 8 wins over counting faint shade, and a gain under a sixteenth isn't counted. Nor is one that rule 1 leaves no safe way to measure. Shade that's there when the converter starts isn't reported, and nor is most shade under a small current limit.
 10. With a plan, at every step, the day's owed from before plus planned is exactly its watered on time, made up, given up and still owed together. The switch has been on for exactly the time watered on time and made up, and each day begins owing what the last still owed.
 11. No try at making up discharges the battery for over a minute.
 12. The pump's switch is off at every step of a rain delay.
@@ -40,7 +36,7 @@
 - The light has grown when the idle panel is over 200 mV above its lowest since the last long sweep or the last such rise.
 - Switching the pump off, to protect the battery or because watering is over, switches a running converter off for that step, so it sweeps again.
 - For 2.1 seconds after the pump is switched on, nudges and sweeps make only their smallest moves. The converter is switched off for a step, and so sweeps again, whenever the panel's whole power is more than the battery's current limit has room for. Without a plan, a new controller's first step counts as switching it on.
-- A good battery reading takes back only one low one, so a battery that's mostly low loses the pump too.
+- A good battery reading takes back only one low or failed one, so a battery that's mostly low loses the pump too. A low reading counts until good ones have taken back all the low and failed ones.
 - A new controller begins in fast charging with the protection allowing the pump. Nothing is saved across a restart, not even the watering that's owed or a rain delay.
 - The report blames the current limit only if the battery is near it, and the converter has had to back off in the last ten seconds.
 - The harvest is measured at the panel, before the converter's losses, and only while the converter runs.
