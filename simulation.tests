@@ -269,6 +269,13 @@ test "an hour of sun on a mostly covered panel is harvested, and isn't called to
   expect F64(rig.controller.today().energy) / 1000.0 >= least_watts and rig.dark_steps() == 0
 }
 
+test "with a nearly full battery, sun on one section is too dark only if the others get none" {
+  (leak, energy, dark_steps) = each((0.0, 0, 35_999), (0.0005, 4_327, 0))
+  var rig = Rig.with_noise(0, 95, [1.0, leak, leak])
+  rig.run(1h - 100ms)
+  expect rig.controller.today().energy == energy and rig.dark_steps() == dark_steps
+}
+
 test "thin cloud doesn't keep a mostly covered panel from being harvested" {
   var rig = Rig.quiet(1_000, covered)
   for _ in 0..10 {
@@ -930,7 +937,8 @@ test "the README's example reports an hour on a shaded panel" {
   var controller = Controller(usual), shed = Shed(battery_percent: 50)
   shed.light = [1.0, 1.0, 0.2]
   for _ in 0..3_600 * solar.steps_per_second { shed.step(edit controller) }
-  expect solar.daily_report(controller.today()).starts_with("Day 1: 124.")
+  report = solar.daily_report(controller.today())
+  expect report.starts_with("Day 1: 124.829 Wh from the panel\n") and report.lines().has(no_shade)
 }
 
 test "the README's rain delay skips the evening's watering" {

@@ -40,6 +40,26 @@ test "the pump is disconnected by day, by night, and when the sensors fail" {
   expect not controller.repeat(sensed, 1).is_pump_connected
 }
 
+// The ratios of a new controller's first 22 steps, under a 3 A limit and with the panel at 20 V.
+fn first_ratios(panel_current: Milliamps) -> List<Ratio> {
+  var controller = Controller(Settings { ..usual, max_current: 3_000 })
+  reading = Reading { ..sunny(12_000, 0), panel_voltage: 20_000, panel_current }
+  List.filled_by(22, _ => controller.step(noon, reading).ratio)
+}
+
+test "while the pump may surge, a sweep makes only its smallest moves" {
+  expect first_ratios(1_723) == List.filled_by(22, at => if at < 21 { 6_000 + at } else { 6_043 })
+}
+
+test "while the pump may surge, more power than the battery alone can take stops the converter" {
+  ratios = first_ratios(1_724)
+  for at in 0..21 {
+    expect ratios[at] == if at % 2 == 0 { 6_000 } else { 0 }
+  }
+
+  expect ratios[21] == 6_023
+}
+
 test "a gap in the readings restarts the wait for a finished charge" {
   full = sunny(14_400, 1_000)
   var controller = Controller(usual)
@@ -105,6 +125,16 @@ test "a charge whose time is up waits for some current before it finishes" {
   expect controller.stage_after(trickle, 2m) == :maintenance
 }
 
+test "with under 10 mA from the panel, a charge finishes only if the battery takes 10 mA" {
+  (battery_current, length, stage) = each((9, 12h, Stage.topping), (10, 182m, Stage.maintenance))
+  absorbing = Reading { ..sunny(14_400, 1_600), panel_voltage: 38_000, panel_current: 500 }
+  full = Reading { ..absorbing, panel_current: 4, battery_current }
+  var controller = Controller(usual)
+  _ = controller.repeat(absorbing, 100)
+  expect controller.stage_after(full, 179m) == :topping
+  expect controller.stage_after(full, length - 179m) == stage
+}
+
 test "a small full battery's rests aren't reported as too dark, but the night is" {
   var controller = topping_a_small_battery()
   for _ in 0..9_000 {
@@ -137,6 +167,18 @@ test "the day's record has the energy, and what the controller was doing" {
   expect controller.today().topping_began == 720
 }
 
+test "a finished day that isn't taken is replaced by the next, even by one wrong day number" {
+  night = Reading { ..sunny(12_500, 0), panel_voltage: 0, panel_current: 0 }
+  var controller = Controller(usual)
+  for (day, steps) in [(1, 1_000), (2, 1), (1, 9)] {
+    for _ in 0..steps { _ = controller.step(Time { day, minute: 15 * 60 }, night) }
+  }
+
+  expect controller.take_finished_day() is some(day) and day.number == 2 and day.steps == 1
+  expect controller.take_finished_day() is none
+  expect controller.today().number == 1 and controller.today().steps == 9
+}
+
 test "a tick reads the board and sets its outputs" {
   var controller = Controller(usual)
   for sensed in [some(charging), none] {
@@ -147,4 +189,29 @@ test "a tick reads the board and sets its outputs" {
 
   expect Board.set_ratio.calls.map(call => call.args.ratio) == [3_225, 0]
   expect Board.set_pump.calls.map(call => call.args.is_connected) == [true, true]
+}
+
+type Output = ratio | pump
+
+// A board that notes the order in which its outputs are set.
+type NotingBoard { sensed: Reading? = none, outputs: List<Output> = [] }
+
+NotingBoard is Board {
+  fn time(self) -> Time { noon }
+  fn sense(self) -> Reading? { @sensed }
+  fn set_ratio(edit self, _ratio: Ratio) { @outputs.push(:ratio) }
+  fn set_pump(edit self, _is_connected: Bool) { @outputs.push(:pump) }
+}
+
+test "every tick sets the ratio before the pump's switch, even one that moves the switch" {
+  var controller = Controller(usual)
+  for sensed in [some(charging), some(sunny(11_700, -4_000)), none, some(charging)] {
+    for _ in 0..600 {
+      var board = NotingBoard { sensed }
+      with Board = edit board { controller.tick() }
+      expect board.outputs == [:ratio, :pump]
+    }
+
+    expect controller.drive().is_pump_connected == (sensed == charging)
+  }
 }

@@ -142,6 +142,17 @@ test "setting the clock back doesn't repeat a watering, and setting it on can sk
   expect plot.times() == [0s, 30m, 30m, 0s, 0s, 0s]
 }
 
+test "the spring clock change skips a watering in the lost hour, for that day alone" {
+  var plot = Plot([watering(1, 30, 30)])
+  plot.clock = 24h
+  plot.until(25h, night)
+  plot.clock = 26h
+  plot.until(48h, night)
+  expect plot.runs.is_empty() and plot.times() == [0s; 6]
+  plot.until(72h, night)
+  expect plot.times() == [0s, 30m, 30m, 0s, 0s, 0s]
+}
+
 test "a watering that begins as another ends runs on without a break" {
   var plot = Plot([watering(6, 30, 10), watering(6, 0, 30)])
   plot.until(7h, night)

@@ -22,3 +22,11 @@ test "a dull day loses the pump, and two brighter ones fill the battery and make
 
   expect planned == 540m and watered >= 500m and clear.watering_steps?.still_owed == 0
 }
+
+const output: [u8] = embed "output.txt"
+
+test "the demo prints the three reports in output.txt" {
+  set_time_limit(120s)
+  expect main() == 0
+  expect Console.print.calls.map(call => "{call.args.t}\n").join("") == output.utf8_lossy()
+}
