@@ -34,7 +34,7 @@ pub data Step {
 fn take_step(edit controller: Controller, input: Input) -> Step {
   drive = controller.drive()
   stage_before = controller.stage()
-  was_pump_allowed = controller.pump.is_connected
+  was_pump_allowed = controller.protection.is_pump_allowed
   was_pump_starting = controller.surge_left > 0
   _ = apply(edit controller, input)
   stage = controller.stage()
@@ -128,8 +128,8 @@ spec fn is_sagging(battery: Settings, step: Step) -> Bool {
   step.sensed is some(reading) and reading.battery_voltage < battery.recharge_voltage
 }
 
-// Whatever came before, five seconds of a low or unreadable battery leave the pump disconnected.
-pub fn run_on_low_battery(edit controller: Controller, inputs: [Input]) {
+// Whatever came before, five seconds of unhealthy readings forbid the pump and disconnect it.
+pub fn run_on_unhealthy_battery(edit controller: Controller, inputs: [Input]) {
   proved require every input in inputs {
     if input.sensed is some(reading) {
       reading.battery_voltage < controller.settings.pump_off_voltage
@@ -137,18 +137,18 @@ pub fn run_on_low_battery(edit controller: Controller, inputs: [Input]) {
   }
 
   claim if inputs.size >= 50 {
-    not is_pump_allowed(controller) and not is_pump_on(controller)
+    not is_pump_allowed(controller) and not is_pump_connected(controller)
   }
 
   for done, input in inputs {
-    invariant controller.pump.is_off_or_low_for(done)
+    invariant controller.protection.forbids_or_has_counted(done)
 
     _ = apply(edit controller, input)
   }
 }
 
-// Whatever came before, a minute of a well-charged battery leaves the pump allowed.
-pub fn run_on_good_battery(edit controller: Controller, inputs: [Input]) {
+// Whatever came before, a minute of a recovered battery leaves the pump allowed.
+pub fn run_on_recovered_battery(edit controller: Controller, inputs: [Input]) {
   proved require every input in inputs {
     input.sensed is some(reading) and reading.battery_voltage >= controller.settings.pump_on_voltage
   }
@@ -156,7 +156,7 @@ pub fn run_on_good_battery(edit controller: Controller, inputs: [Input]) {
   claim if inputs.size >= 600 { is_pump_allowed(controller) }
 
   for done, input in inputs {
-    invariant controller.pump.is_on_or_recovered_for(done)
+    invariant controller.protection.allows_or_has_recovered_for(done)
 
     _ = apply(edit controller, input)
   }
@@ -167,67 +167,75 @@ pub fn run_pump(edit controller: Controller, inputs: [Input]) -> List<Step> {
   proved require is_pump_allowed(controller)
 
   spec battery = old controller.settings
-  spec was_clear = not (old controller).pump.is_off_or_low_for(1)  // No earlier reading counts.
+
+  // No earlier reading counts.
+  spec was_clear = not (old controller).protection.forbids_or_has_counted(1)
 
   claim result.size == inputs.size
 
-  // Once it's disconnected, nothing but an unbroken minute of a recovered battery brings it back,
+  // Once it's forbidden, nothing but an unbroken minute of a recovered battery brings it back,
   // or of a healthy one if no reading has shown it low.
   claim if result.last() is some(last)
       and not last.was_pump_allowed
       and is_pump_allowed(controller) {
-    may_reconnect(battery, result)
+    may_allow_again(battery, result)
   }
 
   // Nor is it kept off for more than a healthy minute, unless a reading has shown a low battery.
-  claim if was_clear and not is_pump_allowed(controller) and not has_shown_low(battery, result) {
-    streak(result, step => not is_low(battery, step)) < 600
+  claim if was_clear and not is_pump_allowed(controller) and not has_seen_low(battery, result) {
+    streak(result, step => is_healthy(battery, step)) < 600
   }
 
-  // It's never taken away from a battery that isn't low.
+  // It's never taken away from a healthy battery.
   claim if result.last() is some(last)
       and last.was_pump_allowed
       and not is_pump_allowed(controller) {
-    is_low(battery, last)
+    not is_healthy(battery, last)
   }
 
-  // Gaps don't hide a low battery. It goes once the low readings are 50 ahead of the others.
+  // Gaps don't hide a low battery. It goes once the unhealthy readings are 50 ahead of the others.
   claim if is_pump_allowed(controller) and result.all(step => step.was_pump_allowed) {
-    result.count(step => is_low(battery, step)) - result.count(step => not is_low(battery, step))
+    result.count(step => not is_healthy(battery, step))
+        - result.count(step => is_healthy(battery, step))
       < 50
   }
 
   var steps = List<Step>()
   for done, input in inputs {
-    spec pump = controller.pump
+    spec protection = controller.protection
     spec recovered = streak(steps, step => has_recovered(battery, step))
-    spec healthy = streak(steps, step => not is_low(battery, step))
-    spec count = low_count(battery, steps)
-    spec does_low_count = has_shown_low(battery, steps) and (count > 0 or not pump.is_connected)
+    spec healthy = streak(steps, step => is_healthy(battery, step))
+    spec count = unhealthy_count(battery, steps)
+    spec does_low_count =
+      has_seen_low(battery, steps) and (count > 0 or not protection.is_pump_allowed)
 
     invariant steps.size == done and controller.settings == battery
-    invariant pump.has_recovered_for_at_most(if pump.has_seen_low { recovered } else { healthy })
-    invariant pump.has_seen_low or pump.is_on_or_recovered_for(healthy)
+    invariant protection.has_recovered_for_at_most(
+      if protection.has_seen_low { recovered } else { healthy }
+    )
+    invariant protection.has_seen_low or protection.allows_or_has_recovered_for(healthy)
 
     // It may also remember readings from before the run.
-    invariant pump.is_off_or_low_for(count) and (pump.has_seen_low or not does_low_count)
+    invariant protection.forbids_or_has_counted(count)
+      and (protection.has_seen_low or not does_low_count)
     invariant if was_clear {
-      pump.has_seen_low == does_low_count
-        and not (pump.is_connected and pump.is_off_or_low_for(count + 1))
+      protection.has_seen_low == does_low_count
+        and not (protection.is_pump_allowed and protection.forbids_or_has_counted(count + 1))
     }
 
     invariant if steps.last() is some(last)
         and last.was_pump_allowed != is_pump_allowed(controller) {
       if is_pump_allowed(controller) {
-        may_reconnect(battery, steps)
+        may_allow_again(battery, steps)
       } else {
-        is_low(battery, last)
+        not is_healthy(battery, last)
       }
     }
 
     invariant if steps.all(step => step.was_pump_allowed) {
-      controller.pump.is_off_or_low_for(
-        steps.count(step => is_low(battery, step)) - steps.count(step => not is_low(battery, step))
+      controller.protection.forbids_or_has_counted(
+        steps.count(step => not is_healthy(battery, step))
+          - steps.count(step => is_healthy(battery, step))
       )
     }
 
@@ -238,44 +246,45 @@ pub fn run_pump(edit controller: Controller, inputs: [Input]) -> List<Step> {
 }
 
 // Whether the battery's protection lets the pump run. Without a plan, it's then on.
-spec fn is_pump_allowed(controller: Controller) -> Bool { controller.pump.is_connected }
+spec fn is_pump_allowed(controller: Controller) -> Bool { controller.protection.is_pump_allowed }
 
-spec fn is_pump_on(controller: Controller) -> Bool { controller.drive().is_pump_connected }
+spec fn is_pump_connected(controller: Controller) -> Bool { controller.drive().is_pump_connected }
 
 spec fn has_recovered(battery: Settings, step: Step) -> Bool {
   step.sensed is some(reading) and reading.battery_voltage >= battery.pump_on_voltage
 }
 
+spec fn is_healthy(battery: Settings, step: Step) -> Bool {
+  step.sensed is some(reading) and reading.battery_voltage >= battery.pump_off_voltage
+}
+
 spec fn is_low(battery: Settings, step: Step) -> Bool {
-  if step.sensed is some(reading) {
-    reading.battery_voltage < battery.pump_off_voltage
-  } else {
-    true
-  }
+  step.sensed is not none and not is_healthy(battery, step)
 }
 
-spec fn may_reconnect(battery: Settings, steps: [Step]) -> Bool {
+spec fn may_allow_again(battery: Settings, steps: [Step]) -> Bool {
   streak(steps, step => has_recovered(battery, step)) >= 600
-    or (streak(steps, step => not is_low(battery, step)) >= 600
-      and not has_shown_low(battery, steps))
+    or (streak(steps, step => is_healthy(battery, step)) >= 600
+      and not has_seen_low(battery, steps))
 }
 
-// How many low or failed readings count towards disconnecting the pump. A good one takes one back.
-spec fn low_count(battery: Settings, steps: [Step]) -> Int {
+// How many unhealthy readings count towards forbidding the pump. A healthy one takes one back.
+spec fn unhealthy_count(battery: Settings, steps: [Step]) -> Int {
   claim result >= 0
 
   last = steps.last() else return 0
   if not last.was_pump_allowed { return 0 }
-  max(low_count(battery, steps[..steps.size - 1]) + if is_low(battery, last) { 1 } else { -1 }, 0)
+  change = if is_healthy(battery, last) { -1 } else { 1 }
+  max(unhealthy_count(battery, steps[..steps.size - 1]) + change, 0)
 }
 
 // Whether a reading has shown a low battery, since that count was last at 0 with the pump allowed.
-spec fn has_shown_low(battery: Settings, steps: [Step]) -> Bool {
+spec fn has_seen_low(battery: Settings, steps: [Step]) -> Bool {
   last = steps.last() else return false
   earlier = steps[..steps.size - 1]
-  (last.sensed is not none and is_low(battery, last))
-    or ((not last.was_pump_allowed or low_count(battery, earlier) > 0)
-      and has_shown_low(battery, earlier))
+  is_low(battery, last)
+    or ((not last.was_pump_allowed or unhealthy_count(battery, earlier) > 0)
+      and has_seen_low(battery, earlier))
 }
 
 // Takes any step of a controller that has a plan, and returns the day's watering after it.
@@ -295,7 +304,8 @@ pub fn run_planned_step(edit controller: Controller, input: Input) -> WateringSt
 
   // The step counts as watered just if it has the switch on.
   claim result.on_time + result.made_up
-    == (if is_same_day { before.on_time + before.made_up } else { 0 }) + Int(is_pump_on(controller))
+    == (if is_same_day { before.on_time + before.made_up } else { 0 })
+      + Int(is_pump_connected(controller))
 
   _ = apply(edit controller, input)
   watering(controller)
@@ -365,7 +375,7 @@ pub fn run_making_up(edit controller: Controller, inputs: [Input]) -> Int {
 // Runs a new controller until a try at making up begins, other than in the first `from` steps.
 // Returns the steps taken, or none if no such try begins.
 pub fn run_to_making_up(edit controller: Controller, from: Int, inputs: [Input]) -> List<Step>? {
-  proved require controller.scheduler?.spare_steps == 0 and not is_pump_on(controller)
+  proved require controller.scheduler?.spare_steps == 0 and not is_pump_connected(controller)
 
   spec battery = old controller.settings
 
@@ -408,7 +418,7 @@ pub fn run_rain_delay(
 
   // At each of its steps the pump is off, and no watering is kept for afterwards.
   claim if is_in_delay {
-    not is_pump_on(controller)
+    not is_pump_connected(controller)
       and watering(controller).still_owed == 0
       and controller.scheduler?.due_steps == 0
   }
@@ -618,7 +628,7 @@ pub fn run_sweep(edit controller: Controller, first: Input, inputs: [Input]) -> 
       last.drive.ratio == 9_500
         or not has_light_and_room(battery, last)
         or may_feed_surge(battery, last)
-        or (last.drive.is_pump_connected and not is_pump_on(controller))
+        or (last.drive.is_pump_connected and not is_pump_connected(controller))
     }
   } else {
     inputs.is_empty() or controller.drive().ratio == 0
@@ -644,7 +654,7 @@ pub fn run_sweep(edit controller: Controller, first: Input, inputs: [Input]) -> 
     prove if step.drive.ratio < 9_500 and has_light_and_room(battery, step) {
       controller.tracker.is_sweeping()
         or may_feed_surge(battery, step)
-        or (step.drive.is_pump_connected and not is_pump_on(controller))
+        or (step.drive.is_pump_connected and not is_pump_connected(controller))
     }
 
     steps.push(step)

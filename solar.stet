@@ -11,7 +11,7 @@ must not panic
 import ./control/daylight { Daylight }
 import ./control/limits
 import ./control/plan { Plan }
-import ./control/pump { PumpSwitch }
+import ./control/protection { Protection }
 import ./control/scheduler { Scheduler }
 import ./control/settings
 import ./control/stages { Charge }
@@ -62,9 +62,9 @@ pub type Controller {
   internal readonly charge: Charge = Charge.new(),
   internal readonly daylight: Daylight = Daylight.new(),
   internal readonly tracker: Tracker = Tracker.new(),
-  internal readonly pump: PumpSwitch = PumpSwitch.new(),  // The battery's protection.
+  internal readonly protection: Protection = Protection.new(),
   internal readonly scheduler: Scheduler? = none,
-  is_pump_on: Bool = true,
+  is_pump_connected: Bool = true,
   // The readings that may still show the pump's surge. Without a plan, the first step starts it.
   internal readonly surge_left: Size = surge_length,
   meter: Meter = Meter.new(),
@@ -76,7 +76,7 @@ pub type Controller {
   claim @tracker.ratio == 0 or not @daylight.is_resting()
   claim @meter.today.watering_steps == @scheduler?.today
   claim if @scheduler is some(schedule) {
-    schedule.is_watering() == @is_pump_on and schedule.steps_counted() <= @meter.today.steps
+    schedule.is_watering() == @is_pump_connected and schedule.steps_counted() <= @meter.today.steps
   }
   // Only a rain delay gives up more than the day has missed.
   claim if @meter.today.watering_steps is some(steps) and @meter.today.rain_delay_steps == 0 {
@@ -110,7 +110,7 @@ pub fn Controller.with_plan(battery: Settings, waterings: [Watering]) -> Control
   Controller {
     settings: battery,
     scheduler: schedule,
-    is_pump_on: false,
+    is_pump_connected: false,
     surge_left: 0,
     meter: record,
   }
@@ -136,7 +136,7 @@ pub fn Controller.stage(self) -> Stage { @charge.stage }
 
 // What the latest step returned.
 pub fn Controller.drive(self) -> Drive {
-  Drive { ratio: @tracker.ratio, is_pump_connected: @is_pump_on }
+  Drive { ratio: @tracker.ratio, is_pump_connected: @is_pump_connected }
 }
 
 // The record of the day so far.
@@ -192,9 +192,9 @@ pub fn Controller.step(edit self, time: Time, sensed: Reading?) -> Drive {
   }
 
   // No plan overrides the battery's protection. Without a plan, nothing else switches the pump off.
-  claim if result.is_pump_connected { @pump.is_connected }
+  claim if result.is_pump_connected { @protection.is_pump_allowed }
   claim if old @scheduler is none {
-    @scheduler is none and result.is_pump_connected == @pump.is_connected
+    @scheduler is none and result.is_pump_connected == @protection.is_pump_allowed
   }
 
   // Switching the pump off never leaves the converter sending the pump's share to the battery.
@@ -250,10 +250,15 @@ pub fn Controller.step(edit self, time: Time, sensed: Reading?) -> Drive {
   // shows.
   claim meter.is_recorded(old @meter, @meter, time, drawn_power((old self).drive(), sensed))
 
-  was_pump_on = @is_pump_on
-  was_feeding_pump = @tracker.ratio > 0 and was_pump_on
-  @pump.step(@settings, sensed?.battery_voltage)
-  var entry = Entry { power: 0, activity: :no_reading, is_pump_connected: @pump.is_connected }
+  was_pump_connected = @is_pump_connected
+  was_feeding_pump = @tracker.ratio > 0 and was_pump_connected
+  @protection.step(@settings, sensed?.battery_voltage)
+  var entry = Entry {
+    power: 0,
+    activity: :no_reading,
+    is_pump_allowed: @protection.is_pump_allowed,
+  }
+
   if sensed is some(reading) {
     @charge_battery(reading, edit entry)
   } else {
@@ -265,19 +270,24 @@ pub fn Controller.step(edit self, time: Time, sensed: Reading?) -> Drive {
   entry.stage = @charge.stage
   @meter.record(time, entry)
 
-  @is_pump_on = @pump.is_connected
+  @is_pump_connected = @protection.is_pump_allowed
   if edit @scheduler is some(schedule) {
     if @meter.today.steps == 1 { schedule.begin_day() }
     if schedule.is_rain_delayed() { @meter.record_rain_delay(time.minute) }
     is_sun_spare = shows_spare_sun(@settings, @charge, sensed)
-    schedule.step(time.minute, @pump.is_connected, is_sun_spare, sensed?.battery_current)
-    @is_pump_on = schedule.is_watering()
+    schedule.step(time.minute, @protection.is_pump_allowed, is_sun_spare, sensed?.battery_current)
+    @is_pump_connected = schedule.is_watering()
     @meter.record_watering(schedule.today)
   }
 
   // The pump's share could be too much for the battery, so the converter starts again from nothing.
-  if was_feeding_pump and not @is_pump_on { @tracker.stop() }
-  @surge_left = if @is_pump_on and not was_pump_on { surge_length } else { max(@surge_left - 1, 0) }
+  if was_feeding_pump and not @is_pump_connected { @tracker.stop() }
+  @surge_left = if @is_pump_connected and not was_pump_connected {
+    surge_length
+  } else {
+    max(@surge_left - 1, 0)
+  }
+
   @drive()
 }
 

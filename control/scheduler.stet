@@ -86,12 +86,11 @@ pub fn Scheduler.begin_day(edit self) {
   @today = WateringSteps { owed_before: @today.still_owed, still_owed: @today.still_owed }
 }
 
-// `is_allowed` is whether the battery's protection lets the pump run. `battery_current` is none if
-// the reading failed.
+// `battery_current` is none if the reading failed.
 pub inline fn Scheduler.step(
   edit self,
   minute: MinuteOfDay,
-  is_allowed: Bool,
+  is_pump_allowed: Bool,
   is_sun_spare: Bool,
   battery_current: SignedMilliamps?,
 ) {
@@ -103,8 +102,8 @@ pub inline fn Scheduler.step(
   if @is_rain_delayed() {
     @leave_to_rain()
   } else if @due_steps > 0 {
-    @follow_plan(is_allowed)
-  } else if @today.still_owed > 0 and is_allowed and has_sun {
+    @follow_plan(is_pump_allowed)
+  } else if @today.still_owed > 0 and is_pump_allowed and has_sun {
     @job = :making_up
     @today.still_owed -= 1
     @today.made_up += 1
@@ -149,13 +148,13 @@ fn Scheduler.leave_to_rain(edit self) {
   @today.still_owed = 0
 }
 
-fn Scheduler.follow_plan(edit self, is_allowed: Bool) {
+fn Scheduler.follow_plan(edit self, is_pump_allowed: Bool) {
   proved require @due_steps > 0 and @steps_counted() < max_day_steps
 
-  @job = if is_allowed { :following_plan } else { :waiting }
+  @job = if is_pump_allowed { :following_plan } else { :waiting }
   @due_steps -= 1
   @today.planned += 1
-  if is_allowed {
+  if is_pump_allowed {
     @today.on_time += 1
   } else if @today.still_owed < @plan.steps() {
     @today.still_owed += 1

@@ -25,7 +25,7 @@ pub data Entry {
   power: Microwatts,
   activity: Activity,
   stage: Stage = :fast,
-  is_pump_connected: Bool = true,  // By the battery's protection, even if it's waiting to water.
+  is_pump_allowed: Bool = true,
   left_false_peak: Bool = false,
 }
 
@@ -38,7 +38,7 @@ pub type Day {
   pub readonly hourly_steps: [[Size; activity_count]; 24] = [[0; activity_count]; 24],
   pub readonly stage: Stage = :fast,  // After the latest step.
   pub readonly false_peaks: Size = 0,
-  pub readonly pump_off_steps: Size = 0,
+  pub readonly pump_off_steps: Size = 0,  // Those in which the battery's protection forbade it.
   pub readonly rain_delay_steps: Size = 0,
   pub readonly watering_steps: WateringSteps? = none,  // None without a plan.
   // When each of these first happened.
@@ -121,7 +121,7 @@ fn Day.add(edit self, minute: MinuteOfDay, energy: MilliwattHours, entry: Entry)
     if @stage == :maintenance and @topping_began is none { @finished_before_topping = true }
   }
 
-  if not entry.is_pump_connected {
+  if not entry.is_pump_allowed {
     @pump_off_steps += 1
     @pump_off_from = @pump_off_from else minute
   }

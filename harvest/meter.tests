@@ -31,7 +31,7 @@ test "a stopped clock closes the day after 48 hours, even at the greatest power"
 test "the day keeps the first time of each event" {
   var meter = Meter.new()
   for minute, stage in [Stage.fast, :topping, :maintenance, :fast, :topping, :maintenance] {
-    entry = Entry { power: 0, activity: :dark, stage, is_pump_connected: minute < 3 }
+    entry = Entry { power: 0, activity: :dark, stage, is_pump_allowed: minute < 3 }
     meter.record(Time { day: 1, minute }, entry)
   }
 

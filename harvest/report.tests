@@ -12,7 +12,7 @@ test time_span {
 test "a report explains the day" {
   var meter = Meter.new()
   spells = [
-    (300, 1_200, Entry { power: 0, activity: :dark, is_pump_connected: false }),
+    (300, 1_200, Entry { power: 0, activity: :dark, is_pump_allowed: false }),
     (540, 18_000, Entry { power: 60_010_000, activity: :tracking }),
     (590, 1, Entry { power: 0, activity: :tracking, left_false_peak: true }),
     (595, 30, Entry { power: 0, activity: :no_reading }),
@@ -128,7 +128,7 @@ test exact_time_span {
 }
 
 test "with a plan, a report gives the six times, and doesn't say that the pump stayed connected" {
-  (is_pump_connected, protection) = each(
+  (is_pump_allowed, protection) = each(
     (true, "The pump was never off to protect the battery."),
     (false, "To protect the battery, the pump was off for 1 s, first at 00:00."),
   )
@@ -142,7 +142,7 @@ test "with a plan, a report gives the six times, and doesn't say that the pump s
   }
 
   var meter = Meter.new()
-  entry = Entry { power: 0, activity: :dark, is_pump_connected }
+  entry = Entry { power: 0, activity: :dark, is_pump_allowed }
   meter.record(Time { day: 1, minute: 0 }, entry)
   meter.record_watering(watering_steps)
   expect of(meter.today).cut_text("1 s  too dark\n\n").1 == """
