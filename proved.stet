@@ -35,7 +35,7 @@ fn take_step(edit controller: Controller, input: Input) -> Step {
   drive = controller.drive()
   stage_before = controller.stage()
   was_pump_allowed = controller.protection.is_pump_allowed
-  was_pump_starting = controller.surge_left > 0
+  was_pump_starting = controller.pump.surge_left > 0
   _ = apply(edit controller, input)
   stage = controller.stage()
   Step { drive, stage_before, was_pump_allowed, was_pump_starting, sensed: input.sensed, stage }

@@ -12,7 +12,8 @@ import ./control/daylight { Daylight }
 import ./control/limits
 import ./control/plan { Plan }
 import ./control/protection { Protection }
-import ./control/scheduler { Scheduler }
+import ./control/pump { Pump }
+import ./control/scheduler { Conditions, Scheduler }
 import ./control/settings
 import ./control/stages { Charge }
 import ./control/tracker { Tracker }
@@ -22,9 +23,6 @@ import ./harvest/report
 
 pub const steps_per_second = units.steps_per_second
 pub const ratio_scale = units.ratio_scale
-
-// A motor's starting surge may last two seconds, and the readings may lag it by a step.
-const surge_length = 2 * steps_per_second + 1
 
 pub type Millivolts = units.Millivolts
 pub type Milliamps = units.Milliamps
@@ -64,9 +62,7 @@ pub type Controller {
   internal readonly tracker: Tracker = Tracker.new(),
   internal readonly protection: Protection = Protection.new(),
   internal readonly scheduler: Scheduler? = none,
-  is_pump_connected: Bool = true,
-  // The readings that may still show the pump's surge. Without a plan, the first step starts it.
-  internal readonly surge_left: Size = surge_length,
+  internal readonly pump: Pump,
   meter: Meter = Meter.new(),
 }
   claim @settings.max_current >= 500
@@ -76,7 +72,7 @@ pub type Controller {
   claim @tracker.ratio == 0 or not @daylight.is_resting()
   claim @meter.today.watering_steps == @scheduler?.today
   claim if @scheduler is some(schedule) {
-    schedule.is_watering() == @is_pump_connected and schedule.steps_counted() <= @meter.today.steps
+    schedule.is_watering() == @pump.is_connected and schedule.steps_counted() <= @meter.today.steps
   }
   // Only a rain delay gives up more than the day has missed.
   claim if @meter.today.watering_steps is some(steps) and @meter.today.rain_delay_steps == 0 {
@@ -89,10 +85,10 @@ pub fn Controller.new(battery: Settings) -> Controller fails BadSettings {
     result.scheduler is none and result.drive().is_pump_connected
   }
 
-  claim if succeeds { 20 < result.surge_left <= 30 }
+  claim if succeeds { 20 < result.pump.surge_left <= 30 }
 
   battery.validate()
-  Controller { settings: battery }
+  Controller { settings: battery, pump: Pump(is_connected: true) }
 }
 
 // A controller that switches the pump on only to water. It takes one to four, in any order.
@@ -110,8 +106,7 @@ pub fn Controller.with_plan(battery: Settings, waterings: [Watering]) -> Control
   Controller {
     settings: battery,
     scheduler: schedule,
-    is_pump_connected: false,
-    surge_left: 0,
+    pump: Pump(is_connected: false),
     meter: record,
   }
 }
@@ -136,7 +131,7 @@ pub fn Controller.stage(self) -> Stage { @charge.stage }
 
 // What the latest step returned.
 pub fn Controller.drive(self) -> Drive {
-  Drive { ratio: @tracker.ratio, is_pump_connected: @is_pump_connected }
+  Drive { ratio: @tracker.ratio, is_pump_connected: @pump.is_connected }
 }
 
 // The record of the day so far.
@@ -204,13 +199,13 @@ pub fn Controller.step(edit self, time: Time, sensed: Reading?) -> Drive {
 
   // Switching the pump on, and nothing else, allows for a surge in the next two to three seconds.
   claim if result.is_pump_connected and not (old self).drive().is_pump_connected {
-    20 <= @surge_left <= 30
+    20 <= @pump.surge_left <= 30
   } else {
-    @surge_left == max(old @surge_left - 1, 0)
+    @pump.surge_left == max(old @pump.surge_left - 1, 0)
   }
 
   // In that time, the converter runs on only if the battery could take all of its power.
-  claim if old @surge_left > 0 and (old self).drive().ratio > 0 and result.ratio > 0 {
+  claim if old @pump.surge_left > 0 and (old self).drive().ratio > 0 and result.ratio > 0 {
     sensed is some(reading) and not needs_pump(@settings, reading)
   }
 
@@ -242,7 +237,7 @@ pub fn Controller.step(edit self, time: Time, sensed: Reading?) -> Drive {
       and may_run(@settings, @stage(), reading)
       and not is_over_target(@settings, @stage(), reading) {
     @tracker.is_sweeping()
-      or (old @surge_left > 0 and needs_pump(@settings, reading))
+      or (old @pump.surge_left > 0 and needs_pump(@settings, reading))
       or ((old self).drive().is_pump_connected and not result.is_pump_connected)
   }
 
@@ -250,17 +245,28 @@ pub fn Controller.step(edit self, time: Time, sensed: Reading?) -> Drive {
   // shows.
   claim meter.is_recorded(old @meter, @meter, time, drawn_power((old self).drive(), sensed))
 
-  was_pump_connected = @is_pump_connected
-  was_feeding_pump = @tracker.ratio > 0 and was_pump_connected
+  before = @drive()
   @protection.step(@settings, sensed?.battery_voltage)
-  var entry = Entry {
-    power: 0,
-    activity: :no_reading,
-    is_pump_allowed: @protection.is_pump_allowed,
+  entry = @charge_battery(sensed)
+  @meter.record(time, entry)
+  if edit @scheduler is some(schedule) {
+    conditions = watering_conditions(@settings, @charge, @protection.is_pump_allowed, sensed)
+    run_plan(edit schedule, edit @meter, time.minute, conditions)
+    @pump.step(schedule.is_watering())
+  } else {
+    @pump.step(@protection.is_pump_allowed)
   }
 
+  @stop_converter_with_pump(before)
+  @drive()
+}
+
+// Chooses the stage and the ratio, and returns what happened for the day's record.
+fn Controller.charge_battery(edit self, sensed: Reading?) -> Entry {
+  is_pump_allowed = @protection.is_pump_allowed
+  var entry = Entry { power: 0, activity: :no_reading, is_pump_allowed }
   if sensed is some(reading) {
-    @charge_battery(reading, edit entry)
+    @follow_reading(reading, edit entry)
   } else {
     @charge.interrupt()
     @daylight.interrupt()
@@ -268,50 +274,30 @@ pub fn Controller.step(edit self, time: Time, sensed: Reading?) -> Drive {
   }
 
   entry.stage = @charge.stage
-  @meter.record(time, entry)
-
-  @is_pump_connected = @protection.is_pump_allowed
-  if edit @scheduler is some(schedule) {
-    if @meter.today.steps == 1 { schedule.begin_day() }
-    if schedule.is_rain_delayed() { @meter.record_rain_delay(time.minute) }
-    is_sun_spare = shows_spare_sun(@settings, @charge, sensed)
-    schedule.step(time.minute, @protection.is_pump_allowed, is_sun_spare, sensed?.battery_current)
-    @is_pump_connected = schedule.is_watering()
-    @meter.record_watering(schedule.today)
-  }
-
-  // The pump's share could be too much for the battery, so the converter starts again from nothing.
-  if was_feeding_pump and not @is_pump_connected { @tracker.stop() }
-  @surge_left = if @is_pump_connected and not was_pump_connected {
-    surge_length
-  } else {
-    max(@surge_left - 1, 0)
-  }
-
-  @drive()
+  entry
 }
 
-// Chooses the stage and the ratio, and notes what happened in `entry`.
-fn Controller.charge_battery(edit self, reading: Reading, edit entry: Entry) {
+// The charging for a step whose sensors answered. It notes what happened in `entry`.
+fn Controller.follow_reading(edit self, reading: Reading, edit entry: Entry) {
   was_running = @tracker.ratio > 0
   if was_running { entry.power = reading.panel_power() }
 
   @charge.step(@settings, reading, was_running)
-  target = @charge.target_voltage(@settings, reading.battery_temperature)
   if not @daylight.step(reading, was_running, @tracker.is_sweeping()) {
     @tracker.stop()
 
     // A small full battery can take so little that the converter is rested in full sun.
-    is_full = daylight.looks_lit(reading) and limits.reached(@settings, target, reading) == :voltage
-    entry.activity = if is_full { :voltage_limit } else { :dark }
+    is_sun_spare = shows_spare_sun(@settings, @charge, reading)
+    entry.activity = if is_sun_spare { :voltage_limit } else { :dark }
     return
   }
 
+  target = @charge.target_voltage(@settings, reading.battery_temperature)
   var verdict = limits.judge(@settings, target, reading)
-  if @surge_left > 0 { verdict = verdict.in_surge(@settings, reading, entry.power) }
+  if @pump.may_surge() { verdict = verdict.in_surge(@settings, reading, entry.power) }
 
   // Proving this product here keeps it out of the proof of the whole step.
-  prove if @surge_left > 0 and was_running and needs_pump(@settings, reading) { verdict == :stop }
+  prove if @pump.may_surge() and was_running and needs_pump(@settings, reading) { verdict == :stop }
 
   entry.left_false_peak = @tracker.step(verdict, reading)
   is_held_back = verdict is not :seek(_) or @tracker.has_eased_lately()
@@ -319,10 +305,40 @@ fn Controller.charge_battery(edit self, reading: Reading, edit entry: Entry) {
 }
 
 // Whether the panel is lit, and the battery is already at its stage's voltage.
-fn shows_spare_sun(battery: Settings, charge: Charge, sensed: Reading?) -> Bool {
-  reading = sensed else return false
-  target = charge.target_voltage(battery, reading.battery_temperature)
-  daylight.looks_lit(reading) and limits.reached(battery, target, reading) == :voltage
+fn shows_spare_sun(battery: Settings, charge: Charge, reading: Reading) -> Bool {
+  daylight.looks_lit(reading) and charge.is_held(battery, reading)
+}
+
+fn watering_conditions(
+  battery: Settings,
+  charge: Charge,
+  is_pump_allowed: Bool,
+  sensed: Reading?,
+) -> Conditions {
+  is_sun_spare = sensed is some(reading) and shows_spare_sun(battery, charge, reading)
+  Conditions { is_pump_allowed, is_sun_spare, battery_current: sensed?.battery_current }
+}
+
+// Takes the plan's step. It follows `Meter.record`, which decides when a day begins, and adds the
+// watering to that day. Controller's claims may not hold in between, so it can't be a method.
+// It's inline so that the proofs know what `step` knows.
+inline fn run_plan(
+  edit schedule: Scheduler,
+  edit record: Meter,
+  minute: MinuteOfDay,
+  conditions: Conditions,
+) {
+  if record.is_new_day() { schedule.begin_day() }
+  if schedule.is_rain_delayed() { record.record_rain_delay(minute) }
+  schedule.step(minute, conditions)
+  record.record_watering(schedule.today)
+}
+
+// Stops a converter that was feeding a pump which has now been switched off. The pump's share could
+// be too much for the battery, so the converter starts again from nothing.
+fn Controller.stop_converter_with_pump(edit self, before: Drive) {
+  was_feeding_pump = before.ratio > 0 and before.is_pump_connected
+  if was_feeding_pump and not @pump.is_connected { @tracker.stop() }
 }
 
 // Half of a small current limit counts as near it, and may be all that the panel has.

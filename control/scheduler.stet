@@ -39,6 +39,13 @@ pub data WateringSteps {
   still_owed: Size = 0,
 }
 
+// What one step has found out about the battery and the sun.
+pub data Conditions {
+  is_pump_allowed: Bool,
+  is_sun_spare: Bool,
+  battery_current: SignedMilliamps?,  // None if the reading failed.
+}
+
 pub type Job = waiting | following_plan | making_up
 
 pub type Scheduler {
@@ -86,24 +93,17 @@ pub fn Scheduler.begin_day(edit self) {
   @today = WateringSteps { owed_before: @today.still_owed, still_owed: @today.still_owed }
 }
 
-// `battery_current` is none if the reading failed.
-pub inline fn Scheduler.step(
-  edit self,
-  minute: MinuteOfDay,
-  is_pump_allowed: Bool,
-  is_sun_spare: Bool,
-  battery_current: SignedMilliamps?,
-) {
+pub inline fn Scheduler.step(edit self, minute: MinuteOfDay, conditions: Conditions) {
   proved require @steps_counted() < max_day_steps
 
   @watch_clock(minute)
-  @watch_battery(is_sun_spare, battery_current)
+  @watch_battery(conditions.is_sun_spare, conditions.battery_current)
   has_sun = @job == :making_up or @spare_steps == make_up_delay
   if @is_rain_delayed() {
     @leave_to_rain()
   } else if @due_steps > 0 {
-    @follow_plan(is_pump_allowed)
-  } else if @today.still_owed > 0 and is_pump_allowed and has_sun {
+    @follow_plan(conditions.is_pump_allowed)
+  } else if @today.still_owed > 0 and conditions.is_pump_allowed and has_sun {
     @job = :making_up
     @today.still_owed -= 1
     @today.made_up += 1

@@ -57,8 +57,9 @@ pub fn Charge.step(edit self, settings: Settings, reading: Reading, is_running: 
   }
 }
 
-// A battery that's too hot to charge has so low a target that it can be there without any help.
-fn Charge.is_held(self, settings: Settings, reading: Reading) -> Bool {
+// Whether the battery is at its stage's voltage, and within its temperatures. One that's too hot to
+// charge has so low a target that it can be there without any help.
+pub fn Charge.is_held(self, settings: Settings, reading: Reading) -> Bool {
   target = @target_voltage(settings, reading.battery_temperature)
   limits.reached(settings, target, reading) == :voltage
 }

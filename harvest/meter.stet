@@ -92,6 +92,10 @@ pub fn Meter.record(edit self, time: Time, entry: Entry) {
   @today.add(time.minute, unrecorded / energy_unit, entry)
 }
 
+// Whether the step that was just recorded is its day's first. The clock can't say, since a day also
+// ends if the clock has stopped.
+pub fn Meter.is_new_day(self) -> Bool { @today.steps == 1 }
+
 // Sets the day's watering so far. It follows `record`, which may have begun a new day.
 pub fn Meter.record_watering(edit self, steps: WateringSteps) { @today.watering_steps = steps }
 
