@@ -7,10 +7,25 @@
 import ./settings { Settings, voltage_margin }
 import ./units { Microwatts, Milliamps, Millivolts, Reading, max_error, ratio_scale }
 
-// One unit of ratio for this much distance from a limit. Where its curve is steepest, a 200 W panel
-// gives a 12 V battery about 60 mA more for each unit, so one move doesn't use up all the headroom.
+// One unit of ratio for this much distance from the current that's aimed for. Where its curve is
+// steepest, a 200 W panel gives a 12 V battery about 60 mA more for each unit, so one move doesn't
+// use up all the headroom.
 const milliamps_per_unit = 128
+
+// One unit for this much distance from the voltage that's aimed for, while the panel's own voltage
+// is high. `units_for` gives two or four when it's lower.
 const millivolts_per_unit = 8
+
+// The panel's voltages under which moves grow, in quarters of the battery's. On the same slope of
+// the panel's curve, what a unit does to the battery goes by the cube of that voltage. An unshaded
+// panel with power to spare is at about 12 quarters, so a unit does under half as much at 9, and
+// under a quarter as much at 7.
+const half_effect_quarters = 9
+const quarter_effect_quarters = 7
+
+// The units for a battery that's the whole margin over its voltage. A low panel gets no more, since
+// more easing could add more current than the current's margin has room for.
+const max_easing_units = voltage_margin / millivolts_per_unit
 
 // A battery that's this close to its target, in millivolts, is being held there.
 const hold_tolerance = 50
@@ -35,15 +50,17 @@ pub fn judge(settings: Settings, target: Millivolts, reading: Reading) -> Verdic
 
   voltage_room = target - reading.battery_voltage
   current_room = aimed_current(settings) - reading.battery_current
-  room = min(units_for(voltage_room, reading), current_room / milliamps_per_unit)
-  if voltage_room >= 0 and current_room >= 0 { return :seek(1 + room) }
+
+  // The tighter limit sets the move, in units of ratio. Those are rounded towards 0, so each stride
+  // has one more, or the ratio would stand still just beside a limit.
+  units_under = min(units_for(voltage_room, reading), current_room / milliamps_per_unit)
+  if voltage_room >= 0 and current_room >= 0 { return :seek(1 + units_under) }
+
+  units_over = -units_under
+  stride = 1 + units_over
 
   // Under the current that's aimed for, the margin has room for any easing.
-  if current_room < 0 and could_overload(settings, reading, 1 - room) {
-    :stop
-  } else {
-    :ease(1 - room)
-  }
+  if current_room < 0 and could_overload(settings, reading, stride) { :stop } else { :ease(stride) }
 }
 
 // The verdict while the pump's motor may be surging. The room that a surge makes can be gone by the
@@ -56,16 +73,24 @@ pub fn Verdict.in_surge(self, settings: Settings, reading: Reading, drawn: Micro
   if self is :seek(_) { :seek(1) } else { self }
 }
 
-// The units of ratio for this distance from the battery's target. A unit does less when the panel's
-// voltage is low, as it is with shaded sections bypassed. Moves that didn't grow to match would lag
-// behind a full battery, and swing it from over its target to well under.
+// The units of ratio for this distance under the battery's target, which is negative if it's over.
+// A unit does less when the panel's voltage is low, as it is with shaded sections bypassed. Moves
+// that didn't grow to match would lag behind a full battery, and swing it from over its target to
+// well under.
 fn units_for(millivolts: Int, reading: Reading) -> Int {
-  (panel, battery) = (reading.panel_voltage, reading.battery_voltage)
-  if 4 * panel >= 9 * battery { return millivolts / millivolts_per_unit }
-  units = if 4 * panel >= 7 * battery { millivolts / 4 } else { millivolts / 2 }
+  if not is_panel_under(half_effect_quarters, reading) { return millivolts / millivolts_per_unit }
+  units = if is_panel_under(quarter_effect_quarters, reading) {
+    millivolts / (millivolts_per_unit / 4)
+  } else {
+    millivolts / (millivolts_per_unit / 2)
+  }
 
-  // Any more easing than this could add more current than the margin has room for.
-  max(units, -voltage_margin / millivolts_per_unit)
+  max(units, -max_easing_units)
+}
+
+// Whether the panel's voltage is under this many quarters of the battery's.
+fn is_panel_under(quarters: u8, reading: Reading) -> Bool {
+  4 * reading.panel_voltage < quarters * reading.battery_voltage
 }
 
 // Whether lowering the ratio by `stride` could take the battery over its current limit. At worst,

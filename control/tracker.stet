@@ -32,6 +32,11 @@ data Point { ratio: RunningRatio, sample: Sample }
 // `home` is where the tracker was before the sweep, if the converter was running.
 data Sweep { home: RunningRatio?, best: Point, curve: Curve }
 
+// What a finished sweep found, while the tracker tries home and then the best ratio. `saw_shade` is
+// whether the sweep's curve showed shade.
+data HomeTrial { best: RunningRatio, saw_shade: Bool }
+data BestTrial { home: Point, saw_shade: Bool }
+
 data Climb {
   is_rising: Bool = true,
   last_power: Microwatts = 0,
@@ -45,9 +50,9 @@ data Climb {
 type Phase =
   | off(RunningRatio?)  // The next sweep's home.
   | sweeping(Sweep)
-  | returning(Sweep, WindowLeft)     // And the steps left for jumping to home and the best ratio.
-  | trying_home(RunningRatio, Bool)  // The sweep's best ratio, and whether it saw shade.
-  | trying_best(Point, Bool)         // Home, and whether the sweep saw shade.
+  | returning(Sweep, WindowLeft)  // And the steps left for jumping to home and the best ratio.
+  | trying_home(HomeTrial)
+  | trying_best(BestTrial)
   | nudging(Climb)
 
 pub type Tracker {
@@ -79,8 +84,8 @@ pub spec fn Tracker.is_due_within(self, steps: Int) -> Bool {
   match @phase {
     :off(_) => steps >= 0
     :sweeping(_) | :returning(_, _) => false
-    :trying_home(_, _) => steps >= sweep_interval + 3
-    :trying_best(_, _) => steps >= sweep_interval + 2
+    :trying_home(_) => steps >= sweep_interval + 3
+    :trying_best(_) => steps >= sweep_interval + 2
     :nudging(climb) => steps >= max(@steps_left, climb.hold_left) + 1
   }
 }
@@ -90,8 +95,8 @@ pub spec fn Tracker.is_done_jumping_within(self, steps: Int, ceiling: Int) -> Bo
   match @phase {
     :returning(sweep, window_left) =>
       window_left == 0 or window_left < steps or max(sweep.best.ratio, sweep.home else 1) <= ceiling
-    :trying_home(best, _) => steps >= 1 or best <= ceiling
-    :trying_best(home, _) => steps >= 1 or home.ratio <= ceiling
+    :trying_home(trial) => steps >= 1 or trial.best <= ceiling
+    :trying_best(trial) => steps >= 1 or trial.home.ratio <= ceiling
     :off(_) | :sweeping(_) | :nudging(_) => true
   }
 }
@@ -100,7 +105,7 @@ pub spec fn Tracker.is_done_jumping_within(self, steps: Int, ceiling: Int) -> Bo
 pub spec fn Tracker.goes_by(self, samples: [Sample]) -> Bool {
   match @phase {
     :sweeping(sweep) | :returning(sweep, _) => sweep.curve.samples == samples
-    :trying_home(_, saw_shade) | :trying_best(_, saw_shade) =>
+    :trying_home(HomeTrial { saw_shade, .. }) | :trying_best(BestTrial { saw_shade, .. }) =>
       not saw_shade or curve.shows_ledge(samples)
     :off(_) | :nudging(_) => true
   }
@@ -134,11 +139,11 @@ fn Tracker.seek(edit self, max_stride: Stride, reading: Reading) -> Bool {
     :off(home) => @begin_sweep(home, reading)
     :sweeping(sweep) => @continue_sweep(sweep, @point(reading), max_stride)
     :returning(sweep, window_left) => @go_back(sweep, window_left, @point(reading), max_stride)
-    :trying_home(best, saw_shade) => {
-      @phase = :trying_best(@point(reading), saw_shade)
+    :trying_home(HomeTrial { best, saw_shade }) => {
+      @phase = :trying_best(BestTrial { home: @point(reading), saw_shade })
       @ratio = best
     }
-    :trying_best(home, saw_shade) => {
+    :trying_best(BestTrial { home, saw_shade }) => {
       best = @point(reading)
       if home.sample.power() > best.sample.power() { @ratio = home.ratio }
       @phase = :nudging(Climb {})
@@ -201,7 +206,7 @@ fn Tracker.go_back(
     @stop()  // The next sweep has no home, so it ends at its best ratio without a jump.
   } else if sweep.home is some(home) {
     @ratio = home
-    @phase = :trying_home(best, sweep.curve.shows_shade())
+    @phase = :trying_home(HomeTrial { best, saw_shade: sweep.curve.shows_shade() })
   } else {
     @ratio = best
     @phase = :nudging(Climb {})
@@ -227,17 +232,7 @@ fn Tracker.nudge(edit self, climb: Climb, reading: Reading, max_stride: Stride) 
 
   power = reading.panel_power()
   eased_from = if @ratio < climb.eased_from { climb.eased_from } else { 0 }
-  is_rising = if @ratio == max_ratio {
-    false
-  } else if not reading.has_panel_current() {
-    true
-  } else if eased_from > 0 {
-    true  // Easing may have gone down onto a ledge, where the slope leads to a false peak.
-  } else if climb.hold_left > 0 and max_stride == 1 {
-    true  // So small a nudge is lost in the readings, but the limit was only just above here.
-  } else {
-    climb.is_rising == (power >= climb.last_power)
-  }
+  is_rising = climb.should_rise(@ratio, reading, max_stride)
 
   // In dim light, a nudge has to be larger to change the current by enough to measure.
   divisor = reading.panel_current.clamp(sweep_divisor, nudge_divisor)
@@ -248,6 +243,23 @@ fn Tracker.nudge(edit self, climb: Climb, reading: Reading, max_stride: Stride) 
   hold_left = count_down(climb.hold_left)
   @phase = :nudging(Climb { is_rising, last_power: power, hold_left, eased_from })
   @steps_left = count_down(@steps_left)
+}
+
+// Whether the next nudge from `ratio` should be upwards.
+fn Climb.should_rise(self, ratio: Ratio, reading: Reading, max_stride: Stride) -> Bool {
+  if ratio == max_ratio { return false }
+
+  // Without current there's no slope to follow, and only a lower voltage can draw any.
+  if not reading.has_panel_current() { return true }
+
+  // Easing may have gone down onto a ledge, where the slope leads to a false peak.
+  if ratio < @eased_from { return true }
+
+  // So small a nudge is lost in the readings, but the limit was only just above here.
+  if @hold_left > 0 and max_stride == 1 { return true }
+
+  // Otherwise it follows the power, and turns round when that falls.
+  if reading.panel_power() >= @last_power { @is_rising } else { not @is_rising }
 }
 
 fn count_down(steps: Size) -> Size { max(steps - 1, 0) }
