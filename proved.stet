@@ -55,6 +55,13 @@ fn take_step(edit controller: Controller, input: Input) -> Step {
   Step { drive, stage_before, was_pump_allowed, was_pump_starting, sensed: input.sensed, stage }
 }
 
+// What the latest step added to one of the day's counts, which went from `before` to `after`. If it
+// was its day's first step, then `before` was another day's, and the count began again from 0.
+fn added_by_step(controller: Controller, before: Size, after: Size) -> Int {
+  is_new_day = controller.today().steps == 1
+  after - if is_new_day { 0 } else { before }
+}
+
 // How many of the latest steps pass a test, without a break.
 spec fn streak(steps: [Step], passes: fn(Step) -> Bool) -> Int {
   claim 0 <= result <= steps.size

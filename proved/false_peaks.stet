@@ -9,13 +9,16 @@ pub data Finding { samples: List<Sample>, false_peaks: Int }
 fn count_step(edit controller: Controller, input: Input) -> Int {
   before = controller.today().false_peaks
   _ = apply(edit controller, input)
-  is_new_day = controller.today().steps == 1
-  controller.today().false_peaks - if is_new_day { 0 } else { before }
+  added_by_step(controller, before, controller.today().false_peaks)
 }
 
 // Runs from any moment when the converter is off, as it is at first, until it's off again. Every
 // step of a controller's life is in one such run.
-pub fn run_to_next_sweep(edit controller: Controller, first: Input, inputs: [Input]) -> Finding {
+pub fn run_counting_false_peaks(
+  edit controller: Controller,
+  first: Input,
+  inputs: [Input],
+) -> Finding {
   proved require controller.drive().ratio == 0
 
   // The day's count rises only after a sweep whose own readings show a ledge, and then only by one.
@@ -41,17 +44,19 @@ pub fn run_to_next_sweep(edit controller: Controller, first: Input, inputs: [Inp
   Finding { samples, false_peaks }
 }
 
-// What the panel is really giving.
-data Truth { millivolts: Size, milliamps: Size }
+// What the panel is really giving, in a reading's whole units. The rule about a gain is for errors
+// of up to 8 in all, since that's what `Sample.surely_beats` allows for. The lemma about a ledge
+// needs the finer `curve.Truth`, because whole units would themselves put bends in a smooth curve.
+data RealOutput { millivolts: Size, milliamps: Size }
 
-spec fn could_show(truth: Truth, reading: Reading) -> Bool {
-  (reading.panel_voltage - truth.millivolts).abs() <= 8
-    and (reading.panel_current - truth.milliamps).abs() <= 8
+spec fn is_within_error(real: RealOutput, reading: Reading) -> Bool {
+  (reading.panel_voltage - real.millivolts).abs() <= 8
+    and (reading.panel_current - real.milliamps).abs() <= 8
 }
 
 spec fn really_rose(before: Reading, after: Reading) -> Bool {
-  every low: Truth, high: Truth {
-    if could_show(low, before) and could_show(high, after) {
+  every low: RealOutput, high: RealOutput {
+    if is_within_error(low, before) and is_within_error(high, after) {
       high.millivolts * high.milliamps > low.millivolts * low.milliamps
     }
   }
@@ -75,12 +80,10 @@ pub fn run_to_false_peak(edit controller: Controller, first: Input, second: Inpu
   }
 
   _ = apply(edit controller, first)
-  var count = controller.today().false_peaks
-  _ = apply(edit controller, second)
-  if controller.today().steps == 1 { count = 0 }  // A new day has begun.
+  is_counted = count_step(edit controller, second) > 0
 
   // The tracker compares the worst case, and the lemma shows that this covers every other.
-  prove if controller.today().false_peaks > count {
+  prove if is_counted {
     first.sensed is some(before) and second.sensed is some(after) and rose_at_worst(before, after)
   }
 
@@ -88,5 +91,5 @@ pub fn run_to_false_peak(edit controller: Controller, first: Input, second: Inpu
     proof worst_case_is_enough(before, after)
   }
 
-  controller.today().false_peaks > count
+  is_counted
 }

@@ -37,8 +37,12 @@ pub fn run_in_twilight(edit controller: Controller, low: Millivolts, inputs: [In
   // settings and the battery.
   claim result <= if may_fail { 12_000 } else { 9_000 }
 
+  // A long sweep runs for five minutes, or ten if failed readings give it its time back. All but
+  // its first ten seconds are overtime.
+  spec sweep_overtime = (if may_fail { 6_000 } else { 3_000 }) - 100
+
   var on = 0
-  spec var overtime = 0  // Those of them that came after ten seconds without current.
+  spec var overtime = 0  // The part of `on` that came after ten seconds without current.
   for done, input in inputs {
     spec daylight = controller.daylight
     spec this_try = min(daylight.fruitless_steps, 100)
@@ -48,7 +52,9 @@ pub fn run_in_twilight(edit controller: Controller, low: Millivolts, inputs: [In
     // The light can seem to grow only once, and before any overtime. That may restart one try.
     invariant if may_rise { overtime == 0 }
 
-    // Apart from overtime, every 100 steps of running are followed by 599 of rest.
+    // Apart from overtime, every 100 steps of running are followed by 599 of rest. So in hundredths
+    // of a step, each uses up 100 + 599 = 699 of the time, where a step of overtime uses 100. Only
+    // this try, and one that a rise restarted, can still be without their rest.
     invariant 699 * (on - overtime) + 100 * overtime
       <= 100 * (done + daylight.rest_left) + 599 * (this_try + if may_rise { 0 } else { 100 })
     invariant if daylight.is_resting() { on == 0 or this_try == 0 }
@@ -56,7 +62,11 @@ pub fn run_in_twilight(edit controller: Controller, low: Millivolts, inputs: [In
     // Each step of overtime adds 24 to the wait, unless that outlasts the hour.
     invariant 25 * overtime <= done + daylight.wait_left + 24 * this_overtime
       or done + daylight.wait_left > 36_000
-    invariant 0 <= overtime <= (if may_fail { 7_105 } else { 4_225 }) and 0 <= on <= done
+
+    // So the hour's last long sweep may have all of its overtime, and one step in 25 of the rest of
+    // the hour can be overtime too. That's 4,224 steps, or 7,104 if readings fail.
+    invariant 0 <= overtime <= sweep_overtime + (36_000 - sweep_overtime) / 25
+    invariant 0 <= on <= done
 
     // Time that was given back before the run can help only its first try.
     invariant if not may_fail and daylight.undone_steps > 0 {

@@ -62,8 +62,7 @@ pub fn run_half_a_day(edit controller: Controller, inputs: [Input]) -> Int {
 
     before = watering(controller).planned
     _ = apply(edit controller, input)
-    is_new_day = controller.today().steps == 1
-    planned += watering(controller).planned - if is_new_day { 0 } else { before }
+    planned += added_by_step(controller, before, watering(controller).planned)
   }
 
   planned
@@ -71,8 +70,7 @@ pub fn run_half_a_day(edit controller: Controller, inputs: [Input]) -> Int {
 
 // Whether the latest step added to the time made up, which was `before`.
 fn has_made_up_more(controller: Controller, before: Size) -> Bool {
-  is_new_day = controller.today().steps == 1
-  watering(controller).made_up > if is_new_day { 0 } else { before }
+  added_by_step(controller, before, watering(controller).made_up) > 0
 }
 
 // Runs from any moment for as long as each step is made up. Returns how many of the readings that
@@ -165,6 +163,5 @@ pub fn run_rain_delay(
 
   before = controller.today().rain_delay_steps
   _ = apply(edit controller, last)
-  is_new_day = controller.today().steps == 1
-  controller.today().rain_delay_steps - if is_new_day { 0 } else { before }
+  added_by_step(controller, before, controller.today().rain_delay_steps)
 }
