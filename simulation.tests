@@ -1,24 +1,21 @@
 // The controller and the shed together.
 
 import math { pi }
-import ./control/samples { usual, watering }
+import ./control/samples { limited, usual, watering }
 import ./solar { Activity, Settings, Watering }
 
 type Rig { shed: Shed, controller: Controller, was_over_limit: Bool = false }
 
-fn Rig.new(battery_percent: Percent, light: Light, settings: Settings = usual) -> Rig {
-  Rig.with_noise(each(u8(0), 8), battery_percent, light, settings)
-}
-
-fn Rig.with_noise(
-  noise: u8,
+// Unless `noise` is given, the test runs both without any and with the most that's allowed.
+fn Rig.new(
   battery_percent: Percent,
   light: Light,
   settings: Settings = usual,
+  noise: u8? = none,
 ) -> Rig {
   var shed = Shed(battery_percent)
   shed.light = light
-  shed.sensor_noise = noise
+  shed.sensor_noise = noise else each(u8(0), 8)
   Rig { shed, controller: Controller(settings) }
 }
 
@@ -56,6 +53,11 @@ fn best_watts(light: Light) -> F64 {
   }
 
   best
+}
+
+// Two sections get the `open` light. Half the time the third does too, or else it gets any less.
+fn draw_third_section(edit rng: Rng, open: Brightness) -> Light {
+  [open, open, open * min(2.0 * rng.float(), 1.0)]
 }
 
 const shades: List<Light> = [[0.6, 0.6, 0.6], [0.1, 0.1, 0.1], [0.8, 0.8, 0.1], [1.0, 0.6, 0.2]]
@@ -102,12 +104,8 @@ table Charger | max_current: Milliamps | aimed_amps: F64 | least_share: F64 {
   ten_amps    | 10_000                 | 9.688           | 0.94
 }
 
-fn Charger.rig(self, light: Light) -> Rig {
-  Rig(30, light, Settings { max_current: @max_current, tail_current: 100 })
-}
-
 fn expect_fair_harvest(charger: Charger, light: Light) {
-  var rig = charger.rig(light), whole = Mean {}, best_minute = 0.0
+  var rig = Rig(30, light, limited(charger.max_current)), whole = Mean {}, best_minute = 0.0
   for _ in 0..15 {
     minute = rig.mean(1m)
     whole.amps += minute.amps / 15.0
@@ -159,7 +157,7 @@ test "however deep the shade, the highest peak is reached within the hour" (
 
   // The other two sections get from a ten-thousandth of full sun up to all of it.
   light: Light = [open, (-9.2 * rng.float()).exp(), (-9.2 * rng.float()).exp()]
-  var rig = charger.rig(light), share = 0.0
+  var rig = Rig(30, light, limited(charger.max_current)), share = 0.0
   for _ in 0..360 {
     share = rig.mean(10s).share(light, charger.aimed_amps)
     if share >= 0.9 { break }
@@ -180,7 +178,7 @@ test "shade that arrives is found by the next sweep" {
 
 test "a pump on a timer doesn't leave a shaded panel on its false peak" {
   // The false peak gives enough to hold the battery at its limit, but not to run the pump.
-  var rig = Rig(50, [1.0, 1.0, 0.18], Settings { max_current: 3_000, tail_current: 100 })
+  var rig = Rig(50, [1.0, 1.0, 0.18], limited(3_000))
   for _ in 0..12 {
     rig.shed.is_watering = false
     rig.run(1m)
@@ -210,14 +208,14 @@ test "a panel with a sack over part of it is still harvested, under any current 
     ([1.0, 0.001, 0.001], 2_000, 22.0),
     ([1.0, 0.0001, 0.0001], 5_000, 25.0),
   )
-  var rig = Rig(30, light, Settings { max_current, tail_current: 100 })
+  var rig = Rig(30, light, limited(max_current))
   rig.run(10m)
   expect rig.mean_watts(15m) >= least_watts
 }
 
 test "a sack that's taken off while the converter rests doesn't overload the battery" {
   // One section in this light can't reach the battery's voltage, so the sweep finds nothing.
-  var rig = Rig(30, [0.2, 0.0001, 0.0001], Settings { max_current: 500, tail_current: 100 })
+  var rig = Rig(30, [0.2, 0.0001, 0.0001], limited(500))
   rig.run(1s)
   while rig.shed.ratio > 0 { rig.run(100ms) }
   rig.run(each(1s, 59s, 129s))
@@ -229,7 +227,7 @@ test "a sack that's taken off while the converter rests doesn't overload the bat
 }
 
 test "one that's taken off during a sweep is seen in the next step, like a burst of sun" {
-  var rig = Rig(30, [1.0, 1.0, 0.0001], Settings { max_current: 500, tail_current: 100 })
+  var rig = Rig(30, [1.0, 1.0, 0.0001], limited(500))
   rig.run(each(11s, 69s, 139s))
 
   // The last has a cloud arrive in the same step, and leave the idle voltage just where it was.
@@ -239,13 +237,9 @@ test "one that's taken off during a sweep is seen in the next step, like a burst
   expect rig.shed.battery_amps() > 0.2
 }
 
-fn Rig.quiet(max_current: Milliamps, light: Light) -> Rig {
-  Rig.with_noise(0, 40, light, Settings { max_current, tail_current: 200 })
-}
-
 test "a cloud that arrives as a sack comes off doesn't overload the battery later" {
   (max_current, most_amps) = each((500, 0.38), (1_000, 0.88))
-  var rig = Rig.quiet(max_current, [1.0, 1.0, 0.001])
+  var rig = Rig(40, [1.0, 1.0, 0.001], limited(max_current), noise: 0)
   rig.run(30s)
   rig.shed.light = [0.1; 3]
   rig.run(3s)
@@ -264,20 +258,20 @@ fn Rig.dark_steps(self) -> Int {
 test "an hour of sun on a mostly covered panel is harvested, and isn't called too dark" {
   (max_current, least_watts) =
     each((10_000, 30.0), (5_000, 28.0), (3_000, 27.0), (1_000, 10.0), (500, 4.0))
-  var rig = Rig.quiet(max_current, covered)
+  var rig = Rig(40, covered, limited(max_current), noise: 0)
   rig.expect_no_overshoot(1h)
   expect F64(rig.controller.today().energy) / 1000.0 >= least_watts and rig.dark_steps() == 0
 }
 
 test "with a nearly full battery, sun on one section is too dark only if the others get none" {
   (leak, energy, dark_steps) = each((0.0, 0, 35_999), (0.0005, 4_327, 0))
-  var rig = Rig.with_noise(0, 95, [1.0, leak, leak])
+  var rig = Rig(95, [1.0, leak, leak], noise: 0)
   rig.run(1h - 100ms)
   expect rig.controller.today().energy == energy and rig.dark_steps() == dark_steps
 }
 
 test "thin cloud doesn't keep a mostly covered panel from being harvested" {
-  var rig = Rig.quiet(1_000, covered)
+  var rig = Rig(40, covered, limited(1_000), noise: 0)
   for _ in 0..10 {
     rig.shed.light = covered
     rig.run(3m)
@@ -292,7 +286,7 @@ test "any cover is crossed in one sweep, under any limit and whatever thin cloud
   charger: Charger,
   seed: u32,
 ) {
-  var rng = random.new(seed), rig = charger.rig([0.0; 3]), most_amps = 0.0
+  var rng = random.new(seed), rig = Rig(30, [0.0; 3], limited(charger.max_current)), most_amps = 0.0
 
   // Each cover lets through from a ten-thousandth of the light to a hundredth.
   (second, third) = (0.01 * (-4.6 * rng.float()).exp(), 0.01 * (-4.6 * rng.float()).exp())
@@ -313,14 +307,14 @@ test "any cover is crossed in one sweep, under any limit and whatever thin cloud
 test "a covered panel is harvested after an hour of twilight" {
   // In the second, the idle voltage doesn't rise to show that the light has changed.
   (dusk, light): (Brightness, Light) = each((0.0001, covered), (0.001, [1.0, 0.00003, 0.00003]))
-  var rig = Rig.quiet(1_000, [dusk; 3])
+  var rig = Rig(40, [dusk; 3], limited(1_000), noise: 0)
   rig.run(1h)
   rig.shed.light = light
   expect rig.mean_watts(1h) >= 5.0
 }
 
 test "and within five minutes of a thick cloud's lifting, whenever that came" {
-  var rig = Rig.quiet(500, covered)
+  var rig = Rig(40, covered, limited(500), noise: 0)
   rig.run(each(1m, 160s, 5m))
   rig.shed.light = each([0.1, 0.00005, 0.00005], [0.0; 3])
   rig.run(each(5s, 2m, 20m))
@@ -338,7 +332,7 @@ fn Rig.fail_reading(edit self) {
 test "one failed reading doesn't turn an hour's sun on a covered panel into darkness" {
   set_time_limit(120s)
   fails_at = each(150s, 0s, 5s, 1m, 2m, 170s, 3m, 4m, 5m)
-  var rig = Rig.quiet(500, covered)
+  var rig = Rig(40, covered, limited(500), noise: 0)
   rig.run(fails_at)
   rig.fail_reading()
   rig.run(1h - fails_at - 100ms)
@@ -353,7 +347,7 @@ test "under any cover and any limit, a failed reading costs no more than startin
   var rng = random.new(seed)
   open = 0.6 + 0.6 * rng.float()
   (second, third) = (0.002 * (-3.0 * rng.float()).exp(), 0.002 * (-3.0 * rng.float()).exp())
-  var rig = charger.rig([open, open * second, open * third])
+  var rig = Rig(30, [open, open * second, open * third], limited(charger.max_current))
 
   // They come in the first five minutes, and again once it has got across.
   for _ in 0..2 {
@@ -389,28 +383,28 @@ fn Rig.run_june_day(edit self, noon: Brightness) {
 
 test "noise in an hour of dim, even light isn't reported as shade" {
   (noise, brightness) = each((u8(8), 0.002), (u8(4), 0.01))
-  var rig = Rig.with_noise(noise, 50, [brightness; 3])
+  var rig = Rig(50, [brightness; 3], noise: noise)
   rig.run(1h)
   expect rig.controller.today().false_peaks == 0 and rig.reports(no_shade)
 }
 
 test "noise on a dull June day isn't reported as shade" {
   set_time_limit(120s)
-  var rig = Rig.with_noise(8, 50, [0.0; 3])
+  var rig = Rig(50, [0.0; 3], noise: 8)
   rig.run_june_day(0.1)
   expect rig.controller.take_finished_day()?.false_peaks == 0
 }
 
 test "a tracker that noise has led off the only peak doesn't blame shade" {
   (brightness, length) = each((0.0025, 1h), (0.009, 4h))
-  var rig = Rig.with_noise(8, 50, [brightness; 3])
+  var rig = Rig(50, [brightness; 3], noise: 8)
   rig.run(length)
   expect rig.controller.today().false_peaks == 0
 }
 
 test "real shade is left and reported through the noise, on a dull day too" {
   (open, shaded, least_watts) = each((0.6, 0.1, 75.0), (0.1, 0.015, 11.4))
-  var rig = Rig.with_noise(8, 40, [open; 3])
+  var rig = Rig(40, [open; 3], noise: 8)
   rig.run(1m)
   rig.shed.light = [open, open, shaded]
   rig.run(5m)
@@ -420,7 +414,7 @@ test "real shade is left and reported through the noise, on a dull day too" {
 
 test "with power to spare, the current stays just under its limit" {
   (max_current, least_current) = each((500, 200), (1_000, 700), (3_000, 2_700), (10_000, 9_400))
-  var rig = Rig(30, [1.0; 3], Settings { max_current, tail_current: 100 })
+  var rig = Rig(30, [1.0; 3], limited(max_current))
   for step in 0..6_000 {
     rig.run(100ms)
     milliamps = rig.shed.battery_amps() * 1000.0
@@ -429,7 +423,7 @@ test "with power to spare, the current stays just under its limit" {
 }
 
 test "a dull hour that gives half the current limit isn't blamed on the limit" {
-  var rig = Rig(40, [0.021; 3], Settings { max_current: 500, tail_current: 100 })
+  var rig = Rig(40, [0.021; 3], limited(500))
   rig.run(1h)
   expect not solar.daily_report(rig.controller.today()).contains("held at the current limit")
 }
@@ -440,7 +434,7 @@ test "the report blames the current limit just when the panel has more to give" 
 ) {
   // This is up to about twice the light that the limit can use.
   light: Light = [charger.aimed_amps * F64(percent) / 700.0; 3]
-  var rig = charger.rig(light)
+  var rig = Rig(30, light, limited(charger.max_current))
   rig.run(5m)
   offered_amps = best_watts(light) * 0.96 / rig.shed.battery_volts()
   held_steps = rig.controller.today().hourly_steps[0][Int(Activity.current_limit)]
@@ -458,9 +452,8 @@ fn Rig.expect_no_overshoot(edit self, length: Duration = 5m) {
 
 test "steady sun never takes the battery over a small current limit" {
   (brightness, max_current) = each((1.0, 500), (1.0, 1_000), (1.2, 3_000), (2.0, 10_000))
-  settings = Settings { max_current, tail_current: 100 }
   for battery_percent in 0..50 {
-    var rig = Rig.with_noise(0, battery_percent, [brightness; 3], settings)
+    var rig = Rig(battery_percent, [brightness; 3], limited(max_current), noise: 0)
     rig.expect_no_overshoot()
   }
 }
@@ -472,8 +465,7 @@ test "no steady light takes the battery over any current limit" (
   max_current: MaxCurrent,
   light: [Percent; 3],
 ) {
-  settings = Settings { max_current, tail_current: 100 }
-  var rig = Rig(battery_percent, [0.0; 3], settings)
+  var rig = Rig(battery_percent, [0.0; 3], limited(max_current))
   for section, percent in light { rig.shed.light[section] = F64(percent) / 50.0 }
   rig.expect_no_overshoot()
 }
@@ -481,7 +473,7 @@ test "no steady light takes the battery over any current limit" (
 test "a sweep doesn't end by jumping to a peak that has become too much for the battery" {
   // Late in the sweep, either the watering ends or a cloud lifts.
   (brightness, is_watering) = each((0.4, true), (0.15, false))
-  var rig = Rig(50, [brightness; 3], Settings { max_current: 3_000, tail_current: 100 })
+  var rig = Rig(50, [brightness; 3], limited(3_000))
   rig.shed.is_watering = is_watering
   rig.run(each(0s, 2m))
   while rig.shed.ratio < 9_000 { rig.run(100ms) }
@@ -498,16 +490,13 @@ test "once the light and the watering have settled, no move overloads the batter
   var rng = random.new(seed)
   max_current = rng.between(500, 10_000)
   battery_percent = each(50, 10)  // The second loses its pump.
-  var rig = Rig(battery_percent, [0.0; 3], Settings { max_current, tail_current: 100 })
+  var rig = Rig(battery_percent, [0.0; 3], limited(max_current))
   for _ in 0..20 {
     open = rng.float() * F64(max_current) / 7_000.0  // Up to twice what the limit can use.
-    rig.shed.light = [open, open, open * min(2.0 * rng.float(), 1.0)]
+    rig.shed.light = draw_third_section(edit rng, open)
     rig.shed.is_watering = rng.below(2) == 0
     rig.run(3s)
-    for _ in 0..rng.between(1, 900) {
-      rig.run(100ms)
-      expect rig.shed.battery_amps() * 1000.0 <= F64(max_current)
-    }
+    rig.expect_no_overshoot(rng.between(1, 900) * 100ms)
   }
 }
 
@@ -515,7 +504,7 @@ test "nor does one when sacks come and go, and leave the idle voltage as it was"
   set_time_limit(120s)
   var rng = random.new(seed)
   max_current = rng.between(500, 2_000)
-  var rig = Rig(40, [0.0; 3], Settings { max_current, tail_current: 100 })
+  var rig = Rig(40, [0.0; 3], limited(max_current))
   even = 0.02 + 0.1 * rng.float()
   for spell in 0..10 {
     // The idle voltage goes by the product of the three.
@@ -528,7 +517,7 @@ test "nor does one when sacks come and go, and leave the idle voltage as it was"
 
 // Shade lifts and leaves the tracker on the far side of the peak, as the battery nears its voltage.
 fn expect_safe_easing(battery_percent: Percent, max_current: Milliamps, open: Brightness) {
-  var rig = Rig(battery_percent, [open, open, 0.1], Settings { max_current, tail_current: 100 })
+  var rig = Rig(battery_percent, [open, open, 0.1], limited(max_current))
   rig.shed.is_watering = true
   rig.run(20s)
   rig.shed.light = [open; 3]
@@ -573,21 +562,21 @@ fn Rig.time_away_from(edit self, volts: F64, length: Duration) -> Duration {
 test "a full battery's charge finishes under shade" {
   (noise, battery_percent, light): (u8, Percent, Light) =
     each((0, 99, [0.5, 0.5, 0.01]), (0, 100, [0.5, 0.5, 0.02]), (8, 100, [0.2, 0.2, 0.02]))
-  var rig = Rig.with_noise(noise, battery_percent, light)
+  var rig = Rig(battery_percent, light, noise: noise)
   rig.run(15m)
   expect rig.controller.stage() == :maintenance
 }
 
 test "it's then kept at its maintenance voltage, and off the false peak" {
   set_time_limit(120s)
-  var rig = Rig.with_noise(0, 99, [0.5, 0.5, 0.01])
+  var rig = Rig(99, [0.5, 0.5, 0.01], noise: 0)
   rig.run(30m)
   expect rig.time_away_from(13.6, 690m) <= 690m / 20 and rig.controller.today().false_peaks <= 1
 }
 
 test "it doesn't sag in maintenance on a dull June day with one section in shade" {
   set_time_limit(120s)
-  var rig = Rig.with_noise(0, 100, [0.0; 3]), maintained = 0s, sagged = 0s
+  var rig = Rig(100, [0.0; 3], noise: 0), maintained = 0s, sagged = 0s
   for step in 0..24h / 100ms {
     open = june_light(0.15, step / 10)
     rig.shed.light = [open, open, 0.08 * open]
@@ -642,13 +631,13 @@ test "in any steady shade that can hold a full battery at its voltage, it's held
   (battery_percent, amps) = each((99, 1.04), (100, 0.53))
   settings = Settings { ..usual, max_current: if has_small_limit { 3_000 } else { 10_000 } }
   light = draw_shade(seed, 1.25 * amps)
-  var rig = Rig.with_noise(if has_noise { 8 } else { 0 }, battery_percent, light, settings)
+  var rig = Rig(battery_percent, light, settings, noise: if has_noise { 8 } else { 0 })
   rig.expect_to_be_held()
 }
 
 test "so it is in weak light, where a covered section gives too little current to ease off on" {
   (noise, light): (u8, Light) = each((8, [0.121, 0.121, 0.0004]), (0, [0.132, 0.132, 0.0006]))
-  var rig = Rig.with_noise(noise, 100, light)
+  var rig = Rig(100, light, noise: noise)
   rig.expect_to_be_held()
 }
 
@@ -709,7 +698,7 @@ fn Rig.time_on(edit self, length: Duration) -> Duration {
 
 test "the converter is on for at most a quarter of an hour of twilight, and none of the night" {
   (brightness, longest) = each((0.0001, 15m), (0.0, 0m))
-  var rig = Rig(40, [brightness; 3], Settings { max_current: each(500, 10_000), tail_current: 200 })
+  var rig = Rig(40, [brightness; 3], limited(each(500, 10_000)))
   for _ in 0..2 { expect rig.time_on(1h) <= longest }
 }
 
@@ -725,7 +714,7 @@ test "a pump that's left on doesn't flatten the battery, and comes back with the
 
 test "disconnecting the pump doesn't hand its current to the battery" {
   (max_current, battery_percent, brightness) = each((3_000, 0, 1.0), (1_000, 22, 0.2))
-  var rig = Rig(battery_percent, [brightness; 3], Settings { max_current, tail_current: 100 })
+  var rig = Rig(battery_percent, [brightness; 3], limited(max_current))
   rig.shed.is_watering = true
   while rig.shed.is_pump_connected { rig.run(100ms) }
   rig.expect_no_overshoot()
@@ -739,7 +728,7 @@ fn Rig.follow(edit self, plan: [Watering]) {
 }
 
 test "a planned watering in full sun never takes the battery over its current limit" {
-  var rig = Rig.quiet(each(1_000, 3_000, 10_000), [1.0; 3]), pumped = 0s
+  var rig = Rig(40, [1.0; 3], limited(each(1_000, 3_000, 10_000)), noise: 0), pumped = 0s
   rig.follow([watering(0, 10, 5)])
   for _ in 0..30m / 100ms {
     rig.expect_no_overshoot(100ms)
@@ -755,13 +744,13 @@ test "nor does any start or stop of the pump, at any point of a sweep, in any st
   seed: u32,
 ) {
   var rng = random.new(seed)
-  var rig = Rig(battery_percent, [0.0; 3], Settings { max_current, tail_current: 100 })
+  var rig = Rig(battery_percent, [0.0; 3], limited(max_current))
   rig.follow([watering(0, 1, 1), watering(0, 3, 1)])
 
   // The light comes, and a sweep begins, just before the pump starts or stops.
   rig.run(rng.between(1, 2) * 1m - rng.below(100) * 100ms)
   open = 1.2 * rng.float()
-  rig.shed.light = [open, open, open * min(2.0 * rng.float(), 1.0)]
+  rig.shed.light = draw_third_section(edit rng, open)
   rig.expect_no_overshoot(4m)
 }
 
@@ -771,14 +760,14 @@ test "nor does a rain delay, even one so short that the next watering starts at 
   seed: u32,
 ) {
   var rng = random.new(seed)
-  var rig = Rig(battery_percent, [0.0; 3], Settings { max_current, tail_current: 100 })
+  var rig = Rig(battery_percent, [0.0; 3], limited(max_current))
   rig.follow([watering(0, 1, 1), watering(0, 2, 1)])
 
   // The light comes, and then the rain, just before the first watering would end.
   (sun, rain) = (rng.below(200) * 100ms, rng.between(1, 20) * 100ms)
   rig.run(2m - 100ms - sun - rain)
   open = 1.2 * rng.float()
-  rig.shed.light = [open, open, open * min(2.0 * rng.float(), 1.0)]
+  rig.shed.light = draw_third_section(edit rng, open)
   rig.expect_no_overshoot(sun)
   rig.controller.delay_for_rain(1)
   rig.expect_no_overshoot(rain)
@@ -793,7 +782,7 @@ test "the shed's pump surges each time it starts, if it's given a surge" {
     (Surge { amps: 12.0, steps: 2 }, [12.0, 12.0, 4.0]),
     (Surge { amps: 12.0, steps: 2, fades: true }, [12.0, 8.0, 4.0]),
   )
-  var rig = Rig.quiet(10_000, [0.0; 3])
+  var rig = Rig(40, [0.0; 3], limited(10_000), noise: 0)
   rig.shed.pump_surge = surge
   for amps in drawn + [0.0] + drawn {
     rig.shed.is_watering = amps > 0.0
@@ -809,7 +798,7 @@ test "a pump that surges as it starts doesn't overload the battery, or lose any 
     (1_000, Surge { amps: 12.0, steps: 10, fades: true }),
     (10_000, Surge { amps: 20.0, steps: 20 }),
   )
-  var rig = Rig.with_noise(0, 50, [1.0; 3], Settings { max_current, tail_current: 400 })
+  var rig = Rig(50, [1.0; 3], limited(max_current), noise: 0)
   rig.shed.pump_surge = surge
   rig.follow([watering(0, 2, 1)])
   for step in 1..=3_000 {
@@ -829,14 +818,15 @@ test "nor does any surge of up to two seconds, however the controller starts the
 ) {
   set_time_limit(120s)
   var rng = random.new(seed)
-  settings = Settings { max_current, tail_current: 200 }
+  settings = limited(max_current, tail_current: 200)
   open = 0.2 + rng.float()
-  light: Light = [open, open, open * min(2.0 * rng.float(), 1.0)]
-  var rig = Rig.with_noise(u8(8 * rng.below(2)), rng.between(40, 100), light, settings)
+  light = draw_third_section(edit rng, open)
+  noise = u8(8 * rng.below(2))
+  var rig = Rig(rng.between(40, 100), light, settings, noise)
   match each(PumpStart.all) {
     :first_step => {}
     :reconnected => {
-      rig = Rig.with_noise(0, 100, light, settings)
+      rig = Rig(100, light, settings, noise: 0)
       for _ in 0..50 { _ = rig.controller.step(Time { day: 1, minute: 0 }, none) }
     }
     :planned => {
@@ -867,7 +857,7 @@ test "nor does any surge of up to two seconds, however the controller starts the
 
 // A rig with a nearly full battery, whose sensors were out for all of yesterday's ten minutes.
 fn Rig.owing(max_current: Milliamps, light: Light) -> Rig {
-  var rig = Rig(100, light, Settings { max_current, tail_current: 200 })
+  var rig = Rig(100, light, limited(max_current, tail_current: 200))
   rig.follow([watering(12, 0, 10)])
   for step in 0..11 * 600 {
     _ = rig.controller.step(Time { day: 0, minute: 719 + step / 600 }, none)
@@ -895,7 +885,7 @@ test "in sun too weak for the pump, each try at making up draws on the battery f
 }
 
 test "a new shed's pump doesn't run before a planned controller's first tick" {
-  var rig = Rig.quiet(10_000, [0.0; 3])
+  var rig = Rig(40, [0.0; 3], limited(10_000), noise: 0)
   rig.follow([watering(0, 10, 5)])
   rig.run(100ms)
   expect rig.shed.battery_amps() == 0.0
@@ -925,7 +915,7 @@ test "nor do they with any current limit, at any temperature" (
   celsius: ShedCelsius,
   spells: List<Spell>,
 ) {
-  var rig = Rig(battery_percent, [0.0; 3], Settings { max_current, tail_current: 100 })
+  var rig = Rig(battery_percent, [0.0; 3], limited(max_current))
   rig.shed.battery_temperature = celsius
   for spell in spells {
     rig.endure(spell)

@@ -1,4 +1,4 @@
-import ./control/samples { sunny, usual }
+import ./control/samples { limited, sunny, usual }
 
 const noon = Time { day: 1, minute: 720 }
 const charging = sunny(12_900, 5_000)
@@ -95,7 +95,7 @@ test "a charge neither advances nor finishes while the converter is off" {
 const trickle = Reading { ..sunny(14_400, 21), panel_current: 8 }
 
 fn topping_a_small_battery() -> Controller {
-  var controller = Controller(Settings { max_current: 2_000, tail_current: 100 })
+  var controller = Controller(limited(2_000))
   _ = controller.repeat(Reading { ..sunny(14_400, 500), panel_current: 200 }, 10)
   controller
 }

@@ -1,4 +1,4 @@
-import ./samples { sunny, usual }
+import ./samples { limited, sunny, usual }
 import ./units { SignedMilliamps }
 
 fn verdict_at(voltage: Millivolts, current: SignedMilliamps) -> Verdict {
@@ -55,7 +55,7 @@ test "a battery is charged only within its range of temperatures" {
 }
 
 test "a small current limit keeps a margin that one nudge can't cross" {
-  small = Settings { max_current: 1_000, tail_current: 100 }
+  small = limited(1_000)
   expect judge(small, 14_400, sunny(12_400, 872)) == :seek(1)
   expect judge(small, 14_400, sunny(12_400, 873)) == :ease(1)
 }

@@ -2,9 +2,14 @@
 
 import ./plan { Watering }
 import ./settings { Settings }
-import ./units { Millivolts, Reading, SignedMilliamps }
+import ./units { Milliamps, Millivolts, Reading, SignedMilliamps }
 
 pub const usual = Settings { max_current: 10_000, tail_current: 1_500 }
+
+// Settings with another current limit. The usual tail current is too large for a small one.
+pub fn limited(max_current: Milliamps, tail_current: Milliamps = 100) -> Settings {
+  Settings { max_current, tail_current }
+}
 
 // A reading on a bright day at 25 °C.
 pub fn sunny(battery_voltage: Millivolts, battery_current: SignedMilliamps) -> Reading {
