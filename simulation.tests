@@ -131,7 +131,7 @@ test "a quarter of an hour in any steady shade gives most of what the limit allo
   expect_fair_harvest(charger, [F64(a) / 100.0, F64(b) / 100.0, F64(c) / 100.0])
 }
 
-test "so does the worst shade that a search of 6,000 patterns found for each limit" {
+test "the worst shade of 6,000 patterns for each limit still gives most of what that allows" {
   (charger, light): (Charger, Light) = each(
     (:half_amp, [0.6751, 0.0207, 0.0204]),
     (:one_amp, [0.024, 0.3777, 0.0206]),
@@ -143,7 +143,7 @@ test "so does the worst shade that a search of 6,000 patterns found for each lim
   expect_fair_harvest(charger, light)
 }
 
-test "so does a peak that only just reaches the limit, which a sweep can stride past" {
+test "a peak that only just reaches the limit is harvested, though a sweep can stride past it" {
   expect_fair_harvest(:ten_amps, [0.61, 0.73, 0.9])
 }
 
@@ -226,7 +226,7 @@ test "a sack that's taken off while the converter rests doesn't overload the bat
   expect rig.shed.battery_amps() > 0.2
 }
 
-test "one that's taken off during a sweep is seen in the next step, like a burst of sun" {
+test "a sack that's taken off during a sweep is seen in the next step, like a burst of sun" {
   var rig = Rig(30, [1.0, 1.0, 0.0001], limited(500))
   rig.run(each(11s, 69s, 139s))
 
@@ -313,7 +313,7 @@ test "a covered panel is harvested after an hour of twilight" {
   expect rig.mean_watts(1h) >= 5.0
 }
 
-test "and within five minutes of a thick cloud's lifting, whenever that came" {
+test "a covered panel is harvested within five minutes of a thick cloud's lifting" {
   var rig = Rig(40, covered, limited(500), noise: 0)
   rig.run(each(1m, 160s, 5m))
   rig.shed.light = each([0.1, 0.00005, 0.00005], [0.0; 3])
@@ -500,7 +500,7 @@ test "once the light and the watering have settled, no move overloads the batter
   }
 }
 
-test "nor does one when sacks come and go, and leave the idle voltage as it was" (seed: u32) {
+test "no move overloads the battery when sacks come and go at one idle voltage" (seed: u32) {
   set_time_limit(120s)
   var rng = random.new(seed)
   max_current = rng.between(500, 2_000)
@@ -529,7 +529,7 @@ test "easing off at the voltage limit doesn't take the battery over its current 
   expect_safe_easing(98, 8_500, 1.1)
 }
 
-test "nor does it for any nearly full battery, under any current limit" (seed: u32) {
+test "easing off takes no nearly full battery over any current limit" (seed: u32) {
   set_time_limit(120s)
   var rng = random.new(seed)
   max_current = rng.between(2_000, 10_000)
@@ -567,14 +567,14 @@ test "a full battery's charge finishes under shade" {
   expect rig.controller.stage() == :maintenance
 }
 
-test "it's then kept at its maintenance voltage, and off the false peak" {
+test "a charged battery is kept at its maintenance voltage under shade, off the false peak" {
   set_time_limit(120s)
   var rig = Rig(99, [0.5, 0.5, 0.01], noise: 0)
   rig.run(30m)
   expect rig.time_away_from(13.6, 690m) <= 690m / 20 and rig.controller.today().false_peaks <= 1
 }
 
-test "it doesn't sag in maintenance on a dull June day with one section in shade" {
+test "a battery doesn't sag in maintenance on a dull June day with one section in shade" {
   set_time_limit(120s)
   var rig = Rig(100, [0.0; 3], noise: 0), maintained = 0s, sagged = 0s
   for step in 0..24h / 100ms {
@@ -635,7 +635,7 @@ test "in any steady shade that can hold a full battery at its voltage, it's held
   rig.expect_to_be_held()
 }
 
-test "so it is in weak light, where a covered section gives too little current to ease off on" {
+test "a full battery is held in weak light, where a cover leaves too little current to ease on" {
   (noise, light): (u8, Light) = each((8, [0.121, 0.121, 0.0004]), (0, [0.132, 0.132, 0.0006]))
   var rig = Rig(100, light, noise: noise)
   rig.expect_to_be_held()
@@ -738,7 +738,7 @@ test "a planned watering in full sun never takes the battery over its current li
   expect pumped == 5m
 }
 
-test "nor does any start or stop of the pump, at any point of a sweep, in any steady shade" (
+test "no start or stop of the pump overloads the battery, at any point of a sweep, in any shade" (
   battery_percent: Percent,
   max_current: MaxCurrent,
   seed: u32,
@@ -754,7 +754,7 @@ test "nor does any start or stop of the pump, at any point of a sweep, in any st
   rig.expect_no_overshoot(4m)
 }
 
-test "nor does a rain delay, even one so short that the next watering starts at once" (
+test "no rain delay overloads the battery, even if the next watering starts at once" (
   battery_percent: Percent,
   max_current: MaxCurrent,
   seed: u32,
@@ -810,9 +810,9 @@ test "a pump that surges as it starts doesn't overload the battery, or lose any 
 }
 
 // The ways in which a controller switches its pump on.
-type PumpStart = first_step | reconnected | planned | making_up
+type PumpStart = first_step | allowed_again | planned | making_up
 
-test "nor does any surge of up to two seconds, however the controller starts the pump" (
+test "no surge of up to two seconds overloads the battery, however the controller starts the pump" (
   max_current: MaxCurrent,
   seed: u32,
 ) {
@@ -825,7 +825,7 @@ test "nor does any surge of up to two seconds, however the controller starts the
   var rig = Rig(rng.between(40, 100), light, settings, noise)
   match each(PumpStart.all) {
     :first_step => {}
-    :reconnected => {
+    :allowed_again => {
       rig = Rig(100, light, settings, noise: 0)
       for _ in 0..50 { _ = rig.controller.step(Time { day: 1, minute: 0 }, none) }
     }
@@ -866,7 +866,7 @@ fn Rig.owing(max_current: Milliamps, light: Light) -> Rig {
   rig
 }
 
-test "nor does making up, which spare sun pays for even from a shaded panel" {
+test "making up doesn't overload the battery, and spare sun pays for it even from a shaded panel" {
   var rig = Rig.owing(each(1_000, 3_000, 10_000), each([1.0; 3], [1.0, 1.0, 0.18]))
   rig.expect_no_overshoot(40m)
   expect rig.controller.today().watering_steps?.made_up == 6_000
@@ -909,7 +909,7 @@ test "sudden sun, shade and watering never keep the battery over a limit" (
 
 type ShedCelsius = Int where -30 <= it <= 60
 
-test "nor do they with any current limit, at any temperature" (
+test "sudden sun, shade and watering never keep the battery over any limit, at any temperature" (
   battery_percent: Percent,
   max_current: MaxCurrent,
   celsius: ShedCelsius,

@@ -120,7 +120,7 @@ test "five seconds of failed readings at night keep the pump off for only a minu
   expect plot.last_line() == "To protect the battery, the pump was off for 1 min, first at 02:00."
 }
 
-test "a low reading among them or soon after keeps it off until the battery has had some charge" {
+test "a low reading among failed ones, or soon after, keeps the pump off until a charge" {
   (failing_ends, low_begins, low_ends) = each((2.5s, 2.5s, 5s), (5s, 5.9s, 6s))
   var plot = Plot()
   plot.until(2h, night)
@@ -159,7 +159,7 @@ test "a watering that begins as another ends runs on without a break" {
   expect plot.runs == [(6h, 6h + 40m)]
 }
 
-test "one that falls due while another is under way follows it" {
+test "a watering that falls due while another is under way follows it" {
   var plot = Plot()
   plot.until(6h + 10m, night)
   plot.clock = 20h
@@ -202,7 +202,7 @@ test "a watering can fall due again after exactly 12 hours" {
   expect plot.runs == [(6h, 6h + 30m), (18h, 18h + 30m)]
 }
 
-test "any sooner, it's skipped for that day, and is neither planned nor owed" {
+test "a watering that comes again within 12 hours is skipped that day, and isn't planned or owed" {
   set_at = each(17h, 18h - 100ms)
   var plot = Plot()
   plot.until(set_at, night)
@@ -222,7 +222,7 @@ test "a watering that's skipped as too soon doesn't restart the 12 hours" {
   expect plot.runs == [(6h, 6h + 30m), (18h, 18h + 30m)]
 }
 
-test "one that falls due in a rain delay does start them" {
+test "a watering that falls due in a rain delay still starts its 12 hours" {
   var plot = Plot()
   plot.rain_at(5h + 30m, hours: 1)
   plot.until(17h, night)
@@ -315,7 +315,7 @@ test "making up gives way to a planned watering, and waits for five minutes afte
   expect plot.times() == [45m, 45m, 15m, 45m, 30m, 0s]
 }
 
-test "a try's minute adds up failed and discharging readings, and each try has its own" {
+test "each try at making up has its own minute, which adds up failed and discharging readings" {
   var plot = Plot.owing()
   for _ in 0..2 {
     plot.until(plot.clock + 5m, spare)
@@ -329,14 +329,14 @@ test "a try's minute adds up failed and discharging readings, and each try has i
   expect plot.runs == [(9h + 5m - early, 9h + 7m - early), (9h + 12m - early, 9h + 14m - early)]
 }
 
-test "the battery's protection ends a try" {
+test "the battery's protection ends a try at making up" {
   var plot = Plot.owing()
   plot.until(9h + 10m, spare)
   plot.until(10h, each(some(low), none))
   expect plot.runs == [(9h + 5m - early, 9h + 10m + 4.9s)]
 }
 
-test "no try begins until the protection allows it" {
+test "no try at making up begins until the protection allows the pump" {
   // At 50 °C, this battery is charged at 13 V, so sun can be spare under its `pump_on_voltage`.
   settings = Settings { ..usual, topping_voltage: 13_600, pump_on_voltage: 12_990 }
   hot = Reading { ..spare, battery_voltage: 12_960, battery_temperature: 50 }

@@ -175,7 +175,7 @@ test "the switch and the six times follow the rules, whatever the readings and t
   compare_with_model(seed, has_rain: false)
 }
 
-test "so do they, and the day's time under a delay, whatever rain delays are asked for" (
+test "the switch, the six times and the time under a delay follow the rules, whatever the rain" (
   seed: u32,
 ) {
   set_time_limit(120s)

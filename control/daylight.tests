@@ -42,7 +42,7 @@ test "a long sweep that finds nothing puts off the next for 24 times its extra t
   }
 }
 
-test "current ends that wait, and so does a rise of over 200 mV in the idle panel" {
+test "current, or a rise of over 200 mV in the idle panel, ends the wait for a long sweep" {
   var daylight = Daylight.new()
   expect daylight.try_sweep(9_000, 40_000) == 3_000
   for idle_voltage in [30_000, 30_200, 29_000, 29_200] {

@@ -80,7 +80,7 @@ test "a limit ends a sweep" {
   expect tracker.ratio == ratio - 3 and tracker.phase is :nudging(_)
 }
 
-test "a limit on the way back from a sweep ends that too" {
+test "a limit ends the way back from a sweep" {
   var tracker = Tracker.new()
   while not tracker.is_returning() { _ = tracker.hunt(clear, 1) }
   ratio = tracker.ratio
@@ -193,7 +193,7 @@ test "a cloud that comes and goes during a slow sweep isn't counted as shade" {
   expect not noisy_sweep(9_000, 4, 0, minutes => [if 1.0 < minutes < 2.0 { 0.02 } else { 0.05 }; 3])
 }
 
-test "nor is any cloud that arrives once the sweep is past an evenly lit panel's peak" (seed: u32) {
+test "no cloud that arrives once a sweep is past the only peak is counted as shade" (seed: u32) {
   var rng = random.new(seed)
   open = 0.1 + 1.1 * rng.float()
   cloud = open * (0.1 + 0.7 * rng.float())
