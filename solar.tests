@@ -1,4 +1,4 @@
-import ./control/samples { limited, sunny, usual }
+import ./control/samples { at_night, limited, sunny, usual }
 
 const noon = Time { day: 1, minute: 720 }
 const charging = sunny(12_900, 5_000)
@@ -32,9 +32,7 @@ test "a converter that holds the panel's voltage up in the dark is stopped in te
 }
 
 test "the pump is disconnected by day, by night, and when the sensors fail" {
-  low = sunny(11_700, -4_000)
-  sensed: Reading? =
-    each(none, some(low), some(Reading { ..low, panel_voltage: 0, panel_current: 0 }))
+  sensed: Reading? = each(none, some(sunny(11_700, -4_000)), some(at_night(11_700, -4_000)))
   var controller = Controller(usual)
   expect controller.repeat(sensed, 49).is_pump_connected
   expect not controller.repeat(sensed, 1).is_pump_connected
@@ -168,7 +166,7 @@ test "the day's record has the energy, and what the controller was doing" {
 }
 
 test "a finished day that isn't taken is replaced by the next, even by one wrong day number" {
-  night = Reading { ..sunny(12_500, 0), panel_voltage: 0, panel_current: 0 }
+  night = at_night(12_500, 0)
   var controller = Controller(usual)
   for (day, steps) in [(1, 1_000), (2, 1), (1, 9)] {
     for _ in 0..steps { _ = controller.step(Time { day, minute: 15 * 60 }, night) }

@@ -1,17 +1,10 @@
 // A controller that has a plan, on readings that the tests choose.
 
-import ./control/samples { usual, watering }
+import ./control/samples { at_night, usual, watering }
 import ./solar { BadRainDelay, Controller, Day, Reading, Settings, Time, Watering }
 
-const night = Reading {
-  panel_voltage: 0,
-  panel_current: 0,
-  battery_voltage: 12_500,
-  battery_current: 0,
-  battery_temperature: 25,
-}
-
-const low = Reading { ..night, battery_voltage: 11_700 }
+const night = at_night(12_500, 0)
+const low = at_night(11_700, 0)
 
 const spare = Reading {
   ..night,

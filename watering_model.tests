@@ -1,7 +1,7 @@
 // Compares a controller that has a plan with a plain model of the rules for watering.
 
 import random { Rng }
-import ./control/samples { usual }
+import ./control/samples { at_night, usual }
 import ./solar { Controller, Reading, Time, Watering, WateringSteps }
 
 type Model {
@@ -136,7 +136,7 @@ fn Trial.step(edit self, time: Time, sensed: Reading?) {
 // its protection have settled, only time passes, so the slow comparison is left out.
 fn Trial.pass_night(edit self, length: Duration) {
   time = Time { day: -1, minute: 100 }
-  dark = Reading { ..samples.sunny(13_000, -1), panel_voltage: 0, panel_current: 0 }
+  dark = at_night(13_000, -1)
   (start, end) = (@model.elapsed, @model.elapsed + length)
   while @model.elapsed <= start + 1m or @model.is_on { @step(time, dark) }
   for _ in 0..(end - @model.elapsed) / 100ms { _ = @controller.step(time, dark) }

@@ -5,16 +5,15 @@ import ../solar { Board, Controller, Reading, Settings, Time }
 import ../demo/weather { Weather }
 
 const battery = Settings { max_current: 10_000, tail_current: 1_500 }
-const steps_per_hour = 3_600 * solar.steps_per_second
 const days = 365
 
 fn record_day() -> List<(Time, Reading?)> {
   var shed = Shed(battery_percent: 40), controller = Controller(battery)
   var inputs = List<(Time, Reading?)>()
   shed.sensor_noise = 8
-  for step in 0..24 * steps_per_hour {
+  for step in 0..weather.steps_per_day {
     with Board = edit shed { inputs.push((Board.time(), Board.sense())) }
-    shed.light = Weather.showery.light(F64(step) / F64(steps_per_hour))
+    shed.light = Weather.showery.light(weather.hour_at(step))
     shed.step(edit controller)
   }
 

@@ -22,6 +22,11 @@ pub fn sunny(battery_voltage: Millivolts, battery_current: SignedMilliamps) -> R
   }
 }
 
+// A reading at night, at 25 °C.
+pub fn at_night(battery_voltage: Millivolts, battery_current: SignedMilliamps) -> Reading {
+  Reading { ..sunny(battery_voltage, battery_current), panel_voltage: 0, panel_current: 0 }
+}
+
 pub fn watering(hour: Int, minute: Int, minutes: Int) -> Watering {
   Watering { start: hour * 60 + minute, minutes }
 }

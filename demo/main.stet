@@ -6,12 +6,11 @@ import ./weather { Weather }
 
 const battery = Settings { max_current: 10_000, tail_current: 1_500 }
 const plan = [Watering { start: 5 * 60, minutes: 90 }, Watering { start: 20 * 60, minutes: 90 }]
-const steps_per_hour = 3_600 * solar.steps_per_second
 
 fn run_day(edit shed: Shed, edit controller: Controller, today: Weather) -> Day {
   shed.is_watering = true  // The pump runs whenever the controller switches it on.
-  for step in 0..24 * steps_per_hour {
-    hour = F64(step) / F64(steps_per_hour)
+  for step in 0..weather.steps_per_day {
+    hour = weather.hour_at(step)
     shed.light = today.light(hour)
     shed.battery_temperature = today.temperature(hour)
     shed.step(edit controller)

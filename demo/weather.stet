@@ -4,6 +4,9 @@ import math { pi, tau }
 import ../simulation { Light }
 import ../solar { Celsius }
 
+const steps_per_hour = 3_600 * solar.steps_per_second
+pub const steps_per_day = 24 * steps_per_hour
+
 const sunrise = 4.75
 const sunset = 21.25
 
@@ -13,6 +16,9 @@ pub table Weather | description: Str       | sun: F64 | cloud: F64 | warmth: F64
   showery         | "Sunshine and showers" | 1.0      | 0.12       | 16.0
   clear           | "Clear and hot"        | 1.0      | 1.0        | 24.0
 }
+
+// The hours since midnight at one of a day's steps.
+pub fn hour_at(step: Int) -> F64 { F64(step) / F64(steps_per_hour) }
 
 pub fn Weather.light(self, hour: F64) -> Light {
   if not (sunrise < hour < sunset) { return [0.0; 3] }

@@ -54,42 +54,34 @@ test "a report names the limit that held the harvest back, and says if the pump 
   expect text.lines()[3].ends_with(words) and text.ends_with("The pump stayed connected.")
 }
 
-// The first stage is the one that yesterday ended in, and each of the others lasts an hour.
-fn summary_after(stages: [Stage]) -> Text {
+// Yesterday ended in the stage `before`. Each of today's comes with the minute on the clock.
+fn summary_after(before: Stage, stages: [(Stage, MinuteOfDay)]) -> Text {
   var meter = Meter.new()
-  for hour, stage in stages {
-    meter.record(
-      Time { day: min(hour, 1), minute: hour * 60 },
-      Entry { power: 0, activity: :dark, stage },
-    )
-  }
-
-  charge_summary(meter.today)
-}
-
-test summary_after {
-  [:fast, :topping, :maintenance]    => "Topping began at 01:00, and the charge finished at 02:00."
-  [:fast, :topping, :fast]           => "Topping began at 01:00, but the charge didn't finish."
-  [:topping, :topping, :maintenance] => "The charge finished at 02:00."
-  [:topping, :topping]               => "The battery is still being topped up."
-  [:maintenance, :maintenance]       => "The battery was already charged, and stayed on maintenance."
-}
-
-expect summary_after([:topping, :maintenance, :fast, :topping])
-  == "A charge finished at 01:00, and topping began again at 03:00."
-
-// Each stage comes with the minute that the clock showed.
-fn summary_at(stages: [(Stage, MinuteOfDay)]) -> Text {
-  var meter = Meter.new()
+  entry = Entry { power: 0, activity: :dark, stage: before }
+  meter.record(Time { day: 0, minute: 0 }, entry)
   for (stage, minute) in stages {
-    meter.record(Time { day: 1, minute }, Entry { power: 0, activity: :dark, stage })
+    meter.record(Time { day: 1, minute }, Entry { ..entry, stage })
   }
 
   charge_summary(meter.today)
+}
+
+test "a report says how far the charge got, counting from where yesterday left it" {
+  expect summary_after(:fast, [(:topping, 60), (:maintenance, 120)])
+    == "Topping began at 01:00, and the charge finished at 02:00."
+  expect summary_after(:fast, [(:topping, 60), (:fast, 120)])
+    == "Topping began at 01:00, but the charge didn't finish."
+  expect summary_after(:topping, [(:topping, 60), (:maintenance, 120)])
+    == "The charge finished at 02:00."
+  expect summary_after(:topping, [(:topping, 60)]) == "The battery is still being topped up."
+  expect summary_after(:maintenance, [(:maintenance, 60)])
+    == "The battery was already charged, and stayed on maintenance."
+  expect summary_after(:topping, [(:maintenance, 60), (:fast, 120), (:topping, 180)])
+    == "A charge finished at 01:00, and topping began again at 03:00."
 }
 
 test "putting the clock back an hour during topping doesn't invent a second charge" {
-  expect summary_at([(:topping, 750), (:maintenance, 695)])
+  expect summary_after(:fast, [(:topping, 750), (:maintenance, 695)])
     == "Topping began at 12:30, and the charge finished at 11:35."
 }
 
@@ -98,9 +90,9 @@ test "a charge is told in the order that it happened, whatever the clock showed"
   second: MinuteOfDay,
   third: MinuteOfDay,
 ) {
-  expect summary_at([(:topping, first), (:maintenance, second), (:topping, third)])
+  expect summary_after(:fast, [(:topping, first), (:maintenance, second), (:topping, third)])
     == "Topping began at {clock_time(first)}, and the charge finished at {clock_time(second)}."
-  expect summary_at([(:maintenance, first), (:topping, second), (:maintenance, third)])
+  expect summary_after(:fast, [(:maintenance, first), (:topping, second), (:maintenance, third)])
     == "A charge finished at {clock_time(first)}, and topping began again at {clock_time(second)}."
 }
 
