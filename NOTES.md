@@ -47,6 +47,7 @@
 - Making up begins after those minutes, if time is owed and the protection allows it. It stops when nothing is owed, a planned watering begins, the protection forbids the pump, or 60 seconds in all of the try's readings have failed or shown the battery discharging. A try's readings are those taken with its pump on, and even 1 mA out is discharging.
 
 ## A rain delay
+- Without a plan, the refusal names the plan, whatever length was asked for.
 - Asking does nothing until the next step, when the last delay that was accepted takes effect. So one that's taken back with 0 before that step drops nothing.
 - Its first step drops the rest of any watering that's under way or waiting, which isn't counted as planned. What it gives up counts on that step's day, and ending the delay early doesn't bring it back.
 - A watering that it skips is neither planned nor owed. It's skipped for that whole day, even if the delay ends within its starting minute or the clock is set back.

@@ -4,8 +4,9 @@ This Stet package is a charge controller for one solar panel, one lead-acid batt
 It nudges the ratio toward more power, and sweeps the whole range every five minutes, because shade makes false peaks. It takes the battery through fast, topping and maintenance charging, waters to a daily plan, disconnects the pump when the battery is low, and explains each day's harvest. It comes with a simulated shed. Read its [limits](#limits) before you connect a real one.
 
 ## Charge a battery
-Add the package to your own project, with DIR as the path to this folder:
+Start a project in an empty folder and add the package, with DIR as the path to this one. In a project that you already have, leave out the first line.
 
+    echo "stet 2" > package.stet
     stet add DIR shed/solar
 
 Save this as main.stet, and run it with `stet run main.stet`. It charges the shed's battery for an hour.
@@ -72,7 +73,7 @@ Provide the `Board` port, as [simulation.stet](simulation.stet) does, and call `
 | `step(time, reading)` | Takes a step without a port, and returns the ratio, out of 10,000, and the switch. Set the ratio first. |
 | `delay_for_rain(hours)` | Replaces any earlier delay, so 0 ends one. It can fail with `BadRainDelay`. |
 | `stage()` | Returns `:fast`, `:topping` or `:maintenance`. |
-| `today()`, `take_finished_day()` | Return the [record](harvest/meter.stet) of the day so far, and of the day that has just ended. |
+| `today()`, `take_finished_day()` | Return the [record](harvest/meter.stet) of the day so far, and of the day that has just ended. Its lengths of time are in steps. |
 | `solar.daily_report(day)` | Puts a record into words. |
 
 ## What's proved
@@ -84,7 +85,7 @@ These rules hold for all readings, clock changes and rain delays, and all settin
 - **It starts in the light,** when the panel is over 2 V above a battery that's clear of its limits. A rest puts that off for at most a minute of readings.
 - **Sweeps keep coming.** Every start is a sweep up the whole range, in moves of at most about 3%. Only a limit, a failed reading, want of light, or the pump's start or stop ends one early. The next is due within about five minutes of getting back, though a battery at a limit can put it off.
 - **A counted false peak had a ledge, and a real gain.** The ledge is where a sweep's current levels off and then rises again, as it does under shade. Sensor errors of up to 8 mV and 8 mA can fake neither.
-- **The protection forbids the pump** after five seconds of low or failed readings, and no plan overrides that. It allows the pump again after an unbroken minute at `pump_on_voltage`, or at `pump_off_voltage` if the readings only failed.
+- **The protection forbids the pump** after five seconds of low or failed readings, and no plan overrides that. It allows the pump again only after an unbroken minute at `pump_on_voltage`, or at `pump_off_voltage` if the readings only failed.
 - **The converter gives way to the pump's switch.** Switching the pump off switches a running converter off too. For two to three seconds after the pump is switched on, so does any reading of more power than the battery alone has room for.
 - **The watering adds up.** What was owed from before plus what's planned is exactly what's watered on time, made up, given up and still owed. The switch has been on for exactly the time watered on time and made up.
 - **A wrong clock can't keep adding waterings.** In any 12 hours, no more is planned than what was already due, and one of each watering.
@@ -99,7 +100,7 @@ Most of these tests run in the simulated shed, and are in [tests/](tests).
 - The controller finds the highest peak and stays there, in drawn shade and past covered sections. With a 10 A limit, it gets at least 97% of the panel's best in four patterns of steady light.
 - Real shade is counted, on dull days too. Even light that's steady or changes slowly isn't, and nor is a cloud that arrives once a sweep is past the peak.
 - The battery is never over a limit for two steps running. The controller's own moves never take it over its current limit once the light and the watering have been steady for three seconds. Nor does starting or stopping the pump, with surges of up to 60 A.
-- A full battery is held at its voltage and finishes its charge, in shade that leaves a quarter more power than it needs. One that's called charged is at least 97% full, in drawn cloud at 25 °C. Using the battery begins a new fast charge.
+- A full battery is held at its voltage and finishes its charge, in shade that leaves a quarter more power than it needs. One that's called charged is at least 97% full, in drawn cloud at 25 °C. Running it down begins a new fast charge.
 - **A plan does water,** on time, to make up and after rain. The proofs say only when the pump has to be off and that its record adds up, so the rest is compared with a [plain model](watering_model.tests).
 - The pump rides through its motor's start, sensor noise isn't taken for daylight, and `tick` sets its two outputs in order.
 - The report's text is right, its printed figures add up, and bad settings and plans are refused.
