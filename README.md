@@ -30,7 +30,8 @@ Its report begins like this:
     Day 1: 124.829 Wh from the panel
 
     Hour         Wh                        Mostly
-    00:00   124.829  ####################  taking all the panel gave
+    00:00   124.826  ####################  taking all the panel gave
+    01:00     0.003                        taking all the panel gave
 
 Numbers are in millivolts, milliamps, °C and milliwatt-hours. `max_current` is the most that the battery may take, and a full one takes no more than `tail_current`. The other [settings](control/settings.stet) default to a 12 V battery's, so check them against its data sheet.
 
